@@ -114,7 +114,10 @@ internal fn Account.charge(edit self, owner: GroupId, tick: CoreTick) {
   // The owner pays once for each forced idle thread, and all of those bear its name.
   spec forced = tick.threads.count(thread => thread is :forced_idle(_))
   claim @unpaired_idle + @changeover_idle == old @unpaired_idle + old @changeover_idle + forced
-  claim forced == tick.threads.count(thread => thread == :forced_idle(owner))
+  claim @unpaired_idle + @changeover_idle
+    == old @unpaired_idle
+      + old @changeover_idle
+      + tick.threads.count(thread => thread == :forced_idle(owner))
 
   @ran += tick.busy()
   @borrowed += tick.borrowed()
