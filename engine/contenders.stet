@@ -1,0 +1,86 @@
+// The groups that compete for one core, and which of them deserves it most.
+//
+// This is stride scheduling. A group's pass grows by its stride for each tick that it holds the
+// core, whether or not it fills both threads, which is what makes forced idle cost it future turns.
+
+import ./ledger { GroupId }
+import ./lines { Line }
+import ./pool { Pool }
+import ./ranking { Rank, Ranking }
+
+pub type Weight = u32 where it >= 1
+pub type GroupSlot = u32
+pub type TeamSlot = u32
+
+// The stride for a weight of 1. Every weight up to 16 divides it, and the stride of even the
+// heaviest is rounded by less than one part in 10^8. An i128 holds over 10^20 such strides.
+const unit_stride = 720_720_000_000_000_000
+
+// What a core knows of a group. Seniority counts the groups that were added before it.
+pub data Tenant { id: GroupId, slot: GroupSlot, weight: Weight, seniority: Int }
+
+// A group's tasks on one core. It outlives them, so that a group can't shed its pass by leaving.
+pub type Team {
+  pub readonly tenant: Tenant,
+  pub readonly task_count: Size = 0,
+  pub waiting: Line = Line(),  // The second index, in which a partner is looked up.
+  stride: Int,
+  pass: i128 = 0,
+}
+
+fn Team.rank(self) -> Rank { Rank { pass: @pass, seniority: @tenant.seniority } }
+
+pub type Contenders {
+  teams: Pool<Team> = Pool(),
+  ranking: Ranking = Ranking(),  // The teams that have tasks.
+  total_weight: Int = 0,         // Of those teams.
+  // The pass of a team that always got exactly its share. Nobody joins behind it, so sleeping earns
+  // no credit, and a stream of newcomers can't starve a team that's waiting.
+  fair_pass: i128 = 0,
+}
+
+pub fn Contenders.new() -> Contenders { Contenders {} }
+
+pub fn Contenders.team(self, slot: TeamSlot) -> edit Team { @teams.at(slot) }
+
+pub fn Contenders.add_team(edit self, tenant: Tenant) -> TeamSlot {
+  @teams.add(Team { tenant, stride: unit_stride / Int(tenant.weight) })
+}
+
+pub fn Contenders.add_task(edit self, slot: TeamSlot) {
+  edit team = @teams.at(slot)
+  team.task_count += 1
+  if team.task_count == 1 {
+    team.pass = max(team.pass, @fair_pass)
+    @total_weight += team.tenant.weight
+    @ranking.add(slot, team.rank())
+  }
+}
+
+pub fn Contenders.remove_task(edit self, slot: TeamSlot) {
+  edit team = @teams.at(slot)
+  team.task_count -= 1
+  if team.task_count == 0 {
+    @total_weight -= team.tenant.weight
+    @ranking.remove(slot)
+  }
+}
+
+// How many tasks a team has plays no part in this, so a lone task is never passed over.
+pub fn Contenders.most_deserving(self) -> TeamSlot? { @ranking.first() }
+
+// If even the most deserving team is ahead of the fair pass, those that it owed have left.
+pub fn Contenders.begin_turn(edit self, slot: TeamSlot) {
+  @fair_pass = max(@fair_pass, @teams.at(slot).pass)
+}
+
+// Charges a team for holding the core for a tick. It keeps its place until `rerank`.
+pub fn Contenders.charge(edit self, slot: TeamSlot) {
+  edit team = @teams.at(slot)
+  team.pass += team.stride
+  @fair_pass += unit_stride / @total_weight
+}
+
+pub fn Contenders.rerank(edit self, slot: TeamSlot) {
+  @ranking.update(slot, @teams.at(slot).rank())
+}
