@@ -1,0 +1,116 @@
+// The whole machine. It checks what callers pass in, turns their ids into slots, and runs each tick
+// across the cores.
+
+import ./contenders { GroupSlot, TeamSlot, Tenant, Weight }
+import ./cpu_core { Core, Machine }
+import ./ledger { Account, CoreTick, GroupId, TaskId }
+import ./pool { Pool }
+import ./roster { Queued, Roster, Task, TaskSlot }
+
+// Why a call was refused. A refused call changes nothing.
+pub type Refusal =
+  | duplicate_group(GroupId)
+  | unknown_group(GroupId)
+  | duplicate_task(TaskId)
+  | unknown_task(TaskId)
+  | unknown_core(Int)
+
+Refusal is Shown {
+  fn text(self) -> LogLine {
+    match self {
+      :duplicate_group(id) => "group {Int(id)} has already been added"
+      :unknown_group(id) => "there's no group {Int(id)}"
+      :duplicate_task(id) => "task {Int(id)} is already queued"
+      :unknown_task(id) => "task {Int(id)} isn't queued"
+      :unknown_core(core) => "there's no core {core}"
+    }
+  }
+}
+
+type Group {
+  weight: Weight,
+  seniority: Int,
+  teams: Map<Int, TeamSlot> = Map(),  // By core.
+  account: Account = Account {},
+}
+
+pub type Scheduler {
+  machine: Machine,
+  cores: List<Core>,
+  latest: List<CoreTick>,  // What `tick` returns, kept here so that a tick needn't allocate.
+  roster: Roster = Roster {},
+  task_slots: Map<TaskId, TaskSlot> = Map(),
+  groups: Pool<Group> = Pool(),
+  group_slots: Map<GroupId, GroupSlot> = Map(),
+  groups_added: Int = 0,
+}
+
+pub fn Scheduler.new(machine: Machine) -> Scheduler {
+  Scheduler {
+    machine,
+    cores: List.filled(machine.cores, Core()),
+    latest: List.filled(machine.cores, CoreTick.vacant()),
+  }
+}
+
+// Adds a group of tasks that trust each other. Groups that want the same core hold it in proportion
+// to their weights.
+pub fn Scheduler.add_group(edit self, id: GroupId, weight: Weight = 1) fails Refusal {
+  claim fails == (old @group_slots).has(id)
+  claim if fails { identical(self, old self) }
+
+  if @group_slots.has(id) { fail :duplicate_group(id) }
+  @group_slots[id] = @groups.add(Group { weight, seniority: @groups_added })
+  @groups_added += 1
+}
+
+pub fn Scheduler.account(self, id: GroupId) -> Account? {
+  @groups.at(try @group_slots.get(id)).account
+}
+
+// Makes a task ready to run, when it starts or wakes. It joins the back of its group's line.
+pub fn Scheduler.enqueue(edit self, task: Task) fails Refusal {
+  claim if fails { identical(self, old self) }
+
+  group_slot = @group_slots.get(task.group) else fail :unknown_group(task.group)
+  edit core = @cores.get(task.core) else fail :unknown_core(task.core)
+  if @task_slots.has(task.id) { fail :duplicate_task(task.id) }
+
+  edit group = @groups.at(group_slot)
+  tenant = Tenant {
+    id: task.group,
+    slot: group_slot,
+    weight: group.weight,
+    seniority: group.seniority,
+  }
+
+  team = group.teams.get_or_insert_by(task.core, () => core.add_team(tenant))
+  slot = @roster.tasks.add(Queued { task, team })
+  @task_slots[task.id] = slot
+  core.enqueue(edit @roster, slot)
+}
+
+// Takes out a task that has finished or gone to sleep. If it was running, its thread is free in the
+// next tick, so it has to have really stopped.
+pub fn Scheduler.dequeue(edit self, id: TaskId) fails Refusal {
+  claim fails == not (old @task_slots).has(id)
+  claim if fails { identical(self, old self) }
+
+  slot = @task_slots.swap_remove(id) else fail :unknown_task(id)
+  @cores[@roster.tasks.at(slot).task.core].dequeue(edit @roster, slot)
+  _ = @roster.tasks.remove(slot)
+}
+
+// Decides what every hardware thread does for the next tick, and charges the groups for it. Returns
+// one item for each core, in a buffer that the next tick overwrites.
+pub fn Scheduler.tick(edit self) -> edit [CoreTick] {
+  for edit core in @cores { core.pick(edit @roster, @machine) }
+
+  for index, edit core in @cores {
+    tick = core.finish_tick()
+    if core.holder() is some(holder) { @groups.at(holder.slot).account.charge(holder.id, tick) }
+    @latest[index] = tick
+  }
+
+  @latest
+}
