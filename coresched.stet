@@ -18,6 +18,7 @@ pub type Refusal = scheduler.Refusal
 // What a caller passes in.
 pub type Machine = cpu_core.Machine
 pub type Positive = cpu_core.Positive
+pub type Ticks = roster.Ticks
 pub type GroupId = ledger.GroupId
 pub type Weight = contenders.Weight
 pub type TaskId = ledger.TaskId

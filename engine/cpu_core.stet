@@ -1,25 +1,36 @@
 // One core: whose turn it is, and which tasks are on its two hardware threads.
 
 import ./contenders { Contenders, TeamSlot, Tenant }
-import ./ledger { CoreTick, Runner }
-import ./roster { Roster, TaskSlot }
+import ./ledger { CoreTick, Phase, Runner }
+import ./roster { Roster, TaskSlot, Ticks }
 
 pub type Positive = Int where it >= 1
 
 pub data Machine {
   cores: Positive = 1,
   slice_ticks: Positive = 1,  // How long a group's turn on a core lasts.
+  flush_ticks: Ticks = 0,     // How long it takes to clear one group's state before another runs.
 }
 
-type Seat { slot: TaskSlot, runner: Runner }
+type Seat {
+  slot: TaskSlot,
+  runner: Runner,
+  stop_left: Int,  // Counts down once the task has been asked to stop.
+  is_stopping: Bool = false,
+}
 
-type Turn { team: TeamSlot, slice_left: Int }
+type Turn { team: TeamSlot, flush_left: Int, slice_left: Int }
+
+fn Turn.phase(self) -> Phase {
+  if @flush_left > 0 { :flushing } else if @slice_left > 0 { :running } else { :draining }
+}
 
 pub type Core {
   contenders: Contenders = Contenders(),
   turn: Turn? = none,
   seats: [Seat?; 2] = [none, none],
-  waiting: Size = 0,  // How many of its tasks have no seat.
+  waiting: Size = 0,     // How many of its tasks have no seat.
+  residue: Int? = none,  // The seniority of the group whose state is in the core.
 }
 
 pub fn Core.new() -> Core { Core {} }
@@ -57,24 +68,38 @@ fn Core.line_up(edit self, edit roster: Roster, team: TeamSlot, slot: TaskSlot) 
 
 // Chooses for both threads at once, from the core's own tasks.
 pub fn Core.pick(edit self, edit roster: Roster, machine: Machine) {
-  if @turn is some(turn) and turn.slice_left == 0 { @end_turn(edit roster, turn.team) }
+  if @turn is some(turn) { @wind_down(edit roster, turn) }
   if @turn is none { @begin_turn(machine) }
-  if @turn is some(turn) { @fill_seats(edit roster, turn.team) }
+  if @turn is some(turn) and turn.phase() is :running { @fill_seats(edit roster, turn.team) }
 }
 
-fn Core.end_turn(edit self, edit roster: Roster, team: TeamSlot) {
+// Once the slice is over, this asks the tasks to stop, and ends the turn as soon as that's safe.
+fn Core.wind_down(edit self, edit roster: Roster, turn: Turn) {
+  is_over = turn.phase() is :draining
   for thread in 0..2 {
-    if @seats[thread].take() is some(seat) { @line_up(edit roster, team, seat.slot) }
+    edit seat = @seats[thread] else continue
+    if is_over { seat.is_stopping = true }
+    if seat.is_stopping and seat.stop_left == 0 {
+      slot = seat.slot
+      @seats[thread] = none
+      @line_up(edit roster, turn.team, slot)
+    }
   }
 
-  @contenders.rerank(team)
-  @turn = none
+  if not is_over { return }
+  @contenders.rerank(turn.team)
+
+  // A stranger has to wait for both threads, but the same group can begin another turn at once.
+  is_empty = @seats.all(seat => seat is none)
+  if is_empty or @contenders.most_deserving() == turn.team { @turn = none }
 }
 
 fn Core.begin_turn(edit self, machine: Machine) {
   team = @contenders.most_deserving() else return
   @contenders.begin_turn(team)
-  @turn = Turn { team, slice_left: machine.slice_ticks }
+  needs_flush = @residue is some(owner) and owner != @contenders.team(team).tenant.seniority
+  flush_left = if needs_flush { machine.flush_ticks } else { 0 }
+  @turn = Turn { team, flush_left, slice_left: machine.slice_ticks }
 }
 
 // The first in a team's line is its most deserving task, and the next is that task's partner.
@@ -83,7 +108,8 @@ fn Core.fill_seats(edit self, edit roster: Roster, team: TeamSlot) {
     if seat is not none { continue }
     slot = roster.waiting.pop(edit @contenders.team(team).waiting) else return
     task = roster.tasks.at(slot).task
-    seat = Seat { slot, runner: Runner { task: task.id, group: task.group } }
+    runner = Runner { task: task.id, group: task.group }
+    seat = Seat { slot, runner, stop_left: task.stop_ticks }
     @waiting -= 1
   }
 }
@@ -91,8 +117,20 @@ fn Core.fill_seats(edit self, edit roster: Roster, team: TeamSlot) {
 // Counts the tick against the group that holds the core, and says what each thread does in it.
 pub fn Core.finish_tick(edit self) -> CoreTick {
   edit turn = @turn else return CoreTick.vacant()
-  turn.slice_left -= 1
   @contenders.charge(turn.team)
   holder = @contenders.team(turn.team).tenant
-  CoreTick.held(holder.id, :running, [@seats[0]?.runner, @seats[1]?.runner], @waiting)
+  phase = turn.phase()
+  if phase is :flushing {
+    turn.flush_left -= 1
+    if turn.flush_left == 0 { @residue = none }
+  } else if phase is :running {
+    turn.slice_left -= 1
+    @residue = holder.seniority
+  }
+
+  for edit seat in @seats {
+    if edit seat is some(taken) and taken.is_stopping { taken.stop_left -= 1 }
+  }
+
+  CoreTick.held(holder.id, phase, [@seats[0]?.runner, @seats[1]?.runner], @waiting)
 }

@@ -5,8 +5,15 @@ import ./ledger { GroupId, TaskId }
 import ./lines { Links }
 import ./pool { Pool }
 
-// A task as the caller describes it. Cores are numbered from 0.
-pub data Task { id: TaskId, group: GroupId, core: Int = 0 }
+pub type Ticks = Int where it >= 0
+
+// A task as the caller describes it.
+pub data Task {
+  id: TaskId,
+  group: GroupId,
+  core: Int = 0,          // Cores are numbered from 0.
+  stop_ticks: Ticks = 0,  // How long it keeps its thread after it's asked to stop.
+}
 
 pub type TaskSlot = u32
 
