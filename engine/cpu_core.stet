@@ -2,7 +2,7 @@
 
 import ./contenders { Contenders, TeamSlot, Tenant }
 import ./ledger { CoreTick, Phase, Runner }
-import ./roster { Roster, TaskSlot, Ticks }
+import ./roster { Roster, Task, TaskSlot, Ticks }
 
 pub type Positive = Int where it >= 1
 
@@ -10,6 +10,7 @@ pub data Machine {
   cores: Positive = 1,
   slice_ticks: Positive = 1,  // How long a group's turn on a core lasts.
   flush_ticks: Ticks = 0,     // How long it takes to clear one group's state before another runs.
+  borrows: Bool = true,       // Whether a task with no partner may borrow one from another core.
 }
 
 type Seat {
@@ -29,8 +30,10 @@ pub type Core {
   contenders: Contenders = Contenders(),
   turn: Turn? = none,
   seats: [Seat?; 2] = [none, none],
-  waiting: Size = 0,     // How many of its tasks have no seat.
-  residue: Int? = none,  // The seniority of the group whose state is in the core.
+  waiting: Size = 0,      // How many of its tasks have no seat.
+  residue: Int? = none,   // The seniority of the group whose state is in the core.
+  guest: Runner? = none,  // The task that it has borrowed for this tick.
+  lent: Size = 0,         // How many of its waiting tasks other cores have borrowed for this tick.
 }
 
 pub fn Core.new() -> Core { Core {} }
@@ -59,7 +62,9 @@ pub fn Core.dequeue(edit self, edit roster: Roster, slot: TaskSlot) {
   if @contenders.team(team).task_count == 0 and @turn?.team == team { @turn = none }
 }
 
-fn Core.thread_of(self, slot: TaskSlot) -> Size? { @seats.find_where(seat => seat?.slot == slot) }
+pub fn Core.thread_of(self, slot: TaskSlot) -> Size? {
+  @seats.find_where(seat => seat?.slot == slot)
+}
 
 fn Core.line_up(edit self, edit roster: Roster, team: TeamSlot, slot: TaskSlot) {
   roster.waiting.push(edit @contenders.team(team).waiting, slot)
@@ -114,6 +119,18 @@ fn Core.fill_seats(edit self, edit roster: Roster, team: TeamSlot) {
   }
 }
 
+// The group whose task is left without a partner after `pick`, if there is one.
+pub fn Core.unpaired_group(self) -> Tenant? {
+  has_room = @turn?.phase() == :running and @seats.any(seat => seat is none)
+  if has_room { @holder() } else { none }
+}
+
+pub fn Core.host(edit self, task: Task) {
+  @guest = Runner { task: task.id, group: task.group, is_borrowed: true }
+}
+
+pub fn Core.lend(edit self) { @lent += 1 }
+
 // Counts the tick against the group that holds the core, and says what each thread does in it.
 pub fn Core.finish_tick(edit self) -> CoreTick {
   edit turn = @turn else return CoreTick.vacant()
@@ -132,5 +149,8 @@ pub fn Core.finish_tick(edit self) -> CoreTick {
     if edit seat is some(taken) and taken.is_stopping { taken.stop_left -= 1 }
   }
 
-  CoreTick.held(holder.id, phase, [@seats[0]?.runner, @seats[1]?.runner], @waiting)
+  first = @seats[0]?.runner else @guest.take()
+  second = @seats[1]?.runner else @guest.take()
+  left_waiting = @waiting - replace(edit @lent, 0)
+  CoreTick.held(holder.id, phase, [first, second], left_waiting)
 }

@@ -4,6 +4,8 @@
 import ./contenders { GroupSlot, TeamSlot, Tenant, Weight }
 import ./cpu_core { Core, Machine }
 import ./ledger { Account, CoreTick, GroupId, TaskId }
+import ./lending { Lendable }
+import ./lines { Links }
 import ./pool { Pool }
 import ./roster { Queued, Roster, Task, TaskSlot }
 
@@ -31,6 +33,7 @@ type Group {
   weight: Weight,
   seniority: Int,
   teams: Map<Int, TeamSlot> = Map(),  // By core.
+  lendable: Lendable = Lendable(),
   account: Account = Account {},
 }
 
@@ -39,10 +42,12 @@ pub type Scheduler {
   cores: List<Core>,
   latest: List<CoreTick>,  // What `tick` returns, kept here so that a tick needn't allocate.
   roster: Roster = Roster {},
+  lending_links: Links = Links(),
   task_slots: Map<TaskId, TaskSlot> = Map(),
   groups: Pool<Group> = Pool(),
   group_slots: Map<GroupId, GroupSlot> = Map(),
   groups_added: Int = 0,
+  ticks: Int = 0,
 }
 
 pub fn Scheduler.new(machine: Machine) -> Scheduler {
@@ -85,9 +90,10 @@ pub fn Scheduler.enqueue(edit self, task: Task) fails Refusal {
   }
 
   team = group.teams.get_or_insert_by(task.core, () => core.add_team(tenant))
-  slot = @roster.tasks.add(Queued { task, team })
+  slot = @roster.tasks.add(Queued { task, group: group_slot, team })
   @task_slots[task.id] = slot
   core.enqueue(edit @roster, slot)
+  if task.is_lendable() { group.lendable.add(edit @lending_links, slot) }
 }
 
 // Takes out a task that has finished or gone to sleep. If it was running, its thread is free in the
@@ -97,7 +103,9 @@ pub fn Scheduler.dequeue(edit self, id: TaskId) fails Refusal {
   claim if fails { identical(self, old self) }
 
   slot = @task_slots.swap_remove(id) else fail :unknown_task(id)
-  @cores[@roster.tasks.at(slot).task.core].dequeue(edit @roster, slot)
+  Queued { task, group, .. } = @roster.tasks.at(slot)
+  @cores[task.core].dequeue(edit @roster, slot)
+  if task.is_lendable() { @groups.at(group).lendable.remove(edit @lending_links, slot) }
   _ = @roster.tasks.remove(slot)
 }
 
@@ -106,11 +114,29 @@ pub fn Scheduler.dequeue(edit self, id: TaskId) fails Refusal {
 pub fn Scheduler.tick(edit self) -> edit [CoreTick] {
   for edit core in @cores { core.pick(edit @roster, @machine) }
 
+  // This comes after every core has picked, so that it only takes tasks that would have waited.
+  if @machine.borrows { @borrow_partners() }
+
   for index, edit core in @cores {
     tick = core.finish_tick()
     if core.holder() is some(holder) { @groups.at(holder.slot).account.charge(holder.id, tick) }
     @latest[index] = tick
   }
 
+  @ticks += 1
   @latest
+}
+
+fn Scheduler.borrow_partners(edit self) {
+  for index in 0..@cores.size {
+    tenant = @cores[index].unpaired_group() else continue
+    edit lendable = @groups.at(tenant.slot).lendable
+    while lendable.next_candidate(@lending_links, @ticks) is some(slot) {
+      task = @roster.tasks.at(slot).task
+      if @cores[task.core].thread_of(slot) is not none { continue }
+      @cores[task.core].lend()
+      @cores[index].host(task)
+      break
+    }
+  }
 }
