@@ -47,6 +47,12 @@ pub fn Contenders.add_team(edit self, tenant: Tenant) -> TeamSlot {
   @teams.add(Team { tenant, stride: unit_stride / Int(tenant.weight) })
 }
 
+pub fn Contenders.remove_team(edit self, slot: TeamSlot) {
+  require not @ranking.has(slot)
+
+  _ = @teams.remove(slot)
+}
+
 pub fn Contenders.add_task(edit self, slot: TeamSlot) {
   edit team = @teams.at(slot)
   team.task_count += 1

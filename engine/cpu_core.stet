@@ -42,6 +42,8 @@ pub fn Core.holder(self) -> Tenant? { @contenders.team((try @turn).team).tenant 
 
 pub fn Core.add_team(edit self, tenant: Tenant) -> TeamSlot { @contenders.add_team(tenant) }
 
+pub fn Core.remove_team(edit self, team: TeamSlot) { @contenders.remove_team(team) }
+
 pub fn Core.enqueue(edit self, edit roster: Roster, slot: TaskSlot) {
   team = roster.tasks.at(slot).team
   @contenders.add_task(team)

@@ -13,6 +13,7 @@ import ./roster { Queued, Roster, Task, TaskSlot }
 pub type Refusal =
   | duplicate_group(GroupId)
   | unknown_group(GroupId)
+  | busy_group(GroupId)
   | duplicate_task(TaskId)
   | unknown_task(TaskId)
   | unknown_core(Int)
@@ -22,6 +23,7 @@ Refusal is Shown {
     match self {
       :duplicate_group(id) => "group {Int(id)} has already been added"
       :unknown_group(id) => "there's no group {Int(id)}"
+      :busy_group(id) => "group {Int(id)} still has tasks queued"
       :duplicate_task(id) => "task {Int(id)} is already queued"
       :unknown_task(id) => "task {Int(id)} isn't queued"
       :unknown_core(core) => "there's no core {core}"
@@ -33,6 +35,7 @@ type Group {
   weight: Weight,
   seniority: Int,
   teams: Map<Int, TeamSlot> = Map(),  // By core.
+  task_count: Size = 0,
   lendable: Lendable = Lendable(),
   account: Account = Account {},
 }
@@ -69,6 +72,20 @@ pub fn Scheduler.add_group(edit self, id: GroupId, weight: Weight = 1) fails Ref
   @groups_added += 1
 }
 
+// Forgets a group that has no tasks queued, and returns its final account. If its id is added
+// again, that's a stranger.
+pub fn Scheduler.remove_group(edit self, id: GroupId) -> Account fails Refusal {
+  claim if fails { identical(self, old self) }
+
+  slot = @group_slots.get(id) else fail :unknown_group(id)
+  if @groups.at(slot).task_count > 0 { fail :busy_group(id) }
+
+  group = @groups.remove(slot)
+  _ = @group_slots.swap_remove(id)
+  for core, team in group.teams { @cores[core].remove_team(team) }
+  group.account
+}
+
 pub fn Scheduler.account(self, id: GroupId) -> Account? {
   @groups.at(try @group_slots.get(id)).account
 }
@@ -93,6 +110,7 @@ pub fn Scheduler.enqueue(edit self, task: Task) fails Refusal {
   slot = @roster.tasks.add(Queued { task, group: group_slot, team })
   @task_slots[task.id] = slot
   core.enqueue(edit @roster, slot)
+  group.task_count += 1
   if task.is_lendable() { group.lendable.add(edit @lending_links, slot) }
 }
 
@@ -103,9 +121,11 @@ pub fn Scheduler.dequeue(edit self, id: TaskId) fails Refusal {
   claim if fails { identical(self, old self) }
 
   slot = @task_slots.swap_remove(id) else fail :unknown_task(id)
-  Queued { task, group, .. } = @roster.tasks.at(slot)
+  Queued { task, group: group_slot, .. } = @roster.tasks.at(slot)
+  edit group = @groups.at(group_slot)
   @cores[task.core].dequeue(edit @roster, slot)
-  if task.is_lendable() { @groups.at(group).lendable.remove(edit @lending_links, slot) }
+  group.task_count -= 1
+  if task.is_lendable() { group.lendable.remove(edit @lending_links, slot) }
   _ = @roster.tasks.remove(slot)
 }
 
