@@ -1,0 +1,145 @@
+// The rules of NOTES.md, judged only from what a caller passes in and gets back.
+import coresched { CoreTick, GroupId, Machine, Runner, Scheduler, Task, TaskId }
+import random
+import ./helpers { account }
+import ./scripts { group_count, make_calls, random_script }
+
+fn runners(core: CoreTick) -> List<Runner> { core.threads.filter_map(thread => thread.runner()) }
+
+fn left_waiting(queued: [Task], cores: [CoreTick]) -> List<Task> {
+  running = cores.flat_map(runners).map(runner => runner.task)
+  queued.filter(task => not running.has(task.id))
+}
+
+test "1: strangers never share a core's tick, and a whole flush comes between them" (seed: u32) {
+  script = random_script(seed)
+  var scheduler = Scheduler(script.machine), last_use = Map<Int, (GroupId, Int)>()
+  for now, round in script.rounds {
+    make_calls(edit scheduler, round.calls)
+    for index, core in scheduler.tick() {
+      for runner in runners(core) {
+        expect round.queued.any(task => task.id == runner.task and task.group == runner.group)
+        if last_use.get(index) is some((group, tick)) and group != runner.group {
+          expect now > tick + script.machine.flush_ticks
+        }
+
+        last_use[index] = (runner.group, now)
+      }
+    }
+  }
+}
+
+test "2: giving every task a partner changes nobody's turn" (seed: u32) {
+  script = random_script(seed)
+  var lone = Scheduler(script.machine), paired = Scheduler(script.machine)
+  for round in script.rounds {
+    for call in round.calls {
+      match call {
+        :enqueue(task) => {
+          // A twin would change when a slow task is seated, and so how long each turn drains.
+          prompt = Task { ..task, stop_ticks: 0 }
+          lone.enqueue(prompt)
+          make_calls(edit paired, [
+            :enqueue(prompt),
+            :enqueue(Task { ..prompt, id: twin(task.id) }),
+          ])
+        }
+        :dequeue(id) => {
+          lone.dequeue(id)
+          make_calls(edit paired, [call, :dequeue(twin(id))])
+        }
+        else => {
+          make_calls(edit lone, [call])
+          make_calls(edit paired, [call])
+        }
+      }
+    }
+
+    expect lone.tick().map(running_group) == paired.tick().map(running_group)
+  }
+}
+
+fn twin(id: TaskId) -> TaskId { TaskId(-1 - Int(id)) }
+
+fn running_group(core: CoreTick) -> GroupId? { runners(core).first()?.group }
+
+test "3: each thread that a waiting task could have used is charged once" (seed: u32) {
+  script = random_script(seed)
+  var scheduler = Scheduler(script.machine)
+  for round in script.rounds {
+    make_calls(edit scheduler, round.calls)
+    var owed = idle_charges(scheduler)
+    cores = copy scheduler.tick()
+    waiting = left_waiting(round.queued, cores)
+    for index, core in cores {
+      lost = min(2 - runners(core).size, waiting.count(task => task.core == index))
+      expect core.threads.count(thread => thread is :forced_idle(_)) == lost
+      if core.holder is some(holder) { owed[Int(holder)] += lost }
+    }
+
+    expect idle_charges(scheduler) == owed
+  }
+}
+
+fn idle_charges(scheduler: Scheduler) -> List<Int> {
+  List.filled_by(group_count, group => account(scheduler, GroupId(group)).forced_idle())
+}
+
+test "4: no task runs alone while a friend that could join it waits" (seed: u32) {
+  script = random_script(seed)
+  var scheduler = Scheduler(script.machine)
+  for round in script.rounds {
+    make_calls(edit scheduler, round.calls)
+    cores = scheduler.tick()
+    for task in left_waiting(round.queued, cores) {
+      for index, core in cores {
+        can_join = task.core == index or (not task.is_pinned and task.stop_ticks == 0)
+        if can_join and core.holder == task.group and core.phase is :running {
+          expect runners(core).size == 2
+        }
+      }
+    }
+  }
+}
+
+test "5: borrowing only fills empty threads, and never runs a task twice" (seed: u32) {
+  script = random_script(seed)
+  var borrower = Scheduler(script.machine)
+  var plain = Scheduler(Machine { ..script.machine, borrows: false })
+  for round in script.rounds {
+    make_calls(edit borrower, round.calls)
+    make_calls(edit plain, round.calls)
+    cores = borrower.tick()
+    running = cores.flat_map(runners).map(runner => runner.task)
+    expect Set.of(running).size == running.size
+
+    at_home = cores.map(core => runners(core).filter(runner => not runner.is_borrowed))
+    expect at_home == plain.tick().map(runners)
+  }
+}
+
+test "6: a lone task keeps its share, however the others come and go" (seed: u32) {
+  var rng = random.new(seed), is_queued = [false; 12]
+  machine = Machine { slice_ticks: 1 + rng.below(4), flush_ticks: rng.below(3) }
+  rivals = 1 + rng.below(3)
+  task_ids = rivals * (1 + rng.below(4))
+  stop_ticks = rng.below(3)
+  resident = GroupId(rivals)
+
+  var scheduler = Scheduler(machine), held = 0
+  for group in 0..=rivals { scheduler.add_group(GroupId(group)) }
+  scheduler.enqueue(Task { id: TaskId(-1), group: resident })
+  for ticks in 1..=600 {
+    // One of the rivals' tasks leaves, and usually comes straight back.
+    id = rng.below(task_ids)
+    if is_queued[id] { scheduler.dequeue(TaskId(id)) }
+    is_queued[id] = rng.below(8) > 0
+    if is_queued[id] {
+      scheduler.enqueue(Task { id: TaskId(id), group: GroupId(id % rivals), stop_ticks })
+    }
+
+    if scheduler.tick()[0].holder == resident { held += 1 }
+    longest_turn = machine.flush_ticks + machine.slice_ticks + stop_ticks
+    expect held + longest_turn >= ticks / (rivals + 1)
+  }
+}

@@ -1,0 +1,73 @@
+// Random sequences of legal calls, over so few ids that they often collide.
+import coresched { GroupId, Machine, Scheduler, Task, TaskId, Weight }
+import random { Rng }
+
+pub const group_count = 4
+
+pub type Call = add_group(GroupId, Weight) | remove_group(GroupId) | enqueue(Task) | dequeue(TaskId)
+
+// The calls that come before one tick, and the tasks that they leave queued.
+pub data Round { calls: List<Call>, queued: List<Task> }
+
+pub data Script { machine: Machine, rounds: List<Round> }
+
+pub fn random_script(seed: u32) -> Script {
+  var rng = random.new(seed), queued = List<Task>(), rounds = List<Round>()
+  machine = Machine {
+    cores: 1 + rng.below(4),
+    slice_ticks: 1 + rng.below(4),
+    flush_ticks: rng.below(3),
+  }
+
+  task_ids = 2 + rng.below(8 * machine.cores)
+  pace = 1 + rng.below(5)
+
+  var calls = List<Call>()
+  for group in 0..group_count {
+    calls.push(:add_group(GroupId(group), random_weight(edit rng)))
+  }
+
+  for tick in 0..150 {
+    changes = if tick == 0 { task_ids } else if tick % pace == 0 { rng.below(4) } else { 0 }
+    for _ in 0..changes {
+      task = Task {
+        id: TaskId(rng.below(task_ids)),
+        group: GroupId(rng.below(group_count)),
+        core: rng.below(machine.cores),
+        stop_ticks: if rng.below(4) == 0 { 1 + rng.below(5) } else { 0 },
+        is_pinned: rng.below(6) == 0,
+      }
+
+      calls.append(toggle(edit rng, edit queued, task))
+    }
+
+    rounds.push(Round { calls: replace(edit calls, []), queued })
+  }
+
+  Script { machine, rounds }
+}
+
+fn random_weight(edit rng: Rng) -> Weight { u32([1, 1, 1, 2, 3, 17][rng.below(6)]) }
+
+// Enqueues the task, or dequeues the one that has its id. A group that empties may be replaced.
+fn toggle(edit rng: Rng, edit queued: List<Task>, task: Task) -> List<Call> {
+  at = queued.find_where(other => other.id == task.id) else {
+    queued.push(task)
+    return [:enqueue(task)]
+  }
+
+  group = queued.remove(at).group
+  if queued.any(other => other.group == group) or rng.below(2) == 0 { return [:dequeue(task.id)] }
+  [:dequeue(task.id), :remove_group(group), :add_group(group, random_weight(edit rng))]
+}
+
+pub fn make_calls(edit scheduler: Scheduler, calls: [Call]) {
+  for call in calls {
+    match call {
+      :add_group(id, weight) => scheduler.add_group(id, weight)
+      :remove_group(id) => _ = scheduler.remove_group(id)
+      :enqueue(task) => scheduler.enqueue(task)
+      :dequeue(id) => scheduler.dequeue(id)
+    }
+  }
+}
