@@ -1,0 +1,184 @@
+// A plain version of the scheduler. It has no indexes and no running counts: it searches one list
+// of tasks for everything, and works out phases from the clock.
+import coresched { Activity, GroupId, Machine, Phase, Runner, Scheduler, Task, TaskId }
+import ./scripts { Call, make_calls, random_script }
+
+const one_tick = 720_720_000_000_000_000
+
+data PlainTask { task: Task, waiting_since: Int, thread: Int? = none, stops_at: Int? = none }
+data PlainGroup { id: GroupId, weight: Int, added: Int, passes: List<i128> }
+data PlainTurn { group: GroupId, runs_from: Int, runs_until: Int }
+data PlainCore { turn: PlainTurn? = none, fair_pass: i128 = 0, last_used_by: Int? = none }
+
+data Model {
+  machine: Machine,
+  cores: List<PlainCore>,
+  groups: List<PlainGroup> = [],
+  tasks: List<PlainTask> = [],
+  now: Int = 0,
+  stamp: Int = 0,
+}
+
+fn Model.apply(edit self, call: Call) {
+  @stamp += 1
+  match call {
+    :add_group(id, weight) => {
+      @groups.push(PlainGroup {
+        id,
+        weight,
+        added: @stamp,
+        passes: List.filled(@cores.size, i128(0)),
+      })
+    }
+    :remove_group(id) => @groups.retain(group => group.id != id)
+    :enqueue(task) => {
+      if not @wants(task.group, task.core) {
+        fair_pass = @cores[task.core].fair_pass
+        edit pass = @group(task.group).passes[task.core]
+        pass = max(pass, fair_pass)
+      }
+
+      @tasks.push(PlainTask { task, waiting_since: @stamp })
+    }
+    :dequeue(id) => {
+      @tasks.retain(entry => entry.task.id != id)
+      for core in 0..@cores.size {
+        if @cores[core].turn is some(turn) and not @wants(turn.group, core) {
+          @cores[core].turn = none
+        }
+      }
+    }
+  }
+}
+
+fn Model.group(self, id: GroupId) -> edit PlainGroup {
+  @groups.first_where(group => group.id == id) else panic("no such group")
+}
+
+fn Model.wants(self, group: GroupId, core: Int) -> Bool {
+  @tasks.any(entry => entry.task.group == group and entry.task.core == core)
+}
+
+fn Model.on_thread(self, core: Int, thread: Int) -> Task? {
+  @tasks.first_where(entry => entry.task.core == core and entry.thread == thread)?.task
+}
+
+fn Model.phase(self, core: Int) -> Phase {
+  turn = @cores[core].turn else return :vacant
+  if @now < turn.runs_from {
+    :flushing
+  } else if @now < turn.runs_until {
+    :running
+  } else {
+    :draining
+  }
+}
+
+fn Model.stop_tasks(edit self, core: Int) {
+  is_over = @phase(core) is :draining
+  for thread in 0..2 {
+    for edit entry in @tasks {
+      if entry.task.core != core or entry.thread != thread { continue }
+      if is_over and entry.stops_at is none { entry.stops_at = @now + entry.task.stop_ticks }
+      if entry.stops_at == @now {
+        @stamp += 1
+        entry = PlainTask { task: entry.task, waiting_since: @stamp }
+      }
+    }
+  }
+}
+
+fn Model.choose_group(edit self, core: Int) {
+  if @phase(core) is :running | :flushing { return }
+  rivals = @groups.filter(group => @wants(group.id, core))
+  best = rivals.min_by(group => (group.passes[core], group.added)) else return
+  if [0, 1].any(thread => @on_thread(core, thread) is some(task) and task.group != best.id) {
+    return
+  }
+
+  edit state = @cores[core]
+  is_clean = state.last_used_by is none or state.last_used_by == best.added
+  runs_from = if is_clean { @now } else { @now + @machine.flush_ticks }
+  state.turn = PlainTurn { group: best.id, runs_from, runs_until: runs_from + @machine.slice_ticks }
+  state.fair_pass = max(state.fair_pass, best.passes[core])
+}
+
+fn Model.start_tasks(edit self, core: Int) {
+  if @phase(core) is not :running { return }
+  holder = @cores[core].turn?.group
+  for thread in 0..2 {
+    if @on_thread(core, thread) is not none { continue }
+    ready = @tasks.filter(
+      entry => entry.task.core == core and entry.task.group == holder and entry.thread is none
+    )
+    next = ready.min_by(entry => entry.waiting_since) else return
+    for edit entry in @tasks {
+      if entry.task.id == next.task.id { entry.thread = thread }
+    }
+  }
+}
+
+// Returns who runs on a thread. A borrowed task is taken out of `spare`.
+fn Model.runner(self, core: Int, thread: Int, edit spare: List<Task>) -> Runner? {
+  if @on_thread(core, thread) is some(task) { return Runner { task: task.id, group: task.group } }
+  if @phase(core) is not :running { return none }
+  holder = @cores[core].turn?.group
+  at = try spare.find_where(
+    task => task.group == holder and not task.is_pinned and task.stop_ticks == 0
+  )
+  guest = spare.remove(at)
+  Runner { task: guest.id, group: guest.group, is_borrowed: true }
+}
+
+fn Model.charge(edit self, core: Int) {
+  turn = @cores[core].turn else return
+  total_weight = @groups.filter(group => @wants(group.id, core)).sum(group => group.weight)
+  @cores[core].fair_pass += one_tick / total_weight
+  if @now + 1 == turn.runs_from { @cores[core].last_used_by = none }
+  if @now >= turn.runs_from { @cores[core].last_used_by = @group(turn.group).added }
+
+  edit holder = @group(turn.group)
+  holder.passes[core] += one_tick / holder.weight
+}
+
+fn Model.tick(edit self) -> List<(Phase, [Activity; 2])> {
+  for core in 0..@cores.size {
+    @stop_tasks(core)
+    @choose_group(core)
+    @start_tasks(core)
+  }
+
+  var spare = @tasks.filter(entry => entry.thread is none).map(entry => entry.task)
+  var plan = List.filled_by(@cores.size, core => (@phase(core), [Activity.idle; 2]))
+  for core in 0..@cores.size {
+    for thread in 0..2 {
+      if @runner(core, thread, edit spare) is some(runner) { plan[core].1[thread] = :runs(runner) }
+    }
+  }
+
+  // Each task that's left over blames one empty thread of its core on the group that holds it.
+  for task in spare {
+    turn = @cores[task.core].turn else panic("a core with tasks is vacant")
+    edit threads = plan[task.core].1
+    if threads.find(:idle) is some(thread) { threads[thread] = :forced_idle(turn.group) }
+  }
+
+  for core in 0..@cores.size { @charge(core) }
+  @now += 1
+  plan
+}
+
+test "the scheduler agrees with the plain version in every tick" (seed: u32) {
+  script = random_script(seed)
+  var scheduler = Scheduler(script.machine)
+  var model = Model {
+    machine: script.machine,
+    cores: List.filled(script.machine.cores, PlainCore {}),
+  }
+
+  for round in script.rounds {
+    make_calls(edit scheduler, round.calls)
+    for call in round.calls { model.apply(call) }
+    expect scheduler.tick().map(core => (core.phase, core.threads)) == model.tick()
+  }
+}
