@@ -1,0 +1,94 @@
+import ./coresched { Account }
+
+fn workload(jobs: List<Job>, machine: Machine = Machine {}) -> Workload {
+  Workload { machine, groups: [Group { name: "ann" }, Group { name: "bo" }], jobs }
+}
+
+fn job(group: Str, steps: List<Step>) -> Job { Job { name: "build", group, steps } }
+
+test "a report has the timelines, the shares and the lost capacity" {
+  jobs: List<Job> = [job("ann", [:run(4)]), job("bo", [:run(2)]), job("bo", [:run(2)])]
+  report = workload(jobs, Machine { slice_ticks: 2 }).run()
+  spans = report.timelines[0].map(span => (span.start, span.ticks, span.each_tick.forced_idle()))
+  expect spans == [(0, 2, 1), (2, 2, 0), (4, 2, 0)]
+  expect report.at(0, 3)?.holder == GroupId(1)
+  expect report.at(0, 6) is none and report.at(0, -1) is none and report.at(1, 0) is none
+  expect report.groups[0].account == Account { ran: 4, unpaired_idle: 2 }
+  expect report.groups.map(group => group.share) == [0.6, 0.4]
+  expect report.jobs.map(done => done.finished_at) == [6, 4, 4]
+  expect report.capacity == Capacity { total: 12, ran: 8, forced_idle: 2 }
+  expect report.capacity.unused() == 2 and report.capacity.lost_to_isolation() == 2.0 / 12.0
+}
+
+test "a job arrives, sleeps and passes over empty steps" {
+  steps: List<Step> = [:run(0), :run(2), :sleep(0), :run(1), :sleep(4), :run(1), :sleep(2)]
+  report = workload([Job { ..job("ann", steps), arrives: 10 }]).run()
+  expect report.jobs == [JobResult { name: "build", ran: 4, finished_at: 20 }]
+  expect report.timelines[0].map(span => span.ticks) == [10, 3, 4, 1, 2]
+}
+
+test "an empty run loses nothing" {
+  report = workload([job("ann", [])]).run()
+  expect report.ticks == 0 and report.jobs[0].finished_at == 0
+  expect report.groups[0].share == 0.0 and report.capacity.lost_to_isolation() == 0.0
+}
+
+test "a run can be cut short" {
+  report = workload([job("ann", [:run(Int.max_value())]), job("ann", [:run(3)])]).run(until: 3)
+  expect report.jobs.map(done => (done.ran, done.finished_at)) == [(3, none), (3, 3)]
+}
+
+test "the far future takes no time to reach, and overflows nothing" {
+  last = Int.max_value()
+  late = Job { ..job("ann", [:run(1), :sleep(last), :run(1)]), arrives: last - 5, stop_ticks: last }
+  report = workload([late], Machine { cores: 3, slice_ticks: last, flush_ticks: last }).run()
+  expect report.jobs[0].finished_at is none
+  expect report.capacity == Capacity { total: i128(last) * 6, ran: 1, forced_idle: 0 }
+}
+
+test "a script's mistakes are refused" {
+  twins = Workload { groups: [Group { name: "ann" }, Group { name: "ann" }], jobs: [] }
+  expect twins.run() fails :duplicate_group("ann")
+  expect workload([job("cy", [])]).run() fails :unknown_group("build", "cy")
+  expect workload([Job { ..job("bo", []), core: each(-1, 1) }]).run() fails :unknown_core(
+    "build",
+    _,
+  )
+}
+
+type Few = Int where 0 <= it <= 6
+data Sketch { is_ann: Bool, core: Few, arrives: Few, stop_ticks: Few, steps: [(Few, Few); 2] }
+
+test "every job gets its work done, and the accounts match the timelines" (
+  sketches: List<Sketch>,
+  flush_ticks: Few,
+) {
+  jobs = sketches.map(sketch => Job {
+    name: "build",
+    group: if sketch.is_ann { "ann" } else { "bo" },
+    steps: sketch.steps.flat_map(((work, rest)) => [Step.run(work), :sleep(rest)]),
+    core: sketch.core % 2,
+    arrives: sketch.arrives,
+    stop_ticks: sketch.stop_ticks / 3,
+  })
+
+  report = workload(jobs, Machine { cores: 2, slice_ticks: 2, flush_ticks }).run()
+  var ran = List.filled(jobs.size, 0), forced = [0, 0], unused = 0
+  for core in 0..2 {
+    for tick in 0..report.ticks {
+      for thread in (report.at(core, tick) else panic("a timeline has a gap")).threads {
+        match thread {
+          :runs(runner) => ran[Int(runner.task)] += 1
+          :forced_idle(payer) => forced[Int(payer)] += 1
+          :idle => unused += 1
+        }
+      }
+    }
+  }
+
+  expect ran == sketches.map(sketch => sketch.steps.sum(step => step.0))
+  expect ran == report.jobs.map(done => done.ran)
+  expect report.jobs.all(done => done.finished_at is not none)
+  expect report.groups.map(group => group.account.forced_idle()) == forced
+  expect report.capacity.unused() == unused
+}
