@@ -1,5 +1,8 @@
-// The first index: those who want a core, in the order that they deserve it. It's a binary heap
-// that knows where each member is, so that any of them can be moved or removed in O(log n).
+// The first index: those who want a core, in the order that they deserve it. It's a heap that
+// knows where each member is, so that any of them can be moved or removed in O(log n).
+
+// A wide heap has few levels, and a node's children are adjacent, so it misses the cache less.
+const fan_out = 4
 
 // The lowest pass comes first, and the lowest seniority breaks a tie.
 pub data Rank { pass: i128, seniority: Int }
@@ -42,15 +45,19 @@ pub fn Ranking.remove(edit self, member: u32) {
 // Replaces what's at `start` with `entry`, and moves that up or down to where it belongs.
 fn Ranking.settle(edit self, start: Size, entry: Entry) {
   var at = start
-  while at > 0 and entry.is_before(@heap[(at - 1) / 2]) {
-    parent = (at - 1) / 2
+  while at > 0 and entry.is_before(@heap[(at - 1) / fan_out]) {
+    parent = (at - 1) / fan_out
     @place(at, @heap[parent])
     at = parent
   }
 
-  while 2 * at + 1 < @heap.size {
-    var child = 2 * at + 1
-    if child + 1 < @heap.size { child += Int(@heap[child + 1].is_before(@heap[child])) }
+  while fan_out * at + 1 < @heap.size {
+    eldest = fan_out * at + 1
+    var child = eldest
+    for sibling in eldest + 1..min(eldest + fan_out, @heap.size) {
+      if @heap[sibling].is_before(@heap[child]) { child = sibling }
+    }
+
     if not @heap[child].is_before(entry) { break }
     @place(at, @heap[child])
     at = child
