@@ -19,3 +19,23 @@
 4. In my turn, a thread isn't left idle while a task of mine that could use it is waiting.
 5. Borrowing never costs anyone a turn, and no task runs in two places at once.
 6. Nobody can take my share of a core by starting more tasks, or by leaving and coming back.
+
+## Other rules
+- Shares are fair on each core, and not across the machine: a group has a share of every core that
+  the caller puts its tasks on.
+- Of two groups that are equally deserving, the one that was added first goes first.
+- A turn is never cut short for a newcomer. It ends early only when its group has no task left there.
+- A group earns no credit while it has no task on a core, and still owes for its last turn if it
+  comes straight back.
+- Draining and flushing count as holding the core. A flush doesn't use up the slice.
+- No task starts on a core that's draining for a stranger. If the same group has the next turn, its
+  other tasks take each thread as it comes free.
+- There's no flush for a core's first group, or when the last group to run there returns. A flush
+  that's abandoned starts again from the beginning.
+- A group that's removed and added again is a stranger, with an empty account.
+- A loan lasts one tick. Cores borrow in the order of their numbers, whether or not their idleness
+  would be forced, and take the friend that was enqueued first. A task with `stop_ticks` isn't lent.
+- In a workload, jobs that arrive or wake in the same tick are enqueued in the order that they're
+  listed. A step of 0 ticks is skipped, and a job that ends with a sleep finishes when it wakes.
+- A group's share in a report is its part of all that was charged, including forced idle. Capacity
+  lost to isolation is forced idle as a part of all the run's thread ticks.
