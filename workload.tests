@@ -56,6 +56,8 @@ test "a script's mistakes are refused" {
   )
 }
 
+expect "{Mistake.duplicate_group("ann")}" == "two groups are named ann"
+
 type Few = Int where 0 <= it <= 6
 data Sketch { is_ann: Bool, core: Few, arrives: Few, stop_ticks: Few, steps: [(Few, Few); 2] }
 

@@ -1,4 +1,4 @@
-import coresched { Account, GroupId, Machine, Scheduler, Task, TaskId }
+import coresched { Account, GroupId, Machine, Refusal, Scheduler, Task, TaskId }
 import ./helpers { a, account, b, play, start, task }
 
 test "friends run side by side, and a lone task gets its turn and pays for its sibling" {
@@ -59,3 +59,5 @@ test "bad ids and cores are refused" {
   expect scheduler.account(GroupId(9)) is none
   expect play(edit scheduler, 1) == ["a1 --"]
 }
+
+expect "{Refusal.unknown_group(GroupId(9))}" == "there's no group 9"
