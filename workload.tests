@@ -38,6 +38,54 @@ test "a run can be cut short" {
   expect report.jobs.map(done => (done.ran, done.finished_at)) == [(3, none), (3, 3)]
 }
 
+test "a run stops at an `until` that falls in a quiet stretch" {
+  until = each(0..=12)
+  sleeper = Job { ..job("ann", [:run(1), :sleep(5), :run(1)]), arrives: 4 }
+  report = workload([sleeper]).run(until)
+  expect report.ticks == min(until, 11) and report.capacity.total == 2 * min(until, 11)
+  expect report.timelines[0].sum(span => span.ticks) == report.ticks
+  expect report.jobs[0].ran == Int(until > 4) + Int(until > 10)
+  expect report.jobs[0].finished_at == if until > 10 { some(11) } else { none }
+}
+
+test "a pinned job waits for its own core" {
+  is_pinned = each(false, true)
+  jobs: List<Job> = [
+    job("ann", [:run(1)]),
+    Job { ..job("bo", [:run(1)]), is_pinned },
+    Job { ..job("bo", [:run(1)]), core: 1 },
+  ]
+
+  report = workload(jobs, Machine { cores: 2 }).run()
+  expect report.jobs[1].finished_at == if is_pinned { 2 } else { 1 }
+  expect report.groups[1].account.borrowed == if is_pinned { 0 } else { 1 }
+}
+
+test "a job that's slow to stop keeps a stranger waiting" {
+  stop_ticks = each(0..3)
+  jobs: List<Job> = [Job { ..job("ann", [:run(9)]), stop_ticks }, job("bo", [:run(1)])]
+  expect workload(jobs).run().jobs[1].finished_at == 2 + stop_ticks
+}
+
+test "jobs that arrive or wake in the same tick line up as they're listed" {
+  // Each is ready in tick 3, and the sleepers' alarms are set at different times.
+  ways: List<Job> = [
+    Job { ..job("ann", [:run(1)]), arrives: 3 },
+    job("ann", [:sleep(3), :run(1)]),
+    Job { ..job("ann", [:sleep(1), :run(1)]), arrives: 2 },
+  ]
+
+  report = workload([ways[each(0..3)], ways[each(0..3)], ways[each(0..3)]]).run()
+  expect report.at(0, 3)?.threads[0].runner()?.task == TaskId(0)
+  expect report.jobs.map(done => done.finished_at) == [4, 4, 5]
+}
+
+test "a group's weight sets its share" {
+  groups: List<Group> = [Group { name: "ann" }, Group { name: "bo", weight: 3 }]
+  jobs: List<Job> = [job("ann", [:run(99)]), job("bo", [:run(99)])]
+  expect Workload { groups, jobs }.run(until: 40).groups.map(group => group.share) == [0.25, 0.75]
+}
+
 test "the far future takes no time to reach, and overflows nothing" {
   last = Int.max_value()
   late = Job { ..job("ann", [:run(1), :sleep(last), :run(1)]), arrives: last - 5, stop_ticks: last }
