@@ -17,6 +17,14 @@ test "a friend needn't wait for the slower thread" {
   expect play(edit scheduler, 4) == ["a1 a2", "a1 a3", "a1 a2", "a3 a1"]
 }
 
+test "a task whose friends keep both threads through its turn stays first in line" {
+  other_slow = Task { ..task("a2"), stop_ticks: 2 }
+  var scheduler = start(Machine {}, [slow, other_slow, task("a3")])
+  expect play(edit scheduler, 2) == ["a1 a2", "a1 a2"]
+  scheduler.enqueue(task("b1"))
+  expect play(edit scheduler, 3) == ["a1 a2", "b1 !b", "a3 a1"]
+}
+
 test "draining ends if the slow task leaves" {
   var scheduler = start(Machine {}, [slow, task("a2"), task("b1")])
   expect play(edit scheduler, 2) == ["a1 a2", "a1 !a"]

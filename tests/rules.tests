@@ -1,5 +1,5 @@
 // The rules of NOTES.md, judged only from what a caller passes in and gets back.
-import coresched { CoreTick, GroupId, Machine, Runner, Scheduler, Task, TaskId }
+import coresched { CoreTick, GroupId, Machine, Phase, Runner, Scheduler, Task, TaskId }
 import random
 import ./helpers { account }
 import ./scripts { group_count, make_calls, random_script }
@@ -62,6 +62,97 @@ test "2: giving every task a partner changes nobody's turn" (seed: u32) {
 fn twin(id: TaskId) -> TaskId { TaskId(-1 - Int(id)) }
 
 fn running_group(core: CoreTick) -> GroupId? { runners(core).first()?.group }
+
+// The test above can't have slow tasks. This one can, since it only looks one tick ahead.
+test "2: in any state, finding partners for some lone tasks changes nobody's place" (seed: u32) {
+  script = random_script(seed)
+  var scheduler = Scheduler(script.machine), rng = random.new(seed)
+  for round in script.rounds {
+    make_calls(edit scheduler, round.calls)
+    var paired = copy scheduler
+    for task in round.queued {
+      is_alone = round.queued.count(other => are_teammates(task, other)) == 1
+      if is_alone and rng.below(2) == 0 { paired.enqueue(Task { ..task, id: twin(task.id) }) }
+    }
+
+    expect scheduler.tick().map(turn_of) == paired.tick().map(turn_of)
+  }
+}
+
+fn are_teammates(a: Task, b: Task) -> Bool { a.group == b.group and a.core == b.core }
+
+// Who holds the core, and which of its own tasks run, apart from twins.
+fn turn_of(core: CoreTick) -> (Phase, GroupId?, Set<TaskId>) {
+  own = runners(core).filter(runner => not runner.is_borrowed and Int(runner.task) >= 0)
+  (core.phase, core.holder, Set.of(own.map(runner => runner.task)))
+}
+
+test "2: no task starts ahead of a friend that has waited longer" (seed: u32) {
+  script = random_script(seed)
+  var scheduler = Scheduler(script.machine), clock = 0
+
+  // For the tasks that had no seat at home in the last tick.
+  var waiting_since = Map<TaskId, Int>()
+  for round in script.rounds {
+    make_calls(edit scheduler, round.calls)
+    for call in round.calls {
+      clock += 1
+      if call is :enqueue(task) { waiting_since[task.id] = clock }
+    }
+
+    clock += 1
+    seated = scheduler.tick().flat_map(core => turn_of(core).2.keys())
+    for task in round.queued.filter(task => seated.has(task.id)) {
+      since = waiting_since.swap_remove(task.id) else continue
+      for friend in round.queued {
+        if are_teammates(task, friend) and not seated.has(friend.id) {
+          expect (waiting_since.get(friend.id) else clock) >= since
+        }
+      }
+    }
+
+    for task in round.queued {
+      if not seated.has(task.id) { _ = waiting_since.get_or_insert(task.id, clock) }
+    }
+  }
+}
+
+// When nobody comes or goes, who is most deserving can be read off the timeline.
+test "2: each turn goes to the group that has held the core least for its weight" (seed: u32) {
+  var rng = random.new(seed)
+  machine = Machine { slice_ticks: 1 + rng.below(3), flush_ticks: rng.below(3) }
+  weights = List.filled_by(2 + rng.below(7), _ => 1 + rng.below(4))
+  var scheduler = Scheduler(machine), held = List.filled(weights.size, 0)
+  for group, weight in weights {
+    scheduler.add_group(GroupId(group), u32(weight))
+    for n in 0..1 + rng.below(3) {
+      stop_ticks = max(rng.below(6) - 2, 0)
+      scheduler.enqueue(Task { id: TaskId(10 * group + n), group: GroupId(group), stop_ticks })
+    }
+  }
+
+  var slice_left = 0
+  for _ in 0..200 {
+    best = range_of(weights.size).min_by(group => held[group] * 12 / weights[group])
+    core = scheduler.tick()[0]
+    holder = Int(core.holder else panic("the core is vacant"))
+    if slice_left == 0 and core.phase is :draining {
+      expect holder != best and core.busy() > 0
+    } else if slice_left == 0 {
+      expect holder == best
+      slice_left = machine.slice_ticks
+    }
+
+    if core.phase is :running {
+      expect core.busy() > 0
+      slice_left -= 1
+    }
+
+    held[holder] += 1
+  }
+}
+
+fn range_of(size: Size) -> List<Int> { List.filled_by(size, index => index) }
 
 test "3: each thread that a waiting task could have used is charged once" (seed: u32) {
   script = random_script(seed)
