@@ -1,6 +1,13 @@
 # Notes
 
 ## Open questions
+- **Should a new group have to wait for its first turn?** Here it doesn't, and it owes nothing for a
+  group that was removed. So rule 6 has a hole: a light rival that comes back as a new group after
+  each turn gets ahead of its share. With weights of 99 and 1, it holds 47 of the first 1,000 ticks
+  and not 10. The gain stops growing at about the time that it would have waited for a second turn
+  (99 ticks there). Charging every new group for a turn in advance would close the hole, but each
+  honest newcomer would then wait that long to start. Until that's decided, keep a stranger's group
+  between its builds, and don't remove it and add it again.
 - **Who is "most deserving"?** SPEC.md doesn't say. Here it's decided for each core: the task that has
   waited longest, in the group that has held that core least for its weight. Ranking groups first
   keeps a stranger from gaining time on a core by starting more tasks there.
@@ -23,13 +30,16 @@
 ## Other rules
 - Shares are fair on each core, and not across the machine: a group has a share of every core that
   the caller puts its tasks on.
-- Of two groups that are equally deserving, the one that was added first goes first.
+- Of two groups that are equally deserving, the one that was added first goes first. With a weight
+  above 16, rounding may break the tie instead.
 - A turn is never cut short for a newcomer. It ends early only when its group has no task left there.
 - A group earns no credit while it has no task on a core, and still owes for its last turn if it
   comes straight back.
 - Draining and flushing count as holding the core. A flush doesn't use up the slice.
 - No task starts on a core that's draining for a stranger. If the same group has the next turn, its
   other tasks take each thread as it comes free.
+- If slow friends keep both threads through a whole turn, the most deserving task stays first in
+  line for its group's next one.
 - There's no flush for a core's first group, or when the last group to run there returns. A flush
   that's abandoned starts again from the beginning.
 - A group that's removed and added again is a stranger, with an empty account.

@@ -1,6 +1,6 @@
 // The rules of NOTES.md, judged only from what a caller passes in and gets back.
 import coresched { CoreTick, GroupId, Machine, Phase, Runner, Scheduler, Task, TaskId }
-import random
+import random { Rng }
 import ./helpers { account }
 import ./scripts { group_count, make_calls, random_script }
 
@@ -233,4 +233,53 @@ test "6: a lone task keeps its share, however the others come and go" (seed: u32
     longest_turn = machine.flush_ticks + machine.slice_ticks + stop_ticks
     expect held + longest_turn >= ticks / (rivals + 1)
   }
+}
+
+// Pits a resident against rivals of other weights that keep leaving and coming back. It may fall
+// behind its share by one turn for each rival. Rivals that come back as new groups owe nothing, and
+// can also put it behind by the time that the lightest would have waited for a second turn.
+test "6: a task keeps its weight's share, even if rivals are removed and added again" (
+  seed: u32,
+  are_replaced: Bool,
+) {
+  var rng = random.new(seed)
+  machine = Machine { slice_ticks: 1 + rng.below(4), flush_ticks: rng.below(3) }
+  rivals = 1 + rng.below(4)
+  stop_ticks = rng.below(3)
+  longest_turn = machine.flush_ticks + machine.slice_ticks + stop_ticks
+  patience = 1 + rng.below(2 * longest_turn)
+  resident = GroupId(rivals)
+
+  var scheduler = Scheduler(machine), weights = List.filled(rivals + 1, 0)
+  for group in 0..=rivals {
+    weights[group] = add_any_weight(edit scheduler, edit rng, group)
+    scheduler.enqueue(Task { id: TaskId(group), group: GroupId(group), stop_ticks })
+  }
+
+  var held = 0, deserved = 0.0, lightest = Int.max_value()
+  for _ in 0..1500 {
+    holder = scheduler.tick()[0].holder else panic("the core is vacant")
+    if holder == resident { held += 1 }
+    deserved += F64(weights[rivals]) / F64(weights.sum())
+    lightest = min(lightest, weights[..rivals].min() else panic("there's a rival"))
+    turns_behind = rivals + if are_replaced { weights[rivals].ceil_div(lightest) } else { 0 }
+    expect F64(held + turns_behind * longest_turn) >= deserved
+
+    // It's usually the rival that has just held the core, since that has the most to gain.
+    if rng.below(patience) > 0 { continue }
+    rival = if holder == resident or rng.below(4) == 0 { rng.below(rivals) } else { Int(holder) }
+    scheduler.dequeue(TaskId(rival))
+    if are_replaced {
+      _ = scheduler.remove_group(GroupId(rival))
+      weights[rival] = add_any_weight(edit scheduler, edit rng, rival)
+    }
+
+    scheduler.enqueue(Task { id: TaskId(rival), group: GroupId(rival), stop_ticks })
+  }
+}
+
+fn add_any_weight(edit scheduler: Scheduler, edit rng: Rng, group: Int) -> Int {
+  weight = [1, 1, 2, 3, 17, 1000][rng.below(6)]
+  scheduler.add_group(GroupId(group), u32(weight))
+  weight
 }
