@@ -23,12 +23,13 @@ pub data Tenant { id: GroupId, slot: GroupSlot, weight: Weight, seniority: Int }
 pub type Team {
   pub readonly tenant: Tenant,
   pub readonly task_count: Size = 0,
-  pub waiting: Line = Line(),  // The second index, in which a partner is looked up.
+  pub readonly waiting: Line = Line(),  // The second index, in which a partner is looked up.
   stride: Int,
   pass: i128 = 0,
 }
+  claim @stride == unit_stride / Int(@tenant.weight)
 
-fn Team.rank(self) -> Rank { Rank { pass: @pass, seniority: @tenant.seniority } }
+pub fn Team.rank(self) -> Rank { Rank { pass: @pass, seniority: @tenant.seniority } }
 
 pub type Contenders {
   teams: Pool<Team> = Pool(),
@@ -38,10 +39,34 @@ pub type Contenders {
   // no credit, and a stream of newcomers can't starve a team that's waiting.
   fair_pass: i128 = 0,
 }
+  claim @ranking.is_valid()
+  claim every slot: TeamSlot { (@ranking.rank_of(slot) is not none) == @is_contending(slot) }
+
+pub spec fn Contenders.find(self, slot: TeamSlot) -> Team? { @teams.get(slot) }
+
+pub spec fn Contenders.is_contending(self, slot: TeamSlot) -> Bool {
+  @find(slot) is some(team) and team.task_count > 0
+}
+
+// Whether a team has been charged since it was last ranked.
+pub spec fn Contenders.is_stale(self, slot: TeamSlot) -> Bool {
+  @find(slot) is some(team) and team.task_count > 0 and @ranking.rank_of(slot) != team.rank()
+}
+
+// Whether a team has a task here, and no other that has one is ahead of it.
+pub spec fn Contenders.is_most_deserving(self, slot: TeamSlot) -> Bool {
+  @find(slot) is some(best) and best.task_count > 0 and every other: TeamSlot {
+    if @find(other) is some(rival) and rival.task_count > 0 {
+      not rival.rank().is_ahead_of(best.rank())
+    }
+  }
+}
 
 pub fn Contenders.new() -> Contenders { Contenders {} }
 
-pub fn Contenders.team(self, slot: TeamSlot) -> edit Team { @teams.at(slot) }
+pub fn Contenders.team(self, slot: TeamSlot) -> read Team { @teams.at(slot) }
+
+pub fn Contenders.line(self, slot: TeamSlot) -> edit Line { @teams.at(slot).waiting }
 
 pub fn Contenders.add_team(edit self, tenant: Tenant) -> TeamSlot {
   @teams.add(Team { tenant, stride: unit_stride / Int(tenant.weight) })
@@ -73,7 +98,17 @@ pub fn Contenders.remove_task(edit self, slot: TeamSlot) {
 }
 
 // How many tasks a team has plays no part in this, so a lone task is never passed over.
-pub fn Contenders.most_deserving(self) -> TeamSlot? { @ranking.first() }
+pub fn Contenders.most_deserving(self) -> TeamSlot? {
+  claim if result is none {
+    every slot: TeamSlot { not @is_contending(slot) }
+  }
+
+  claim if result is some(best) and every slot: TeamSlot { not @is_stale(slot) } {
+    @is_most_deserving(best)
+  }
+
+  @ranking.first()
+}
 
 // If even the most deserving team is ahead of the fair pass, those that it owed have left.
 pub fn Contenders.begin_turn(edit self, slot: TeamSlot) {

@@ -56,7 +56,7 @@ pub fn Core.dequeue(edit self, edit roster: Roster, slot: TaskSlot) {
   if @thread_of(slot) is some(thread) {
     @seats[thread] = none
   } else {
-    roster.waiting.remove(edit @contenders.team(team).waiting, slot)
+    roster.waiting.remove(edit @contenders.line(team), slot)
     @waiting -= 1
   }
 
@@ -69,7 +69,7 @@ pub fn Core.thread_of(self, slot: TaskSlot) -> Size? {
 }
 
 fn Core.line_up(edit self, edit roster: Roster, team: TeamSlot, slot: TaskSlot) {
-  roster.waiting.push(edit @contenders.team(team).waiting, slot)
+  roster.waiting.push(edit @contenders.line(team), slot)
   @waiting += 1
 }
 
@@ -113,7 +113,7 @@ fn Core.begin_turn(edit self, machine: Machine) {
 fn Core.fill_seats(edit self, edit roster: Roster, team: TeamSlot) {
   for edit seat in @seats {
     if seat is not none { continue }
-    slot = roster.waiting.pop(edit @contenders.team(team).waiting) else return
+    slot = roster.waiting.pop(edit @contenders.line(team)) else return
     task = roster.tasks.at(slot).task
     runner = Runner { task: task.id, group: task.group }
     seat = Seat { slot, runner, stop_left: task.stop_ticks }
