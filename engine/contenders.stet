@@ -23,7 +23,7 @@ pub data Tenant { id: GroupId, slot: GroupSlot, weight: Weight, seniority: Int }
 pub type Team {
   pub readonly tenant: Tenant,
   pub readonly task_count: Size = 0,
-  pub readonly waiting: Line = Line(),  // The second index, in which a partner is looked up.
+  pub readonly waiting: Line,  // The second index, in which a partner is looked up.
   stride: Int,
   pass: i128 = 0,
 }
@@ -68,8 +68,8 @@ pub fn Contenders.team(self, slot: TeamSlot) -> read Team { @teams.at(slot) }
 
 pub fn Contenders.line(self, slot: TeamSlot) -> edit Line { @teams.at(slot).waiting }
 
-pub fn Contenders.add_team(edit self, tenant: Tenant) -> TeamSlot {
-  @teams.add(Team { tenant, stride: unit_stride / Int(tenant.weight) })
+pub fn Contenders.add_team(edit self, tenant: Tenant, waiting: Line) -> TeamSlot {
+  @teams.add(Team { tenant, waiting, stride: unit_stride / Int(tenant.weight) })
 }
 
 pub fn Contenders.remove_team(edit self, slot: TeamSlot) {

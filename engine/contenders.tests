@@ -1,5 +1,8 @@
+import ./lines { LineName }
+
 fn Contenders.join(edit self, seniority: u32, weight: Weight) -> TeamSlot {
-  slot = @add_team(Tenant { id: GroupId(Int(seniority)), slot: seniority, weight, seniority })
+  tenant = Tenant { id: GroupId(Int(seniority)), slot: seniority, weight, seniority }
+  slot = @add_team(tenant, Line(proof_only(LineName { group: tenant.id })))
   @add_task(slot)
   slot
 }

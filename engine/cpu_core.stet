@@ -2,6 +2,7 @@
 
 import ./contenders { Contenders, TeamSlot, Tenant }
 import ./ledger { CoreTick, Phase, Runner }
+import ./lines { Line, LineName }
 import ./roster { Roster, Task, TaskSlot, Ticks }
 
 pub type Positive = Int where it >= 1
@@ -27,6 +28,7 @@ fn Turn.phase(self) -> Phase {
 }
 
 pub type Core {
+  pub readonly number: ProofOnly<Int>,
   contenders: Contenders = Contenders(),
   turn: Turn? = none,
   seats: [Seat?; 2] = [none, none],
@@ -36,11 +38,13 @@ pub type Core {
   lent: Size = 0,         // How many of its waiting tasks other cores have borrowed for this tick.
 }
 
-pub fn Core.new() -> Core { Core {} }
+pub fn Core.new(number: Int) -> Core { Core { number: proof_only(number) } }
 
 pub fn Core.holder(self) -> Tenant? { @contenders.team((try @turn).team).tenant }
 
-pub fn Core.add_team(edit self, tenant: Tenant) -> TeamSlot { @contenders.add_team(tenant) }
+pub fn Core.add_team(edit self, tenant: Tenant) -> TeamSlot {
+  @contenders.add_team(tenant, Line(proof_only(LineName { group: tenant.id, core: @number })))
+}
 
 pub fn Core.remove_team(edit self, team: TeamSlot) { @contenders.remove_team(team) }
 

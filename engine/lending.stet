@@ -1,11 +1,14 @@
 // The tasks of one group that any core may borrow, in the order that they were enqueued.
 
-import ./lines { Line, Links }
+import ./ledger { GroupId }
+import ./lines { Line, LineName, Links }
 import ./roster { TaskSlot }
 
-pub type Lendable { line: Line = Line(), cursor: TaskSlot? = none, cursor_tick: Int? = none }
+pub type Lendable { line: Line, cursor: TaskSlot? = none, cursor_tick: Int? = none }
 
-pub fn Lendable.new() -> Lendable { Lendable {} }
+pub fn Lendable.new(group: GroupId) -> Lendable {
+  Lendable { line: Line(proof_only(LineName { group })) }
+}
 
 pub fn Lendable.add(edit self, edit links: Links, slot: TaskSlot) { links.push(edit @line, slot) }
 

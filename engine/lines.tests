@@ -1,6 +1,8 @@
 type Member = u32 where it < 8
 type Step = toggle(Member) | pop_even
 
+fn line_of(group: GroupId) -> Line { Line(proof_only(LineName { group })) }
+
 fn Links.members(self, line: Line) -> List<u32> {
   var members = List<u32>(), cursor = line.first
   while cursor is some(member) {
@@ -12,7 +14,8 @@ fn Links.members(self, line: Line) -> List<u32> {
 }
 
 test "two lines that share their links behave like two lists" (steps: List<Step>) {
-  var links = Links(), lines = [Line(), Line()], models = [List<u32>(), List<u32>()]
+  var links = Links(), models = [List<u32>(), List<u32>()]
+  var lines = [line_of(GroupId(0)), line_of(GroupId(1))]
   for step in steps {
     match step {
       :toggle(member) => {

@@ -36,7 +36,7 @@ type Group {
   seniority: Int,
   teams: Map<Int, TeamSlot> = Map(),  // By core.
   task_count: Size = 0,
-  lendable: Lendable = Lendable(),
+  lendable: Lendable,
   account: Account = Account {},
 }
 
@@ -56,7 +56,7 @@ pub type Scheduler {
 pub fn Scheduler.new(machine: Machine) -> Scheduler {
   Scheduler {
     machine,
-    cores: List.filled(machine.cores, Core()),
+    cores: List.filled_by(machine.cores, number => Core(number)),
     latest: List.filled(machine.cores, CoreTick.vacant()),
   }
 }
@@ -68,7 +68,7 @@ pub fn Scheduler.add_group(edit self, id: GroupId, weight: Weight = 1) fails Ref
   claim if fails { identical(self, old self) }
 
   if @group_slots.has(id) { fail :duplicate_group(id) }
-  @group_slots[id] = @groups.add(Group { weight, seniority: @groups_added })
+  @group_slots[id] = @groups.add(Group { weight, seniority: @groups_added, lendable: Lendable(id) })
   @groups_added += 1
 }
 
