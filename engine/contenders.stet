@@ -62,6 +62,18 @@ pub spec fn Contenders.is_most_deserving(self, slot: TeamSlot) -> Bool {
   }
 }
 
+// Whether every other team is as it was in `before`, and this one has the same tenant and line.
+pub spec fn Contenders.changed_only(self, slot: TeamSlot, before: Contenders) -> Bool {
+  @find(slot) is some(now)
+    and before.find(slot) is some(was)
+    and now.tenant == was.tenant
+    and now.waiting == was.waiting
+    and every other: TeamSlot {
+      other == slot
+        or (@find(other) == before.find(other) and @is_stale(other) == before.is_stale(other))
+    }
+}
+
 pub fn Contenders.new() -> Contenders { Contenders {} }
 
 pub fn Contenders.team(self, slot: TeamSlot) -> read Team { @teams.at(slot) }
@@ -79,6 +91,9 @@ pub fn Contenders.remove_team(edit self, slot: TeamSlot) {
 }
 
 pub fn Contenders.add_task(edit self, slot: TeamSlot) {
+  claim @changed_only(slot, old self) and @is_stale(slot) == (old self).is_stale(slot)
+  claim @team(slot).task_count == (old self).team(slot).task_count + 1
+
   edit team = @teams.at(slot)
   team.task_count += 1
   if team.task_count == 1 {
@@ -89,6 +104,9 @@ pub fn Contenders.add_task(edit self, slot: TeamSlot) {
 }
 
 pub fn Contenders.remove_task(edit self, slot: TeamSlot) {
+  claim @changed_only(slot, old self) and (if @is_stale(slot) { (old self).is_stale(slot) })
+  claim @team(slot).task_count == (old self).team(slot).task_count - 1
+
   edit team = @teams.at(slot)
   team.task_count -= 1
   if team.task_count == 0 {
@@ -123,5 +141,8 @@ pub fn Contenders.charge(edit self, slot: TeamSlot) {
 }
 
 pub fn Contenders.rerank(edit self, slot: TeamSlot) {
+  claim @changed_only(slot, old self) and not @is_stale(slot)
+  claim @find(slot) == (old self).find(slot)
+
   @ranking.update(slot, @teams.at(slot).rank())
 }

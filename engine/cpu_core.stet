@@ -1,9 +1,11 @@
 // One core: whose turn it is, and which tasks are on its two hardware threads.
 
+part proofs/cpu_core
+
 import ./contenders { Contenders, TeamSlot, Tenant }
-import ./ledger { CoreTick, Phase, Runner }
+import ./ledger { CoreTick, GroupId, Phase, Runner }
 import ./lines { Line, LineName }
-import ./roster { Roster, Task, TaskSlot, Ticks }
+import ./roster { Queued, Roster, Task, TaskSlot, Ticks }
 
 pub type Positive = Int where it >= 1
 
@@ -13,6 +15,8 @@ pub data Machine {
   flush_ticks: Ticks = 0,     // How long it takes to clear one group's state before another runs.
   borrows: Bool = true,       // Whether a task with no partner may borrow one from another core.
 }
+
+type Thread = Int where 0 <= it < 2
 
 type Seat {
   slot: TaskSlot,
@@ -38,7 +42,15 @@ pub type Core {
   lent: Size = 0,         // How many of its waiting tasks other cores have borrowed for this tick.
 }
 
-pub fn Core.new(number: Int) -> Core { Core { number: proof_only(number) } }
+pub fn Core.new(number: Int) -> Core {
+  claim result.number == number and result.is_settled() and result.is_at_rest()
+  claim every team: TeamSlot { result.tenant(team) is none }
+  claim every roster: Roster {
+    if every slot: TaskSlot { roster.find(slot) is none } { result.agrees_with(roster) }
+  }
+
+  Core { number: proof_only(number) }
+}
 
 pub fn Core.holder(self) -> Tenant? { @contenders.team((try @turn).team).tenant }
 
@@ -48,14 +60,32 @@ pub fn Core.add_team(edit self, tenant: Tenant) -> TeamSlot {
 
 pub fn Core.remove_team(edit self, team: TeamSlot) { @contenders.remove_team(team) }
 
-pub fn Core.enqueue(edit self, edit roster: Roster, slot: TaskSlot) {
-  team = roster.tasks.at(slot).team
-  @contenders.add_task(team)
-  @line_up(edit roster, team, slot)
+pub fn Core.enqueue(edit self, edit roster: Roster, queued: Queued) -> TaskSlot {
+  proved require @is_valid(roster), @is_at_rest()
+  proved require queued.task.core == @number, @tenant(queued.team)?.id == queued.task.group
+  claim @is_valid(roster) and @is_at_rest() and @has_tenants_of(old self)
+  claim roster.changed_only(@number, old roster)
+  claim (old roster).find(result) is none and roster.find(result) == queued
+  claim every other: TaskSlot {
+    other == result or roster.find(other) == (old roster).find(other)
+  }
+
+  slot = roster.add(queued)
+  @contenders.add_task(queued.team)
+  @line_up(edit roster, queued.team, slot)
+  slot
 }
 
 // A turn ends early if its group has no task left here.
 pub fn Core.dequeue(edit self, edit roster: Roster, slot: TaskSlot) {
+  proved require @is_valid(roster), @is_at_rest(), roster.find(slot)?.task.core == @number
+  claim @is_valid(roster) and @is_at_rest() and @has_tenants_of(old self)
+  claim roster.changed_only(@number, old roster)
+  claim roster.find(slot) is none
+  claim every other: TaskSlot {
+    other == slot or roster.find(other) == (old roster).find(other)
+  }
+
   team = roster.tasks.at(slot).team
   if @thread_of(slot) is some(thread) {
     @seats[thread] = none
@@ -64,6 +94,7 @@ pub fn Core.dequeue(edit self, edit roster: Roster, slot: TaskSlot) {
     @waiting -= 1
   }
 
+  roster.remove(slot)
   @contenders.remove_task(team)
   if @contenders.team(team).task_count == 0 and @turn?.team == team { @turn = none }
 }
@@ -73,36 +104,68 @@ pub fn Core.thread_of(self, slot: TaskSlot) -> Size? {
 }
 
 fn Core.line_up(edit self, edit roster: Roster, team: TeamSlot, slot: TaskSlot) {
+  proved require roster.waiting.is_valid(), roster.waiting.place(slot) is none
+  proved require @contenders.find(team) is some(found) and roster.waiting.agrees_with(found.waiting)
+
   roster.waiting.push(edit @contenders.line(team), slot)
   @waiting += 1
 }
 
 // Chooses for both threads at once, from the core's own tasks.
 pub fn Core.pick(edit self, edit roster: Roster, machine: Machine) {
+  proved require @is_valid(roster), @is_at_rest()
+  claim @is_valid(roster) and @is_at_rest() and @has_tenants_of(old self)
+  claim roster.changed_only(@number, old roster) and identical(roster.tasks, old roster.tasks)
+
   if @turn is some(turn) { @wind_down(edit roster, turn) }
   if @turn is none { @begin_turn(machine) }
-  if @turn is some(turn) and turn.phase() is :running { @fill_seats(edit roster, turn.team) }
+  if @turn is some(turn) and turn.phase() is :running {
+    @fill_seat(edit roster, turn.team, 0)
+    @fill_seat(edit roster, turn.team, 1)
+  }
 }
 
 // Once the slice is over, this asks the tasks to stop, and ends the turn as soon as that's safe.
 fn Core.wind_down(edit self, edit roster: Roster, turn: Turn) {
-  is_over = turn.phase() is :draining
-  for thread in 0..2 {
-    edit seat = @seats[thread] else continue
-    if is_over { seat.is_stopping = true }
-    if seat.is_stopping and seat.stop_left == 0 {
-      slot = seat.slot
-      @seats[thread] = none
-      @line_up(edit roster, turn.team, slot)
-    }
-  }
+  proved require @is_valid(roster), @is_at_rest(), @turn == turn
+  claim @agrees_with(roster) and roster.is_valid() and @is_at_rest() and @has_tenants_of(old self)
+  claim if @turn is none { @can_begin_turn() } else { @is_settled() }
+  claim roster.changed_only(@number, old roster) and identical(roster.tasks, old roster.tasks)
 
+  is_over = turn.phase() is :draining
+  @release_seat(edit roster, turn.team, 0, is_over)
+  @release_seat(edit roster, turn.team, 1, is_over)
   if not is_over { return }
   @contenders.rerank(turn.team)
 
   // A stranger has to wait for both threads, but the same group can begin another turn at once.
   is_empty = @seats.all(seat => seat is none)
   if is_empty or @contenders.most_deserving() == turn.team { @turn = none }
+}
+
+// Sends a task to the back of its line, if it has been asked to stop and has had time to.
+fn Core.release_seat(
+  edit self,
+  edit roster: Roster,
+  team: TeamSlot,
+  thread: Thread,
+  is_over: Bool,
+) {
+  proved require @is_valid(roster), @turn?.team == team
+  claim @is_valid(roster) and @has_tenants_of(old self)
+  claim roster.changed_only(@number, old roster) and identical(roster.tasks, old roster.tasks)
+
+  edit seat = @seats[thread] else return
+  if is_over { seat.is_stopping = true }
+  if seat.is_stopping and seat.stop_left == 0 {
+    slot = seat.slot
+    prove roster.find(slot)?.team == team
+    @seats[thread] = none
+    @line_up(edit roster, team, slot)
+    prove roster.is_valid()
+    prove @is_settled()
+    prove @agrees_with(roster)
+  }
 }
 
 fn Core.begin_turn(edit self, machine: Machine) {
@@ -114,15 +177,17 @@ fn Core.begin_turn(edit self, machine: Machine) {
 }
 
 // The first in a team's line is its most deserving task, and the next is that task's partner.
-fn Core.fill_seats(edit self, edit roster: Roster, team: TeamSlot) {
-  for edit seat in @seats {
-    if seat is not none { continue }
-    slot = roster.waiting.pop(edit @contenders.line(team)) else return
-    task = roster.tasks.at(slot).task
-    runner = Runner { task: task.id, group: task.group }
-    seat = Seat { slot, runner, stop_left: task.stop_ticks }
-    @waiting -= 1
-  }
+fn Core.fill_seat(edit self, edit roster: Roster, team: TeamSlot, thread: Thread) {
+  proved require @is_valid(roster), @turn?.team == team
+  claim @is_valid(roster) and @has_tenants_of(old self)
+  claim roster.changed_only(@number, old roster) and identical(roster.tasks, old roster.tasks)
+
+  if @seats[thread] is not none { return }
+  slot = roster.waiting.pop(edit @contenders.line(team)) else return
+  task = roster.tasks.at(slot).task
+  runner = Runner { task: task.id, group: task.group }
+  @seats[thread] = Seat { slot, runner, stop_left: task.stop_ticks }
+  @waiting -= 1
 }
 
 // The group whose task is left without a partner after `pick`, if there is one.
@@ -139,6 +204,12 @@ pub fn Core.lend(edit self) { @lent += 1 }
 
 // Counts the tick against the group that holds the core, and says what each thread does in it.
 pub fn Core.finish_tick(edit self) -> CoreTick {
+  proved require @is_settled()
+  claim @is_settled() and @has_tenants_of(old self)
+  claim every roster: Roster {
+    if (old self).agrees_with(roster) { @agrees_with(roster) }
+  }
+
   edit turn = @turn else return CoreTick.vacant()
   @contenders.charge(turn.team)
   holder = @contenders.team(turn.team).tenant

@@ -106,6 +106,8 @@ pub fn Links.push(edit self, edit line: Line, member: u32) {
 }
 
 pub fn Links.pop(edit self, edit line: Line) -> u32? {
+  proved require @is_valid(), @agrees_with(line)
+
   first = try line.first
   @remove(edit line, first)
   first

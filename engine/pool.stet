@@ -2,6 +2,7 @@
 // held at once, and not how many have come and gone.
 
 pub type Pool<T: Owned> { values: List<T?>, vacant: List<u32> }
+  claim @values.size <= 1 << 32
   // Only empty slots are handed out again, and each only once.
   claim every slot in @vacant { slot < @values.size and @values[slot] is none }
   claim every j in 0..@vacant.size {
@@ -10,6 +11,10 @@ pub type Pool<T: Owned> { values: List<T?>, vacant: List<u32> }
 
 pub spec fn Pool.get(self, slot: u32) -> T? {
   if slot < @values.size { @values[slot] } else { none }
+}
+
+pub spec fn Pool.count(self, matches: fn(T) -> Bool) -> Int {
+  @values.count(held => held is some(value) and matches(value))
 }
 
 pub fn Pool.new() -> Pool<T> {

@@ -2,7 +2,7 @@
 
 import ./contenders { GroupSlot, TeamSlot }
 import ./ledger { GroupId, TaskId }
-import ./lines { Links }
+import ./lines { LineName, Links }
 import ./pool { Pool }
 
 pub type Ticks = Int where it >= 0
@@ -26,4 +26,64 @@ pub data Queued { task: Task, group: GroupSlot, team: TeamSlot }
 pub data Roster {
   tasks: Pool<Queued> = Pool(),
   waiting: Links = Links(),  // For the lines in which a group's tasks wait on one core.
+}
+
+pub fn Roster.add(edit self, queued: Queued) -> TaskSlot {
+  claim (old self).find(result) is none and @find(result) == queued
+  claim every other: TaskSlot { other == result or @find(other) == (old self).find(other) }
+  claim identical(@waiting, old @waiting)
+  claim every line: LineName {
+    @count(line) == (old self).count(line) + Int(queued.task.line() == line)
+  }
+
+  @tasks.add(queued)
+}
+
+pub fn Roster.remove(edit self, slot: TaskSlot) {
+  claim @find(slot) is none
+  claim every other: TaskSlot { other == slot or @find(other) == (old self).find(other) }
+  claim identical(@waiting, old @waiting)
+  claim every line: LineName {
+    @count(line) == (old self).count(line) - Int((old self).find(slot)?.task.line() == line)
+  }
+
+  _ = @tasks.remove(slot)
+}
+
+// The rest of this file is only for the proofs.
+
+// The line in which a task waits for a thread of its own core.
+internal spec fn Task.line(self) -> LineName { LineName { group: @group, core: @core } }
+
+pub spec fn Roster.find(self, slot: TaskSlot) -> Queued? { @tasks.get(slot) }
+
+// How many tasks a group has on a core, whether they're waiting or running.
+pub spec fn Roster.count(self, line: LineName) -> Int {
+  opaque
+
+  claim result >= 0
+  claim every slot: TaskSlot {
+    if @find(slot)?.task.line() == line { result > 0 }
+  }
+
+  claim result == 0 or any slot: TaskSlot { @find(slot)?.task.line() == line }
+
+  @tasks.count(queued => queued.task.line() == line)
+}
+
+// Whether only queued tasks are waiting, each in its own line.
+pub spec fn Roster.is_valid(self) -> Bool {
+  @waiting.is_valid() and every slot: TaskSlot {
+    if @waiting.place(slot) is some(place) { @find(slot)?.task.line() == place.line }
+  }
+}
+
+// Whether the tasks of all the other cores are as they were in `before`, and in the same places.
+pub spec fn Roster.changed_only(self, core: Int, before: Roster) -> Bool {
+  (every slot: TaskSlot {
+    if (@find(slot) is some(now) and now.task.core != core)
+        or (before.find(slot) is some(was) and was.task.core != core) {
+      @find(slot) == before.find(slot) and @waiting.place(slot) == before.waiting.place(slot)
+    }
+  }) and every line: LineName { line.core == core or @count(line) == before.count(line) }
 }

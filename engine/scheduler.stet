@@ -107,9 +107,8 @@ pub fn Scheduler.enqueue(edit self, task: Task) fails Refusal {
   }
 
   team = group.teams.get_or_insert_by(task.core, () => core.add_team(tenant))
-  slot = @roster.tasks.add(Queued { task, group: group_slot, team })
+  slot = core.enqueue(edit @roster, Queued { task, group: group_slot, team })
   @task_slots[task.id] = slot
-  core.enqueue(edit @roster, slot)
   group.task_count += 1
   if task.is_lendable() { group.lendable.add(edit @lending_links, slot) }
 }
@@ -126,7 +125,6 @@ pub fn Scheduler.dequeue(edit self, id: TaskId) fails Refusal {
   @cores[task.core].dequeue(edit @roster, slot)
   group.task_count -= 1
   if task.is_lendable() { group.lendable.remove(edit @lending_links, slot) }
-  _ = @roster.tasks.remove(slot)
 }
 
 // Decides what every hardware thread does for the next tick, and charges the groups for it. Returns
