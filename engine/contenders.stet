@@ -44,9 +44,9 @@ pub type Contenders {
 
 pub spec fn Contenders.find(self, slot: TeamSlot) -> Team? { @teams.get(slot) }
 
-pub spec fn Contenders.is_contending(self, slot: TeamSlot) -> Bool {
-  @find(slot) is some(team) and team.task_count > 0
-}
+pub spec fn Contenders.task_count(self, slot: TeamSlot) -> Int { @find(slot)?.task_count else 0 }
+
+pub spec fn Contenders.is_contending(self, slot: TeamSlot) -> Bool { @task_count(slot) > 0 }
 
 // Whether a team has been charged since it was last ranked.
 pub spec fn Contenders.is_stale(self, slot: TeamSlot) -> Bool {
@@ -92,7 +92,7 @@ pub fn Contenders.remove_team(edit self, slot: TeamSlot) {
 
 pub fn Contenders.add_task(edit self, slot: TeamSlot) {
   claim @changed_only(slot, old self) and @is_stale(slot) == (old self).is_stale(slot)
-  claim @team(slot).task_count == (old self).team(slot).task_count + 1
+  claim @task_count(slot) == (old self).task_count(slot) + 1
 
   edit team = @teams.at(slot)
   team.task_count += 1
@@ -105,7 +105,7 @@ pub fn Contenders.add_task(edit self, slot: TeamSlot) {
 
 pub fn Contenders.remove_task(edit self, slot: TeamSlot) {
   claim @changed_only(slot, old self) and (if @is_stale(slot) { (old self).is_stale(slot) })
-  claim @team(slot).task_count == (old self).team(slot).task_count - 1
+  claim @task_count(slot) == (old self).task_count(slot) - 1
 
   edit team = @teams.at(slot)
   team.task_count -= 1

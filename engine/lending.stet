@@ -6,19 +6,45 @@ import ./roster { TaskSlot }
 
 pub type Lendable { line: Line, cursor: TaskSlot? = none, cursor_tick: Int? = none }
 
+pub spec fn Lendable.group(self) -> GroupId { @line.name.group }
+
+// Whether this is the line of `group`, and any search that it has begun in `tick` is inside it.
+pub spec fn Lendable.is_valid(self, links: Links, group: GroupId, tick: Int) -> Bool {
+  @line.name == LineName { group }
+    and links.agrees_with(@line)
+    and (@is_unsearched(tick)
+      or (@cursor_tick == tick and (if @cursor is some(slot) { links.is_in(@line.name, slot) })))
+}
+
+pub spec fn Lendable.is_unsearched(self, tick: Int) -> Bool {
+  if @cursor_tick is some(latest) { latest < tick }
+}
+
 pub fn Lendable.new(group: GroupId) -> Lendable {
   Lendable { line: Line(proof_only(LineName { group })) }
 }
 
-pub fn Lendable.add(edit self, edit links: Links, slot: TaskSlot) { links.push(edit @line, slot) }
+pub fn Lendable.add(edit self, edit links: Links, slot: TaskSlot) {
+  proved require links.is_valid(), links.agrees_with(@line), links.place(slot) is none
+
+  links.push(edit @line, slot)
+}
 
 pub fn Lendable.remove(edit self, edit links: Links, slot: TaskSlot) {
+  proved require links.is_valid(), links.agrees_with(@line), links.is_in(@line.name, slot)
+
   links.remove(edit @line, slot)
 }
 
 // Offers each task at most once in a tick. So no two cores borrow the same one, and all of a tick's
 // searches together pass over each running task only once, however many tasks are queued.
 pub fn Lendable.next_candidate(edit self, links: Links, tick: Int) -> TaskSlot? {
+  spec group = (old self).group()
+
+  proved require links.is_valid(), @is_valid(links, group, tick)
+  claim @is_valid(links, group, tick)
+  claim if result is some(slot) { links.is_in(LineName { group }, slot) }
+
   if @cursor_tick != tick {
     @cursor_tick = tick
     @cursor = @line.first

@@ -32,9 +32,7 @@ pub fn Roster.add(edit self, queued: Queued) -> TaskSlot {
   claim (old self).find(result) is none and @find(result) == queued
   claim every other: TaskSlot { other == result or @find(other) == (old self).find(other) }
   claim identical(@waiting, old @waiting)
-  claim every line: LineName {
-    @count(line) == (old self).count(line) + Int(queued.task.line() == line)
-  }
+  claim @counts_one_more(queued.task, old self)
 
   @tasks.add(queued)
 }
@@ -43,9 +41,7 @@ pub fn Roster.remove(edit self, slot: TaskSlot) {
   claim @find(slot) is none
   claim every other: TaskSlot { other == slot or @find(other) == (old self).find(other) }
   claim identical(@waiting, old @waiting)
-  claim every line: LineName {
-    @count(line) == (old self).count(line) - Int((old self).find(slot)?.task.line() == line)
-  }
+  claim (old self).find(slot) is some(queued) and (old self).counts_one_more(queued.task, self)
 
   _ = @tasks.remove(slot)
 }
@@ -57,18 +53,36 @@ internal spec fn Task.line(self) -> LineName { LineName { group: @group, core: @
 
 pub spec fn Roster.find(self, slot: TaskSlot) -> Queued? { @tasks.get(slot) }
 
-// How many tasks a group has on a core, whether they're waiting or running.
-pub spec fn Roster.count(self, line: LineName) -> Int {
+// How many tasks a group has on a core, waiting or running. None stands for any group or core.
+pub spec fn Roster.count(self, group: GroupId?, core: Int?) -> Int {
+  count_among(@tasks, group, core)
+}
+
+spec fn count_among(tasks: Pool<Queued>, group: GroupId?, core: Int?) -> Int {
   opaque
 
   claim result >= 0
   claim every slot: TaskSlot {
-    if @find(slot)?.task.line() == line { result > 0 }
+    if tasks.get(slot) is some(queued) and queued.task.is_among(group, core) { result > 0 }
   }
 
-  claim result == 0 or any slot: TaskSlot { @find(slot)?.task.line() == line }
+  claim result == 0 or any slot: TaskSlot {
+    tasks.get(slot) is some(queued) and queued.task.is_among(group, core)
+  }
 
-  @tasks.count(queued => queued.task.line() == line)
+  tasks.count(queued => queued.task.is_among(group, core))
+}
+
+spec fn Task.is_among(self, group: GroupId?, core: Int?) -> Bool {
+  (group is none or group == @group) and (core is none or core == @core)
+}
+
+pub spec fn Roster.counts_one_more(self, task: Task, other: Roster) -> Bool {
+  every group: GroupId? {
+    every core: Int? {
+      @count(group, core) == other.count(group, core) + Int(task.is_among(group, core))
+    }
+  }
 }
 
 // Whether only queued tasks are waiting, each in its own line.
@@ -85,5 +99,10 @@ pub spec fn Roster.changed_only(self, core: Int, before: Roster) -> Bool {
         or (before.find(slot) is some(was) and was.task.core != core) {
       @find(slot) == before.find(slot) and @waiting.place(slot) == before.waiting.place(slot)
     }
-  }) and every line: LineName { line.core == core or @count(line) == before.count(line) }
+  })
+    and every group: GroupId? {
+      every other: Int {
+        other == core or @count(group, other) == before.count(group, other)
+      }
+    }
 }

@@ -14,6 +14,10 @@ pub spec fn Core.is_seated(self, slot: TaskSlot) -> Bool {
   @seats[0]?.slot == slot or @seats[1]?.slot == slot
 }
 
+pub spec fn Core.runs(self, runner: Runner) -> Bool {
+  @seats[0]?.runner == runner or @seats[1]?.runner == runner or @guest == runner
+}
+
 // Whether it's between ticks, when nothing is borrowed or lent.
 pub spec fn Core.is_at_rest(self) -> Bool { @guest is none and @lent == 0 }
 
@@ -27,7 +31,7 @@ pub spec fn Core.agrees_with(self, roster: Roster) -> Bool {
     if @contenders.find(slot) is some(team) {
       team.waiting.name == LineName { group: team.tenant.id, core: @number }
         and roster.waiting.agrees_with(team.waiting)
-        and team.task_count == roster.count(team.waiting.name)
+        and team.task_count == roster.count(team.tenant.id, @number)
     }
   })
     and (every a: TeamSlot {

@@ -1,0 +1,124 @@
+// How a Scheduler's parts agree with each other. None of this is compiled.
+
+part of scheduler
+
+spec fn are_valid(cores: [Core], roster: Roster) -> Bool {
+  roster.is_valid()
+    and (every index, core in cores { core.number == index and core.is_valid(roster) })
+    and every slot: TaskSlot {
+      if roster.find(slot) is some(queued) { 0 <= queued.task.core < cores.size }
+    }
+}
+
+// One core's changes to the roster don't disturb the others.
+proof fn others_stay_valid(cores: [Core], before: Roster, after: Roster, changed: Int) {
+  require are_valid(cores, before), after.is_valid(), after.changed_only(changed, before)
+  claim every index, core in cores { index == changed or core.agrees_with(after) }
+}
+
+spec fn have_same_tenants(cores: [Core], before: [Core]) -> Bool {
+  cores.size == before.size and every index, core in cores { core.has_tenants_of(before[index]) }
+}
+
+// Whether the teams on the cores are exactly those that the groups know of.
+spec fn have_teams_of(cores: [Core], groups: Pool<Group>) -> Bool {
+  (every index, core in cores {
+    every team: TeamSlot {
+      if core.tenant(team) is some(tenant) {
+        groups.get(tenant.slot) is some(group)
+          and group.teams.get(index) == team
+          and (tenant.id, tenant.weight, tenant.seniority)
+            == (group.id, group.weight, group.seniority)
+      }
+    }
+  })
+    and every slot: GroupSlot {
+      every index: Int {
+        if groups.get(slot) is some(group) and group.teams.get(index) is some(team) {
+          0 <= index < cores.size and cores[index].tenant(team)?.slot == slot
+        }
+      }
+    }
+}
+
+spec fn finds_tasks(slots: Map<TaskId, TaskSlot>, roster: Roster) -> Bool {
+  (every id: TaskId {
+    if slots.get(id) is some(slot) { roster.find(slot)?.task.id == id }
+  })
+    and every slot: TaskSlot {
+      if roster.find(slot) is some(queued) { slots.get(queued.task.id) == slot }
+    }
+}
+
+spec fn finds_groups(slots: Map<GroupId, GroupSlot>, groups: Pool<Group>) -> Bool {
+  (every id: GroupId {
+    if slots.get(id) is some(slot) { groups.get(slot)?.id == id }
+  })
+    and every slot: GroupSlot {
+      if groups.get(slot) is some(group) { slots.get(group.id) == slot }
+    }
+}
+
+spec fn have_tasks_of(groups: Pool<Group>, roster: Roster) -> Bool {
+  (every slot: TaskSlot {
+    if roster.find(slot) is some(queued) { groups.get(queued.group)?.id == queued.task.group }
+  })
+    and every slot: GroupSlot {
+      if groups.get(slot) is some(group) { group.task_count == roster.count(group.id, none) }
+    }
+}
+
+// Whether each group has a line of just its own lendable tasks.
+spec fn can_lend(groups: Pool<Group>, roster: Roster, links: Links, now: Int) -> Bool {
+  links.is_valid()
+    and (every slot: TaskSlot {
+      if roster.find(slot) is some(queued) and queued.task.is_lendable() {
+        links.is_in(LineName { group: queued.task.group }, slot)
+      } else {
+        links.place(slot) is none
+      }
+    })
+    and every slot: GroupSlot {
+      if groups.get(slot) is some(group) { group.lendable.is_valid(links, group.id, now) }
+    }
+}
+
+spec fn is_queued(runner: Runner, roster: Roster) -> Bool {
+  any slot: TaskSlot {
+    roster.find(slot) is some(queued)
+      and queued.task.id == runner.task
+      and queued.task.group == runner.group
+  }
+}
+
+spec fn guests_are_queued(cores: [Core], roster: Roster) -> Bool {
+  every core in cores {
+    if core.guest is some(guest) { is_queued(guest, roster) }
+  }
+}
+
+spec fn runs_queued_tasks(tick: CoreTick, roster: Roster) -> Bool {
+  every thread in tick.threads {
+    if thread is :runs(runner) { is_queued(runner, roster) }
+  }
+}
+
+spec fn differ_only_in_lending(groups: Pool<Group>, before: Pool<Group>) -> Bool {
+  every slot: GroupSlot {
+    if groups.get(slot) is some(group) {
+      before.get(slot) is some(was) and identical(group, Group { ..was, lendable: group.lendable })
+    } else {
+      before.get(slot) is none
+    }
+  }
+}
+
+spec fn differ_only_in_accounts(groups: Pool<Group>, before: Pool<Group>) -> Bool {
+  every slot: GroupSlot {
+    if groups.get(slot) is some(group) {
+      before.get(slot) is some(was) and identical(group, Group { ..was, account: group.account })
+    } else {
+      before.get(slot) is none
+    }
+  }
+}
