@@ -107,9 +107,25 @@ pub fn Account.forced_idle(self) -> Int { @unpaired_idle + @changeover_idle }
 
 pub fn Account.charged(self) -> Int { @ran + @forced_idle() }
 
+// Whether this is `before`, plus just the threads in `ticks` that bear the name of `owner`.
+internal spec fn Account.adds_up(self, before: Account, owner: GroupId, ticks: [CoreTick]) -> Bool {
+  @ran == before.ran + ticks.sum(tick => tick.runs_for(owner))
+    and @unpaired_idle + @changeover_idle
+      == before.unpaired_idle + before.changeover_idle + ticks.sum(tick => tick.idles_for(owner))
+}
+
+internal spec fn CoreTick.runs_for(self, group: GroupId) -> Int {
+  Int(@threads[0].runner()?.group == group) + Int(@threads[1].runner()?.group == group)
+}
+
+internal spec fn CoreTick.idles_for(self, group: GroupId) -> Int {
+  Int(@threads[0] == :forced_idle(group)) + Int(@threads[1] == :forced_idle(group))
+}
+
 // Adds a tick to the account of `owner`, which has to be the group that held the core.
 internal fn Account.charge(edit self, owner: GroupId, tick: CoreTick) {
   require tick.holder == owner
+  proved require tick.holder == owner
   claim @ran == old @ran + tick.threads.count(thread => thread is :runs(_))
 
   // The owner pays once for each forced idle thread, and all of those bear its name.

@@ -86,6 +86,8 @@ pub fn Scheduler.add_group(edit self, id: GroupId, weight: Weight = 1) fails Ref
   claim if fails { identical(self, old self) }
 
   claim every task: TaskId { @task(task) == (old self).task(task) }
+  claim if succeeds { @account(id) == Account {} }
+  claim every other: GroupId { other == id or @account(other) == (old self).account(other) }
 
   if @group_slots.has(id) { fail :duplicate_group(id) }
   @group_slots[id] =
@@ -98,6 +100,8 @@ pub fn Scheduler.add_group(edit self, id: GroupId, weight: Weight = 1) fails Ref
 pub fn Scheduler.remove_group(edit self, id: GroupId) -> Account fails Refusal {
   claim if fails { identical(self, old self) }
   claim every task: TaskId { @task(task) == (old self).task(task) }
+  claim if succeeds { (old self).account(id) == result and @account(id) is none }
+  claim every other: GroupId { other == id or @account(other) == (old self).account(other) }
 
   slot = @group_slots.get(id) else fail :unknown_group(id)
   if @groups.at(slot).task_count > 0 { fail :busy_group(id) }
@@ -136,6 +140,7 @@ pub fn Scheduler.enqueue(edit self, task: Task) fails Refusal {
       and (old self).task(task.id) is none)
   claim if fails { identical(self, old self) } else { @task(task.id) == task }
   claim every other: TaskId { other == task.id or @task(other) == (old self).task(other) }
+  claim every group: GroupId { @account(group) == (old self).account(group) }
 
   group_slot = @group_slots.get(task.group) else fail :unknown_group(task.group)
   edit core = @cores.get(task.core) else fail :unknown_core(task.core)
@@ -164,6 +169,7 @@ pub fn Scheduler.dequeue(edit self, id: TaskId) fails Refusal {
   claim if fails { identical(self, old self) }
   claim @task(id) is none
   claim every other: TaskId { other == id or @task(other) == (old self).task(other) }
+  claim every group: GroupId { @account(group) == (old self).account(group) }
 
   slot = @task_slots.swap_remove(id) else fail :unknown_task(id)
   Queued { task, group: group_slot, .. } = @roster.tasks.at(slot)
@@ -206,6 +212,22 @@ fn Scheduler.advance(edit self) {
   }
 
   claim every id: TaskId { @task(id) == (old self).task(id) }
+
+  // Each forced idle thread names a group that has an account. Each account grows by just the
+  // threads that name its group, so no tick is charged twice, to a stranger or to nobody.
+  claim every core in @latest {
+    every thread in core.threads {
+      if thread is :forced_idle(payer) { @account(payer) is not none }
+    }
+  }
+
+  claim every id: GroupId {
+    if (old self).account(id) is some(before) {
+      @account(id) is some(after) and after.adds_up(before, id, @latest)
+    } else {
+      @account(id) is none
+    }
+  }
 
   pick_tasks(edit @cores, edit @roster, @machine)
 
@@ -303,10 +325,12 @@ fn finish_ticks(
   proved require are_valid(cores, _roster),
     guests_are_queued(cores, _roster),
     ticks.size == cores.size
+  proved require have_teams_of(cores, groups), have_distinct_ids(groups)
   claim are_valid(cores, _roster)
     and have_same_tenants(cores, old cores)
     and ticks.size == cores.size
-  claim differ_only_in_accounts(groups, old groups)
+  claim differ_only_in_accounts(groups, old groups) and are_charged(groups, old groups, ticks)
+  claim every index in 0..cores.size { ticks[index].holder == cores[index].holding_group() }
   claim every index in 0..cores.size {
     cores[index].is_at_rest() and runs_queued_tasks(ticks[index], _roster)
   }
@@ -316,17 +340,21 @@ fn finish_ticks(
       and have_same_tenants(cores, old cores)
       and ticks.size == cores.size
     invariant differ_only_in_accounts(groups, old groups)
+    invariant are_charged(groups, old groups, ticks[..index])
+    invariant every done in 0..index { ticks[done].holder == cores[done].holding_group() }
     invariant every done in 0..index {
       cores[done].is_at_rest() and runs_queued_tasks(ticks[done], _roster)
     }
 
     invariant every later in index..cores.size { identical(cores[later], (old cores)[later]) }
 
+    spec ticks_before = ticks[..index]
     tick = cores[index].finish_tick()
     if cores[index].holder() is some(holder) {
       groups.at(holder.slot).account.charge(holder.id, tick)
     }
 
     ticks[index] = tick
+    prove ticks[..index + 1] == ticks_before + [tick]
   }
 }
