@@ -16,6 +16,9 @@ pub type TeamSlot = u32
 // heaviest is rounded by less than one part in 10^8. An i128 holds over 10^20 such strides.
 const unit_stride = 720_720_000_000_000_000
 
+// What a tick on a core adds to the pass of a group with this weight.
+pub spec fn stride_for(weight: Weight) -> Int { unit_stride / Int(weight) }
+
 // What a core knows of a group. Seniority counts the groups that were added before it.
 pub data Tenant { id: GroupId, slot: GroupSlot, weight: Weight, seniority: Int }
 
@@ -27,7 +30,7 @@ pub type Team {
   stride: Int,
   pass: i128 = 0,
 }
-  claim @stride == unit_stride / Int(@tenant.weight)
+  claim @stride == stride_for(@tenant.weight)
 
 pub fn Team.rank(self) -> Rank { Rank { pass: @pass, seniority: @tenant.seniority } }
 
@@ -45,6 +48,8 @@ pub type Contenders {
 pub spec fn Contenders.find(self, slot: TeamSlot) -> Team? { @teams.get(slot) }
 
 pub spec fn Contenders.task_count(self, slot: TeamSlot) -> Int { @find(slot)?.task_count else 0 }
+
+pub spec fn Contenders.rank(self, slot: TeamSlot) -> Rank? { @find(slot)?.rank() }
 
 pub spec fn Contenders.is_contending(self, slot: TeamSlot) -> Bool { @task_count(slot) > 0 }
 

@@ -2,9 +2,10 @@
 
 part proofs/cpu_core
 
-import ./contenders { Contenders, TeamSlot, Tenant }
+import ./contenders { Contenders, TeamSlot, Tenant, stride_for }
 import ./ledger { CoreTick, GroupId, Phase, Runner }
 import ./lines { Line, LineName }
+import ./ranking { Rank }
 import ./roster { Queued, Roster, Task, TaskSlot, Ticks }
 
 pub type Positive = Int where it >= 1
@@ -21,7 +22,7 @@ type Thread = Int where 0 <= it < 2
 type Seat {
   slot: TaskSlot,
   runner: Runner,
-  stop_left: Int,  // Counts down once the task has been asked to stop.
+  stop_left: Ticks,  // Counts down once the task has been asked to stop.
   is_stopping: Bool = false,
 }
 
@@ -140,6 +141,7 @@ pub fn Core.pick(edit self, edit roster: Roster, machine: Machine) {
   proved require @is_valid(roster), @is_at_rest()
   claim @is_valid(roster) and @is_at_rest() and @has_tenants_of(old self)
   claim roster.changed_only(@number, old roster) and identical(roster.tasks, old roster.tasks)
+  claim @has_standings_of(old self) and @took_turn_fairly(old self)
 
   if @turn is some(turn) { @wind_down(edit roster, turn) }
   if @turn is none { @begin_turn(machine) }
@@ -155,6 +157,12 @@ fn Core.wind_down(edit self, edit roster: Roster, turn: Turn) {
   claim @agrees_with(roster) and roster.is_valid() and @is_at_rest() and @has_tenants_of(old self)
   claim if @turn is none { @can_begin_turn() } else { @is_settled() }
   claim roster.changed_only(@number, old roster) and identical(roster.tasks, old roster.tasks)
+  claim @has_standings_of(old self)
+  claim if (old self).is_mid_turn() {
+    @turn == turn
+  } else {
+    @turn is none or (@turn == turn and @has_slow_task())
+  }
 
   is_over = turn.phase() is :draining
   @release_seat(edit roster, turn.team, 0, is_over)
@@ -178,6 +186,10 @@ fn Core.release_seat(
   proved require @is_valid(roster), @turn?.team == team
   claim @is_valid(roster) and @has_tenants_of(old self)
   claim roster.changed_only(@number, old roster) and identical(roster.tasks, old roster.tasks)
+  claim @has_standings_of(old self)
+    and @turn == old @turn
+    and @seats[1 - thread] == (old @seats)[1 - thread]
+  claim if is_over and @seats[thread] is some(seat) { seat.stop_left > 0 }
 
   edit seat = @seats[thread] else return
   if is_over { seat.is_stopping = true }
@@ -205,6 +217,7 @@ fn Core.fill_seat(edit self, edit roster: Roster, team: TeamSlot, thread: Thread
   proved require @is_valid(roster), @turn?.team == team
   claim @is_valid(roster) and @has_tenants_of(old self)
   claim roster.changed_only(@number, old roster) and identical(roster.tasks, old roster.tasks)
+  claim @has_standings_of(old self) and @turn == old @turn
 
   if @seats[thread] is not none { return }
   slot = roster.waiting.pop(edit @contenders.line(team)) else return
@@ -226,7 +239,7 @@ pub fn Core.unpaired_group(self) -> Tenant? {
 
 pub fn Core.host(edit self, task: Task) {
   proved require @is_settled(), @holding_group() == task.group
-  claim @is_settled() and @has_tenants_of(old self)
+  claim @is_settled() and @has_tenants_of(old self) and @has_choice_of(old self)
   claim every roster: Roster {
     if (old self).agrees_with(roster) { @agrees_with(roster) }
   }
@@ -235,7 +248,9 @@ pub fn Core.host(edit self, task: Task) {
 }
 
 pub fn Core.lend(edit self) {
-  claim @is_settled() == (old self).is_settled() and @has_tenants_of(old self)
+  claim @is_settled() == (old self).is_settled()
+    and @has_tenants_of(old self)
+    and @has_choice_of(old self)
   claim every roster: Roster {
     if (old self).agrees_with(roster) { @agrees_with(roster) }
   }
@@ -248,6 +263,8 @@ pub fn Core.finish_tick(edit self) -> CoreTick {
   proved require @is_settled()
   claim @is_settled() and @has_tenants_of(old self) and @is_at_rest()
   claim result.holder == @holding_group()
+    and (old self).is_shown_by(result)
+    and @is_charged_since(old self)
   claim every thread in result.threads {
     if thread is :runs(runner) { (old self).runs(runner) }
   }

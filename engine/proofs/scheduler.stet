@@ -138,3 +138,21 @@ spec fn are_charged(groups: Pool<Group>, before: Pool<Group>, ticks: [CoreTick])
     }
   }
 }
+
+proof fn ranks_are_the_teams(scheduler: Scheduler) {
+  claim every index, core in scheduler.cores {
+    every team: TeamSlot {
+      if core.tenant(team) is some(tenant) { scheduler.rank(tenant.id, index) == core.rank(team) }
+    }
+  }
+}
+
+// What a core decided about its teams holds of the groups and tasks that the caller knows.
+proof fn turn_is_fair(before: Scheduler, index: Int, picked: Core, roster: Roster, tick: CoreTick) {
+  require 0 <= index < before.cores.size, identical(roster.tasks, before.roster.tasks)
+  require picked.is_valid(roster), picked.has_tenants_of(before.cores[index])
+  require picked.took_turn_fairly(before.cores[index]), picked.is_shown_by(tick)
+  claim before.is_fair_turn(index, tick)
+
+  ranks_are_the_teams(before)
+}

@@ -1,0 +1,40 @@
+// The terms in which a Scheduler's promises are written. None of this is compiled.
+
+part of scheduler
+
+// A queued task, just as it was enqueued.
+spec fn Scheduler.task(self, id: TaskId) -> Task? { @roster.find(try @task_slots.get(id))?.task }
+
+spec fn Scheduler.group(self, id: GroupId) -> Group? { @groups.get(try @group_slots.get(id)) }
+
+// Where a group stands on a core, or none if it has never had a task there.
+spec fn Scheduler.rank(self, group: GroupId, core: Int) -> Rank? {
+  team = try @group(group)?.teams.get(core)
+  @cores.get(core)?.rank(team)
+}
+
+// Whether a group has a task on a core, and no group that has one there is ahead of it. It doesn't
+// matter how many tasks either has.
+spec fn Scheduler.deserves(self, group: GroupId, core: Int) -> Bool {
+  @roster.count(group, core) > 0 and @rank(group, core) is some(best) and every id: TaskId {
+    if @task(id) is some(rival) and rival.core == core {
+      @rank(rival.group, core) is some(rank) and not rank.is_ahead_of(best)
+    }
+  }
+}
+
+// Whether the right group holds a core in the next tick. A turn isn't cut short, and only a task
+// that's slow to stop can overstay it. Otherwise the core goes to the most deserving group, and is
+// only vacant if it has no task.
+spec fn Scheduler.is_fair_turn(self, core: Int, next: CoreTick) -> Bool {
+  state = @cores.get(core) else return false
+  holder = next.holder else return every id: TaskId { @task(id)?.core != core }
+  if next.phase is :draining {
+    return not state.is_mid_turn() and any thread in next.threads {
+      thread is :runs(runner) and @task(runner.task) is some(task) and task.stop_ticks > 0
+    }
+  }
+
+  next.phase is :flushing | :running
+    and if state.is_mid_turn() { state.holding_group() == holder } else { @deserves(holder, core) }
+}
