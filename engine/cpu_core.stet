@@ -88,6 +88,8 @@ pub fn Core.enqueue(edit self, edit roster: Roster, queued: Queued) -> TaskSlot 
   claim @is_valid(roster) and @is_at_rest() and @has_tenants_of(old self)
   claim roster.changed_only(@number, old roster)
   claim roster.counts_one_more(queued.task, old roster)
+  claim roster.waiting.keeps_places_of(old roster.waiting)
+    and roster.waiting.place(result) is not none
   claim (old roster).find(result) is none and roster.find(result) == queued
   claim every other: TaskSlot {
     other == result or roster.find(other) == (old roster).find(other)
@@ -106,7 +108,7 @@ pub fn Core.dequeue(edit self, edit roster: Roster, slot: TaskSlot) {
   claim roster.changed_only(@number, old roster)
   claim (old roster).find(slot) is some(queued)
     and (old roster).counts_one_more(queued.task, roster)
-  claim roster.find(slot) is none
+  claim roster.find(slot) is none and roster.waiting.keeps_places_of(old roster.waiting)
   claim every other: TaskSlot {
     other == slot or roster.find(other) == (old roster).find(other)
   }
@@ -142,6 +144,7 @@ pub fn Core.pick(edit self, edit roster: Roster, machine: Machine) {
   claim @is_valid(roster) and @is_at_rest() and @has_tenants_of(old self)
   claim roster.changed_only(@number, old roster) and identical(roster.tasks, old roster.tasks)
   claim @has_standings_of(old self) and @took_turn_fairly(old self)
+  claim @seated_fairly(old self, old roster) and roster.waiting.keeps_places_of(old roster.waiting)
 
   if @turn is some(turn) { @wind_down(edit roster, turn) }
   if @turn is none { @begin_turn(machine) }
@@ -157,7 +160,11 @@ fn Core.wind_down(edit self, edit roster: Roster, turn: Turn) {
   claim @agrees_with(roster) and roster.is_valid() and @is_at_rest() and @has_tenants_of(old self)
   claim if @turn is none { @can_begin_turn() } else { @is_settled() }
   claim roster.changed_only(@number, old roster) and identical(roster.tasks, old roster.tasks)
-  claim @has_standings_of(old self)
+  claim @has_standings_of(old self) and roster.waiting.keeps_places_of(old roster.waiting)
+  claim every slot: TaskSlot {
+    if @is_seated(slot) { (old self).may_stay(slot) }
+  }
+
   claim if (old self).is_mid_turn() {
     @turn == turn
   } else {
@@ -189,7 +196,12 @@ fn Core.release_seat(
   claim @has_standings_of(old self)
     and @turn == old @turn
     and @seats[1 - thread] == (old @seats)[1 - thread]
-  claim if is_over and @seats[thread] is some(seat) { seat.stop_left > 0 }
+  claim roster.waiting.keeps_places_of(old roster.waiting)
+  claim if @seats[thread] is some(seat) {
+    (old @seats)[thread] is some(was)
+      and (was.slot, was.stop_left) == (seat.slot, seat.stop_left)
+      and (was.stop_left > 0 or not (is_over or was.is_stopping))
+  }
 
   edit seat = @seats[thread] else return
   if is_over { seat.is_stopping = true }
@@ -217,7 +229,24 @@ fn Core.fill_seat(edit self, edit roster: Roster, team: TeamSlot, thread: Thread
   proved require @is_valid(roster), @turn?.team == team
   claim @is_valid(roster) and @has_tenants_of(old self)
   claim roster.changed_only(@number, old roster) and identical(roster.tasks, old roster.tasks)
-  claim @has_standings_of(old self) and @turn == old @turn
+  claim @has_standings_of(old self)
+    and @turn == old @turn
+    and @seats[1 - thread] == (old @seats)[1 - thread]
+  claim roster.waiting.next_ticket() == old roster.waiting.next_ticket()
+  claim every slot: TaskSlot {
+    roster.waiting.place(slot)
+      == if @is_seated(slot) { none } else { (old roster).waiting.place(slot) }
+  }
+
+  claim if (old @seats)[thread] is not none {
+    @seats[thread] == (old @seats)[thread]
+  } else {
+    every slot: TaskSlot {
+      if @is_holders_task(slot, roster) and not @is_seated(slot) {
+        @seats[thread] is some(seat) and (old roster).waiting.is_ahead(seat.slot, slot)
+      }
+    }
+  }
 
   if @seats[thread] is not none { return }
   slot = roster.waiting.pop(edit @contenders.line(team)) else return

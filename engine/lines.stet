@@ -50,9 +50,29 @@ pub spec fn Links.agrees_with(self, line: Line) -> Bool {
     }
 }
 
+// Whether those who were in line in `before` have kept their places or left, and the others have
+// joined at the back.
+pub spec fn Links.keeps_places_of(self, before: Links) -> Bool {
+  @next_ticket() >= before.next_ticket() and every member: u32 {
+    if @place(member) is some(place) {
+      if before.place(member) is some(was) {
+        place == was
+      } else {
+        place.ticket >= before.next_ticket()
+      }
+    }
+  }
+}
+
 // Whether each member is linked to those that joined its line just before and after it.
 pub spec fn Links.is_valid(self) -> Bool {
   opaque
+
+  claim if result {
+    every member: u32 {
+      if @place(member) is some(place) { place.ticket < @next_ticket() }
+    }
+  }
 
   (every member: u32 {
     if @place(member) is some(place) {

@@ -66,6 +66,8 @@ pub type Scheduler {
   claim every slot: GroupSlot {
     if @groups.get(slot) is some(group) { group.lendable.is_unsearched(@ticks) }
   }
+  // No call lets a task jump the line.
+  claim every method except [tick] { @keeps_places_of(old self) }
 
 pub fn Scheduler.new(machine: Machine) -> Scheduler {
   claim every id: TaskId { result.task(id) is none }
@@ -136,7 +138,11 @@ pub fn Scheduler.enqueue(edit self, task: Task) fails Refusal {
     == (old @group_slots.has(task.group)
       and 0 <= task.core < @machine.cores
       and (old self).task(task.id) is none)
-  claim if fails { identical(self, old self) } else { @task(task.id) == task }
+  claim if fails { identical(self, old self) }
+  claim if succeeds {
+    @task(task.id) == task and @waiting_since(task.id) is not none
+  }
+
   claim every other: TaskId { other == task.id or @task(other) == (old self).task(other) }
   claim every group: GroupId { @account(group) == (old self).account(group) }
 
@@ -230,6 +236,9 @@ fn Scheduler.advance(edit self) {
   // Each turn goes to the most deserving group, with or without a partner.
   claim every index, core in @latest { (old self).is_fair_turn(index, core) }
 
+  // In that turn, the task that has waited longest runs first, and no thread idles while one waits.
+  claim every index, core in @latest { (old self).is_fair_seating(index, core) }
+
   // Holding a core costs a group the same whether it fills one thread or two, and costs nobody
   // else.
   claim every index, core in @latest {
@@ -262,6 +271,10 @@ fn Scheduler.advance(edit self) {
     turn_is_fair(old self, index, picked[index], roster, @latest[index])
   }
 
+  prove every index in 0..@cores.size { (old self).is_fair_seating(index, @latest[index]) } by {
+    seating_is_fair(old self, index, picked[index], roster, @latest[index])
+  }
+
   proof ranks_are_the_teams(old self)
   proof ranks_are_the_teams(self)
 }
@@ -277,6 +290,9 @@ fn pick_tasks(edit cores: List<Core>, edit roster: Roster, machine: Machine) {
     core.has_standings_of((old cores)[index]) and core.took_turn_fairly((old cores)[index])
   }
 
+  claim every index, core in cores { core.seated_fairly((old cores)[index], old roster) }
+  claim roster.waiting.keeps_places_of(old roster.waiting)
+
   for index in 0..cores.size {
     invariant are_valid(cores, roster) and every core in cores { core.is_at_rest() }
     invariant have_same_tenants(cores, old cores) and identical(roster.tasks, old roster.tasks)
@@ -286,6 +302,13 @@ fn pick_tasks(edit cores: List<Core>, edit roster: Roster, machine: Machine) {
     }
 
     invariant every later in index..cores.size { identical(cores[later], (old cores)[later]) }
+    invariant every done in 0..index { cores[done].seated_fairly((old cores)[done], old roster) }
+    invariant roster.waiting.keeps_places_of(old roster.waiting)
+    invariant every slot: TaskSlot {
+      if roster.find(slot) is some(queued) and queued.task.core >= index {
+        roster.waiting.place(slot) == (old roster).waiting.place(slot)
+      }
+    }
 
     spec cores_before = cores
     spec before = roster

@@ -38,3 +38,49 @@ spec fn Scheduler.is_fair_turn(self, core: Int, next: CoreTick) -> Bool {
   next.phase is :flushing | :running
     and if state.is_mid_turn() { state.holding_group() == holder } else { @deserves(holder, core) }
 }
+
+// When a task last joined its line, as a ticket's number, or none if it has a thread of its own
+// core.
+spec fn Scheduler.waiting_since(self, id: TaskId) -> Int? {
+  @roster.waiting.place(try @task_slots.get(id))?.ticket
+}
+
+// Whether each waiting task has kept the place that it had in `before`, or has joined at the back.
+spec fn Scheduler.keeps_places_of(self, before: Scheduler) -> Bool {
+  every id: TaskId {
+    if @waiting_since(id) is some(since) {
+      if before.waiting_since(id) is some(was) {
+        since == was
+      } else {
+        every other: TaskId {
+          if before.waiting_since(other) is some(earlier) { earlier < since }
+        }
+      }
+    }
+  }
+}
+
+// Whether the right tasks run on a core in the next tick. In its group's turn, a task only waits if
+// both threads go to tasks of that core with a better right to them.
+spec fn Scheduler.is_fair_seating(self, core: Int, next: CoreTick) -> Bool {
+  every id: TaskId {
+    if next.phase is :running
+        and @task(id) is some(task)
+        and task.core == core
+        and next.holder == task.group {
+      (any thread in next.threads { thread.runner()?.task == id }) or every thread in next.threads {
+        thread is :runs(friend)
+          and @task(friend.task)?.core == core
+          and @goes_before(friend.task, id, core)
+      }
+    }
+  }
+}
+
+// A task has the better right if it has waited longer, if the other has just been running, or if
+// it's on the thread already and isn't due to leave it yet.
+spec fn Scheduler.goes_before(self, early: TaskId, late: TaskId, core: Int) -> Bool {
+  late_since = @waiting_since(late) else return true
+  if @waiting_since(early) is some(since) { return since < late_since }
+  @cores.get(core) is some(state) and @task_slots.get(early) is some(slot) and state.may_stay(slot)
+}

@@ -156,3 +156,16 @@ proof fn turn_is_fair(before: Scheduler, index: Int, picked: Core, roster: Roste
 
   ranks_are_the_teams(before)
 }
+
+proof fn seating_is_fair(
+  before: Scheduler,
+  index: Int,
+  picked: Core,
+  roster: Roster,
+  tick: CoreTick,
+) {
+  require 0 <= index < before.cores.size, identical(roster.tasks, before.roster.tasks)
+  require picked.is_valid(roster), picked.number == index
+  require picked.seated_fairly(before.cores[index], before.roster), picked.is_shown_by(tick)
+  claim before.is_fair_seating(index, tick)
+}
