@@ -20,6 +20,30 @@ pub spec fn Lendable.is_unsearched(self, tick: Int) -> Bool {
   if @cursor_tick is some(latest) { latest < tick }
 }
 
+// Whether a search in `tick` has got past a task.
+pub spec fn Lendable.has_offered(self, slot: TaskSlot, links: Links, tick: Int) -> Bool {
+  @cursor_tick == tick and if @cursor is some(next) { links.is_ahead(slot, next) }
+}
+
+// Whether, since `before`, it has offered this task for the first time in `tick`.
+pub spec fn Lendable.newly_offered(
+  self,
+  slot: TaskSlot,
+  before: Lendable,
+  links: Links,
+  tick: Int,
+) -> Bool {
+  links.is_in(@line.name, slot)
+    and @has_offered(slot, links, tick)
+    and not before.has_offered(slot, links, tick)
+}
+
+pub spec fn Lendable.keeps_offers_of(self, before: Lendable, links: Links, tick: Int) -> Bool {
+  every slot: TaskSlot {
+    if before.has_offered(slot, links, tick) { @has_offered(slot, links, tick) }
+  }
+}
+
 pub fn Lendable.new(group: GroupId) -> Lendable {
   Lendable { line: Line(proof_only(LineName { group })) }
 }
@@ -43,7 +67,8 @@ pub fn Lendable.next_candidate(edit self, links: Links, tick: Int) -> TaskSlot? 
 
   proved require links.is_valid(), @is_valid(links, group, tick)
   claim @is_valid(links, group, tick)
-  claim if result is some(slot) { links.is_in(LineName { group }, slot) }
+  claim @keeps_offers_of(old self, links, tick)
+  claim if result is some(slot) { @newly_offered(slot, old self, links, tick) }
 
   if @cursor_tick != tick {
     @cursor_tick = tick

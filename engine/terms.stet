@@ -23,6 +23,35 @@ spec fn Scheduler.deserves(self, group: GroupId, core: Int) -> Bool {
   }
 }
 
+// Whether all that runs on a core is queued, and was enqueued in the group that holds the core. A
+// task only runs away from its own core if it may be lent.
+spec fn Scheduler.runs_only_friends(self, core: Int, next: CoreTick) -> Bool {
+  every thread in next.threads {
+    if thread is :runs(runner) {
+      @task(runner.task) is some(task)
+        and task.group == runner.group
+        and next.holder == task.group
+        and if runner.is_borrowed {
+          not task.is_pinned and task.stop_ticks == 0
+        } else {
+          task.core == core
+        }
+    }
+  }
+}
+
+spec fn runs_nothing_twice(cores: [CoreTick]) -> Bool {
+  every i, first in cores {
+    every j, second in cores {
+      every a, here in first.threads {
+        every b, there in second.threads {
+          if here is :runs(runner) and there.runner()?.task == runner.task { i == j and a == b }
+        }
+      }
+    }
+  }
+}
+
 // Whether the right group holds a core in the next tick. A turn isn't cut short, and only a task
 // that's slow to stop can overstay it. Otherwise the core goes to the most deserving group, and is
 // only vacant if it has no task.

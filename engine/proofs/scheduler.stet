@@ -83,23 +83,45 @@ spec fn can_lend(groups: Pool<Group>, roster: Roster, links: Links, now: Int) ->
     }
 }
 
-spec fn is_queued(runner: Runner, roster: Roster) -> Bool {
-  any slot: TaskSlot {
-    roster.find(slot) is some(queued)
-      and queued.task.id == runner.task
-      and queued.task.group == runner.group
-  }
+spec fn have_same_choices(cores: [Core], before: [Core]) -> Bool {
+  have_same_tenants(cores, before)
+    and every index, core in cores { core.has_choice_of(before[index]) }
 }
 
-spec fn guests_are_queued(cores: [Core], roster: Roster) -> Bool {
+// Whether a loan describes a queued task that has no thread at home.
+spec fn is_spare(loan: Loan, cores: [Core], roster: Roster) -> Bool {
+  roster.find(loan.slot)?.task is some(task)
+    and loan.home == task.core
+    and loan.runner == Runner { task: task.id, group: task.group, is_borrowed: true }
+    and 0 <= loan.home < cores.size
+    and not cores[loan.home].is_seated(loan.slot)
+}
+
+// Whether each guest is a spare task that may be lent, has room to run, and is lent only once.
+spec fn loans_are_sound(cores: [Core], roster: Roster) -> Bool {
+  (every core in cores {
+    if core.guest is some(loan) {
+      is_spare(loan, cores, roster)
+        and roster.find(loan.slot)?.task.is_lendable() == true
+        and core.seated() < 2
+    }
+  })
+    and every i, first in cores {
+      every j, second in cores {
+        if first.guest is some(loan) and second.guest?.slot == loan.slot { i == j }
+      }
+    }
+}
+
+spec fn guests_were_offered(cores: [Core], groups: Pool<Group>, links: Links, now: Int) -> Bool {
   every core in cores {
-    if core.guest is some(guest) { is_queued(guest, roster) }
-  }
-}
-
-spec fn runs_queued_tasks(tick: CoreTick, roster: Roster) -> Bool {
-  every thread in tick.threads {
-    if thread is :runs(runner) { is_queued(runner, roster) }
+    every slot: GroupSlot {
+      if core.guest is some(loan)
+          and groups.get(slot) is some(group)
+          and group.id == loan.runner.group {
+        group.lendable.has_offered(loan.slot, links, now)
+      }
+    }
   }
 }
 
@@ -168,4 +190,12 @@ proof fn seating_is_fair(
   require picked.is_valid(roster), picked.number == index
   require picked.seated_fairly(before.cores[index], before.roster), picked.is_shown_by(tick)
   claim before.is_fair_seating(index, tick)
+}
+
+proof fn runs_each_task_once(before: Scheduler, cores: [Core], roster: Roster, ticks: [CoreTick]) {
+  require identical(roster.tasks, before.roster.tasks), ticks.size == cores.size
+  require are_valid(cores, roster), loans_are_sound(cores, roster)
+  require every index, core in cores { core.has_runners_of(ticks[index]) }
+  claim every index, tick in ticks { before.runs_only_friends(index, tick) }
+  claim runs_nothing_twice(ticks)
 }
