@@ -40,10 +40,11 @@ pub type Core {
   contenders: Contenders = Contenders(),
   turn: Turn? = none,
   seats: [Seat?; 2] = [none, none],
-  waiting: Size = 0,  // How many of its tasks have no seat.
-  residue: Int? = none,  // The seniority of the group whose state is in the core.
+  waiting: Size = 0,                 // How many of its tasks have no seat.
+  residue: Int? = none,              // The seniority of the group whose state is in the core.
   pub readonly guest: Loan? = none,  // The task that it has borrowed for this tick.
-  lent: Size = 0,  // How many of its waiting tasks other cores have borrowed for this tick.
+  // How many of its waiting tasks other cores have borrowed for this tick.
+  pub readonly lent: Size = 0,
 }
 
 pub fn Core.new(number: Int) -> Core {
@@ -297,7 +298,7 @@ pub fn Core.finish_tick(edit self) -> CoreTick {
   proved require @is_settled()
   claim @has_tenants_of(old self) and @has_finished(old self, result)
 
-  left_waiting = @waiting - replace(edit @lent, 0)
+  left_waiting: Size = @waiting - replace(edit @lent, 0)
   edit turn = @turn else return CoreTick.vacant()
   @contenders.charge(turn.team)
   holder = @contenders.team(turn.team).tenant

@@ -113,3 +113,16 @@ spec fn Scheduler.goes_before(self, early: TaskId, late: TaskId, core: Int) -> B
   if @waiting_since(early) is some(since) { return since < late_since }
   @cores.get(core) is some(state) and @task_slots.get(early) is some(slot) and state.may_stay(slot)
 }
+
+// How many of a core's tasks run nowhere in a tick of the whole machine.
+spec fn Scheduler.left_waiting(self, core: Int, ticks: [CoreTick]) -> Int {
+  @roster.count(none, core) - ticks.sum(tick => @count_from(core, tick))
+}
+
+spec fn Scheduler.count_from(self, core: Int, tick: CoreTick) -> Int {
+  Int(@home_of(tick.threads[0]) == core) + Int(@home_of(tick.threads[1]) == core)
+}
+
+spec fn Scheduler.home_of(self, thread: Activity) -> Int? {
+  @task((try thread.runner()).task)?.core
+}
