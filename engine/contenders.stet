@@ -67,6 +67,13 @@ pub spec fn Contenders.is_most_deserving(self, slot: TeamSlot) -> Bool {
   }
 }
 
+// Whether a team ranks as it did in `before`. If it had no task then, it may rank further back.
+pub spec fn Contenders.keeps_rank_of(self, slot: TeamSlot, before: Contenders) -> Bool {
+  was = before.rank(slot) else return true
+  @rank(slot) is some(now)
+    and (now == was or (was.is_ahead_of(now) and not before.is_contending(slot)))
+}
+
 // Whether every other team is as it was in `before`, and this one has the same tenant and line.
 pub spec fn Contenders.changed_only(self, slot: TeamSlot, before: Contenders) -> Bool {
   @find(slot) is some(now)
@@ -98,6 +105,7 @@ pub fn Contenders.remove_team(edit self, slot: TeamSlot) {
 pub fn Contenders.add_task(edit self, slot: TeamSlot) {
   claim @changed_only(slot, old self) and @is_stale(slot) == (old self).is_stale(slot)
   claim @task_count(slot) == (old self).task_count(slot) + 1
+  claim @keeps_rank_of(slot, old self)
 
   edit team = @teams.at(slot)
   team.task_count += 1
@@ -111,6 +119,7 @@ pub fn Contenders.add_task(edit self, slot: TeamSlot) {
 pub fn Contenders.remove_task(edit self, slot: TeamSlot) {
   claim @changed_only(slot, old self) and (if @is_stale(slot) { (old self).is_stale(slot) })
   claim @task_count(slot) == (old self).task_count(slot) - 1
+  claim @rank(slot) == (old self).rank(slot)
 
   edit team = @teams.at(slot)
   team.task_count -= 1

@@ -62,11 +62,9 @@ pub fn Core.holder(self) -> Tenant? { @contenders.team((try @turn).team).tenant 
 pub fn Core.add_team(edit self, tenant: Tenant) -> TeamSlot {
   proved require @is_settled(), every team: TeamSlot { @tenant(team)?.id != tenant.id }
   claim @is_settled() and @number == old @number and @is_at_rest() == (old self).is_at_rest()
-  claim (old self).tenant(result) is none and @tenant(result) == tenant
-  claim every other: TeamSlot {
-    other == result or @tenant(other) == (old self).tenant(other)
-  }
-
+  claim (old self).tenant(result) is none
+    and @tenant(result) == tenant
+    and @has_other_teams_of(result, old self)
   claim every roster: Roster {
     if (old self).is_valid(roster) { @agrees_with(roster) }
   }
@@ -77,8 +75,7 @@ pub fn Core.add_team(edit self, tenant: Tenant) -> TeamSlot {
 pub fn Core.remove_team(edit self, team: TeamSlot) {
   proved require @is_settled()
   claim @is_settled() and @number == old @number and @is_at_rest() == (old self).is_at_rest()
-  claim @tenant(team) is none
-  claim every other: TeamSlot { other == team or @tenant(other) == (old self).tenant(other) }
+  claim @tenant(team) is none and @has_other_teams_of(team, old self)
   claim every roster: Roster {
     if (old self).is_valid(roster) { @agrees_with(roster) }
   }
@@ -91,6 +88,7 @@ pub fn Core.enqueue(edit self, edit roster: Roster, queued: Queued) -> TaskSlot 
   proved require queued.task.core == @number, @tenant(queued.team)?.id == queued.task.group
   claim @is_valid(roster) and @is_at_rest() and @has_tenants_of(old self)
   claim roster.changed_only(@number, old roster)
+  claim @keeps_ranks_of(old self)
   claim roster.counts_one_more(queued.task, old roster)
   claim roster.waiting.keeps_places_of(old roster.waiting)
     and roster.waiting.place(result) is not none
@@ -110,6 +108,7 @@ pub fn Core.dequeue(edit self, edit roster: Roster, slot: TaskSlot) {
   proved require @is_valid(roster), @is_at_rest(), roster.find(slot)?.task.core == @number
   claim @is_valid(roster) and @is_at_rest() and @has_tenants_of(old self)
   claim roster.changed_only(@number, old roster)
+  claim @keeps_ranks_of(old self)
   claim (old roster).find(slot) is some(queued)
     and (old roster).counts_one_more(queued.task, roster)
   claim roster.find(slot) is none and roster.waiting.keeps_places_of(old roster.waiting)

@@ -56,6 +56,7 @@ pub type Scheduler {
   groups_added: Int = 0,
   ticks: Int = 0,
 }
+  // Its parts agree with each other.
   claim @cores.size == @machine.cores and @latest.size == @machine.cores
   claim are_valid(@cores, @roster) and every core in @cores { core.is_at_rest() }
   claim have_teams_of(@cores, @groups)
@@ -68,9 +69,20 @@ pub type Scheduler {
   }
   // No call lets a task jump the line.
   claim every method except [tick] { @keeps_places_of(old self) }
+  // No group gains by starting more tasks, or by taking them all out and coming back.
+  claim every method except [tick, advance] { @keeps_ranks_of(old self) }
+  // Nor does any call change a weight or a setting.
+  claim every method except [tick] { @machine == old @machine }
+  claim every method except [tick] {
+    every id: GroupId {
+      if (old self).group(id) is some(was) and @group(id) is some(now) { now.weight == was.weight }
+    }
+  }
 
 pub fn Scheduler.new(machine: Machine) -> Scheduler {
+  claim result.machine == machine
   claim every id: TaskId { result.task(id) is none }
+  claim every id: GroupId { result.account(id) is none }
 
   Scheduler {
     machine,
@@ -84,9 +96,8 @@ pub fn Scheduler.new(machine: Machine) -> Scheduler {
 pub fn Scheduler.add_group(edit self, id: GroupId, weight: Weight = 1) fails Refusal {
   claim fails == (old @group_slots).has(id)
   claim if fails { identical(self, old self) }
-
   claim every task: TaskId { @task(task) == (old self).task(task) }
-  claim if succeeds { @account(id) == Account {} }
+  claim if succeeds { @account(id) == Account {} and @group(id)?.weight == weight }
   claim every other: GroupId { other == id or @account(other) == (old self).account(other) }
 
   if @group_slots.has(id) { fail :duplicate_group(id) }
@@ -98,6 +109,7 @@ pub fn Scheduler.add_group(edit self, id: GroupId, weight: Weight = 1) fails Ref
 // Forgets a group that has no tasks queued, and returns its final account. If its id is added
 // again, that's a stranger.
 pub fn Scheduler.remove_group(edit self, id: GroupId) -> Account fails Refusal {
+  claim succeeds == ((old self).group(id) is not none and (old @roster).count(id, none) == 0)
   claim if fails { identical(self, old self) }
   claim every task: TaskId { @task(task) == (old self).task(task) }
   claim if succeeds { (old self).account(id) == result and @account(id) is none }
@@ -121,6 +133,8 @@ pub fn Scheduler.remove_group(edit self, id: GroupId) -> Account fails Refusal {
           }
       }
     }
+
+    invariant every index, other in @cores { other.keeps_ranks_of((old @cores)[index]) }
 
     @cores[core].remove_team(team)
   }
@@ -160,10 +174,14 @@ pub fn Scheduler.enqueue(edit self, task: Task) fails Refusal {
 
   team = group.teams.get_or_insert_by(task.core, () => core.add_team(tenant))
   slot = core.enqueue(edit @roster, Queued { task, group: group_slot, team })
+  prove core.keeps_ranks_of((old @cores)[task.core])
   proof others_stay_valid(old @cores, old @roster, @roster, task.core)
   @task_slots[task.id] = slot
   group.task_count += 1
   if task.is_lendable() { group.lendable.add(edit @lending_links, slot) }
+  prove are_valid(@cores, @roster)
+  prove have_teams_of(@cores, @groups)
+  prove can_lend(@groups, @roster, @lending_links, @ticks)
 }
 
 // Takes out a task that has finished or gone to sleep. If it was running, its thread is free in the

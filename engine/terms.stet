@@ -13,6 +13,19 @@ spec fn Scheduler.rank(self, group: GroupId, core: Int) -> Rank? {
   @cores.get(core)?.rank(team)
 }
 
+// Whether each group that's still here has the ranks that it had in `before`. On a core
+// where it had no task, it may rank further back.
+spec fn Scheduler.keeps_ranks_of(self, before: Scheduler) -> Bool {
+  every id: GroupId {
+    every core: Int {
+      if before.rank(id, core) is some(was) and @group(id) is not none {
+        @rank(id, core) is some(now)
+          and (now == was or (was.is_ahead_of(now) and before.roster.count(id, core) == 0))
+      }
+    }
+  }
+}
+
 // Whether a group has a task on a core, and no group that has one there is ahead of it. It doesn't
 // matter how many tasks either has.
 spec fn Scheduler.deserves(self, group: GroupId, core: Int) -> Bool {
