@@ -1,7 +1,7 @@
 // The whole machine. It checks what callers pass in, turns their ids into slots, and runs each tick
 // across the cores.
 
-part terms, proofs/scheduler
+part terms, rules, proofs/scheduler
 
 import ./contenders { GroupSlot, TeamSlot, Tenant, Weight, stride_for }
 import ./cpu_core { Core, Loan, Machine }
