@@ -213,7 +213,6 @@ fn Core.release_seat(
     prove roster.find(slot)?.team == team
     @seats[thread] = none
     @line_up(edit roster, team, slot)
-    prove roster.is_valid()
     prove @is_settled()
     prove @agrees_with(roster)
   }

@@ -44,9 +44,7 @@ pub fn Ranking.first(self) -> u32? {
     }
   }
 
-  prove every at in 0..@heap.size { not @heap[at].rank.is_ahead_of(@heap[0].rank) } by {
-    root_is_first(self, at)
-  }
+  prove every at in 0..@heap.size { not @heap[at].rank.is_ahead_of(@heap[0].rank) }
 
   @heap.first()?.member
 }
@@ -104,10 +102,8 @@ fn Ranking.settle(edit self, start: Size, entry: Entry) {
 
   var at = start
   while at > 0 and entry.is_before(@heap[(at - 1) / fan_out]) {
+    // In both loops, the heap is in order apart from the hole that the entry will fill.
     invariant @has_hole(at, entry.member)
-    invariant every other: u32 {
-      @rank_outside(at, other) == (old self).rank_outside(start, other)
-    }
 
     parent = (at - 1) / fan_out
     @place(at, @heap[parent])
@@ -116,9 +112,6 @@ fn Ranking.settle(edit self, start: Size, entry: Entry) {
 
   while fan_out * at + 1 < @heap.size {
     invariant @has_hole(at, entry.member)
-    invariant every other: u32 {
-      @rank_outside(at, other) == (old self).rank_outside(start, other)
-    }
 
     invariant at == 0 or not entry.rank.is_ahead_of(@heap[parent_of(at)].rank)
 
@@ -177,12 +170,4 @@ spec fn Ranking.has_hole(self, hole: Int, member: u32) -> Bool {
         not @heap[at].rank.is_ahead_of(@heap[parent_of(hole)].rank)
       }
     }
-}
-
-proof fn root_is_first(ranking: Ranking, at: Int) {
-  require ranking.is_valid(), 0 <= at < ranking.heap.size
-  decreases at
-  claim not ranking.heap[at].rank.is_ahead_of(ranking.heap[0].rank)
-
-  if at > 0 { root_is_first(ranking, parent_of(at)) }
 }

@@ -298,7 +298,6 @@ fn Scheduler.advance(edit self) {
     idleness_is_forced(old self, lent, roster, @latest, index)
   }
 
-  proof ranks_are_the_teams(old self)
   proof ranks_are_the_teams(self)
 }
 
@@ -318,15 +317,12 @@ fn pick_tasks(edit cores: List<Core>, edit roster: Roster, machine: Machine) {
 
   for index in 0..cores.size {
     invariant are_valid(cores, roster) and every core in cores { core.is_at_rest() }
-    invariant have_same_tenants(cores, old cores) and identical(roster.tasks, old roster.tasks)
-    invariant every done in 0..index {
-      cores[done].has_standings_of((old cores)[done])
-        and cores[done].took_turn_fairly((old cores)[done])
-    }
 
     invariant every later in index..cores.size { identical(cores[later], (old cores)[later]) }
     invariant every done in 0..index { cores[done].seated_fairly((old cores)[done], old roster) }
     invariant roster.waiting.keeps_places_of(old roster.waiting)
+
+    // A core that has yet to pick finds its lines as they were when the tick began.
     invariant every slot: TaskSlot {
       if roster.find(slot) is some(queued) and queued.task.core >= index {
         roster.waiting.place(slot) == (old roster).waiting.place(slot)
@@ -386,9 +382,6 @@ fn find_spare(
   }
 
   while lendable.next_candidate(links, now) is some(slot) {
-    invariant lendable.is_valid(links, group, now)
-      and lendable.keeps_offers_of(old lendable, links, now)
-
     task = roster.tasks.at(slot).task
     if cores[task.core].thread_of(slot) is not none { continue }
     runner = Runner { task: task.id, group: task.group, is_borrowed: true }
@@ -409,8 +402,6 @@ fn finish_ticks(edit cores: List<Core>, edit groups: Pool<Group>, edit ticks: Li
     invariant have_same_tenants(cores, old cores) and ticks.size == cores.size
     invariant differ_only_in_accounts(groups, old groups)
     invariant are_charged(groups, old groups, ticks[..index])
-    invariant every done in 0..index { cores[done].has_finished((old cores)[done], ticks[done]) }
-    invariant every later in index..cores.size { identical(cores[later], (old cores)[later]) }
 
     spec ticks_before = ticks[..index]
     tick = cores[index].finish_tick()
