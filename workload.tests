@@ -27,6 +27,12 @@ test "a job arrives, sleeps and passes over empty steps" {
   expect report.timelines[0].map(span => span.ticks) == [10, 3, 4, 1, 2]
 }
 
+test "a job keeps its turn across a sleep of no ticks" {
+  jobs: List<Job> = [job("ann", [:run(1), :sleep(0), :run(1)]), job("bo", [:run(1)])]
+  report = workload(jobs, Machine { slice_ticks: 2 }).run()
+  expect report.jobs.map(done => done.finished_at) == [2, 3]
+}
+
 test "an empty run loses nothing" {
   report = workload([job("ann", [])]).run()
   expect report.ticks == 0 and report.jobs[0].finished_at == 0
