@@ -115,18 +115,36 @@ machine, [bench/main.stet](bench/main.stet) took 80 ns for each core's tick with
 
 ## What's proved, checked and tested
 
-**Checked on every tick:** each task on a core is in the group that holds it, in a changeover too.
-A bug there would panic before `tick` returned, and it's proved that no `CoreTick` gets past this
-with strangers side by side.
+**Proved** for any sequence of calls. The claims are in [engine/scheduler.stet](engine/scheduler.stet),
+in the words of [engine/terms.stet](engine/terms.stet), and [engine/rules.stet](engine/rules.stet)
+has the three main rules.
+- **Isolation.** Whatever runs on a core is a queued task that was enqueued in the group that holds
+  the core, in a changeover too. No task runs in two places, and one that's pinned or slow to stop
+  never leaves its own core.
+- **Which group is next.** Each turn goes to the first in rank of the groups with a task on that
+  core, with or without a partner. A tick doesn't cut a turn short, and only a task that's slow to
+  stop overstays one. A core that has a task is never vacant.
+- **Which task is next.** While its group is running, a task is only left waiting if both threads go
+  to friends on that core that have waited longer, or that are running and not yet due to stop. No
+  call lets a task jump its line.
+- **Rank.** A tick moves its holder back by an amount that depends only on its weight, and moves
+  nobody else. Enqueuing and dequeuing never move a group forward.
+- **Charging.** A core has one forced idle thread for each of its tasks that runs nowhere, as far as
+  its empty threads go. Each is added once to the account of the group that holds the core, as is
+  each thread that runs a task. Nothing else adds to a group's `ran` or `forced_idle()`.
+- **Refusals.** A call is refused just when its id or core is bad, or the group to remove has tasks,
+  and then it changes nothing.
 
-**Proved:**
-- Given how many of a core's tasks are left waiting, one empty thread is marked as forced idle for
-  each, as far as the threads go. Each names the core's holder as its only payer, and charging the
-  tick to an account adds exactly that many. Counting the waiting tasks, and charging each tick once
-  to the right account, are only tested.
-- A call that the Scheduler refuses changes nothing.
+These are about calls that return. It isn't proved that a call never panics, or that it ends.
+
+**Also checked on every tick,** though it's proved never to fire: a stranger on a core would panic
+before `tick` returned.
 
 **Only tested,** by examples, and by random runs that are held to the rules in [NOTES.md](NOTES.md)
-and compared with a plain version: that the check above never fires, that the most deserving task
-runs with or without a partner, fair shares, draining and flushing, and borrowing. Workloads and
-reports are only tested too.
+and compared with a plain version:
+- How long a turn, a drain and a flush last, and that a flush comes between strangers.
+- Where a new or returning group enters the ranking, how ties are broken, and so that shares follow
+  the weights. A light group that's removed and added again gets a head start (see NOTES.md).
+- That a partner is borrowed whenever one could be, and which one.
+- An account's `borrowed`, and how its forced idle is split between the two causes.
+- Workloads and their reports. The chart and the summary have only examples.

@@ -13,8 +13,8 @@ spec fn Scheduler.rank(self, group: GroupId, core: Int) -> Rank? {
   @cores.get(core)?.rank(team)
 }
 
-// Whether each group that's still here has the ranks that it had in `before`. On a core
-// where it had no task, it may rank further back.
+// Whether each group that's still here has the ranks that it had in `before`. On a core where it
+// had no task, it may rank further back.
 spec fn Scheduler.keeps_ranks_of(self, before: Scheduler) -> Bool {
   every id: GroupId {
     every core: Int {
