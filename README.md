@@ -122,11 +122,11 @@ has the three main rules.
   the core, in a changeover too. No task runs in two places, and one that's pinned or slow to stop
   never leaves its own core.
 - **Which group is next.** Each turn goes to the first in rank of the groups with a task on that
-  core, with or without a partner. A tick doesn't cut a turn short, and only a task that's slow to
-  stop overstays one. A core that has a task is never vacant.
-- **Which task is next.** While its group is running, a task is only left waiting if both threads go
-  to friends on that core that have waited longer, or that are running and not yet due to stop. No
-  call lets a task jump its line.
+  core, with or without a partner. A tick doesn't cut a turn short, and a core only drains while a
+  task that's slow to stop is on it. A core that has a task is never vacant.
+- **Which task is next.** While its group is running, a task only waits if friends from that core
+  have both threads. If it was waiting already, they have waited longer, or were running and aren't
+  yet due to stop. No call lets a task jump its line.
 - **Rank.** A tick moves its holder back by an amount that depends only on its weight, and moves
   nobody else. Enqueuing and dequeuing never move a group forward.
 - **Charging.** A core has one forced idle thread for each of its tasks that runs nowhere, as far as
@@ -135,7 +135,9 @@ has the three main rules.
 - **Refusals.** A call is refused just when its id or core is bad, or the group to remove has tasks,
   and then it changes nothing.
 
-These are about calls that return. It isn't proved that a call never panics, or that it ends.
+These are about calls that return. It isn't proved that a call never panics, or that it ends. In a
+program that adds this package, `stet prove` proves some of them again, which takes about 20 seconds
+the first time.
 
 **Also checked on every tick,** though it's proved never to fire: a stranger on a core would panic
 before `tick` returned.
