@@ -283,3 +283,66 @@ fn add_any_weight(edit scheduler: Scheduler, edit rng: Rng, group: Int) -> Int {
   scheduler.add_group(GroupId(group), u32(weight))
   weight
 }
+
+// How a group's one task behaves. After holding the core for `work` ticks, or waiting for
+// `patience`, it sleeps for `rest`.
+data Habit { stop_ticks: Int, work: Int, patience: Int, rest: Int }
+
+// The ticks since a group's task was enqueued, and how many of them it has held the core for.
+data Stay { ticks: Int = 0, held: Int = 0 }
+
+fn random_habit(edit rng: Rng) -> Habit {
+  Habit {
+    stop_ticks: [0, 0, 2, 9][rng.below(4)],
+    work: 1 + rng.below([1, 15, 100][rng.below(3)]),
+    patience: if rng.below(4) == 0 { 1 + rng.below(20) } else { Int.max_value() },
+    rest: rng.below([2, 20, 200][rng.below(3)]),
+  }
+}
+
+// What happened before a group came can cost it no more than a turn for each rival, and its own
+// last turn if it has had one.
+test "6: a group gets its share from the tick that it arrives or wakes, whoever has slept" (
+  seed: u32,
+) {
+  var rng = random.new(seed)
+  machine = Machine { slice_ticks: 1 + rng.below(4), flush_ticks: rng.below(3) }
+  groups = 3 + rng.below(3)
+  var scheduler = Scheduler(machine)
+  weights = List.filled_by(groups, group => add_any_weight(edit scheduler, edit rng, group))
+  var habits = List.filled_by(groups, _ => random_habit(edit rng))
+
+  // The first group usually never sleeps, since that's when most can come to be owed to it.
+  if rng.below(4) > 0 {
+    habits[0] = Habit { ..habits[0], work: 2000, patience: 2000 }
+  }
+
+  turns = habits.map(habit => machine.flush_ticks + machine.slice_ticks + habit.stop_ticks)
+
+  var wakes_at = List.filled_by(groups, group => if group < 2 { 0 } else { rng.below(1500) })
+  var stays = List<Stay?>.filled(groups, none), may_owe = List.filled(groups, 0)
+  for now in 0..2000 {
+    for group, habit in habits {
+      if wakes_at[group] != now { continue }
+      stop_ticks = habit.stop_ticks
+      scheduler.enqueue(Task { id: TaskId(group), group: GroupId(group), stop_ticks })
+      stays[group] = Stay {}
+    }
+
+    holder = scheduler.tick()[0].holder
+    for group, habit in habits {
+      edit stay = stays[group] else continue
+      stay.ticks += 1
+      if holder == GroupId(group) { stay.held += 1 }
+      rivals_turns = turns.sum() - turns[group]
+      expect (stay.held + may_owe[group]) * weights.sum()
+        >= (stay.ticks - rivals_turns) * weights[group]
+
+      if stay.held < habit.work and stay.ticks < habit.patience { continue }
+      if stay.held > 0 { may_owe[group] = turns[group] }
+      scheduler.dequeue(TaskId(group))
+      stays[group] = none
+      wakes_at[group] = now + 1 + habit.rest
+    }
+  }
+}
