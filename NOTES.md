@@ -34,7 +34,8 @@
   above 16, rounding may break the tie instead.
 - A turn is never cut short for a newcomer. It ends early only when its group has no task left there.
 - A group earns no credit while it has no task on a core, and still owes for its last turn if it
-  comes straight back.
+  comes straight back. Until it has paid, it keeps its share of the core and spends that on the debt,
+  so the others are repaid while it sleeps.
 - Draining and flushing count as holding the core. A flush doesn't use up the slice.
 - No task starts on a core that's draining for a stranger. If the same group has the next turn, its
   other tasks take each thread as it comes free.

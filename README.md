@@ -109,7 +109,7 @@ without borrowing: `stet build demo/main.stet -o tmp/demo && tmp/demo`.
 3. Once every core has picked, a task that's still alone borrows a friend that's waiting elsewhere.
 4. Otherwise its sibling idles. If that keeps one of the core's tasks waiting, the group pays.
 
-A tick takes O(log groups) for each core, and so do `enqueue` and `dequeue`, amortized. On one
+Amortized, a tick takes O(log groups) for each core, and so do `enqueue` and `dequeue`. On one
 machine, [bench/main.stet](bench/main.stet) took 80 ns for each core's tick with 1,000 tasks, and
 730 ns with a million tasks in 100,000 groups.
 

@@ -37,12 +37,15 @@ pub fn Team.rank(self) -> Rank { Rank { pass: @pass, seniority: @tenant.seniorit
 pub type Contenders {
   teams: Pool<Team> = Pool(),
   ranking: Ranking = Ranking(),  // The teams that have tasks.
-  total_weight: Int = 0,         // Of those teams.
+  // The teams that have no task, but have yet to be reached by the fair pass. Each keeps its share
+  // until then, so that the others catch up while it sleeps, and not at a newcomer's expense.
+  debtors: Ranking = Ranking(),
+  total_weight: Int = 0,  // Of the teams in both rankings.
   // The pass of a team that always got exactly its share. Nobody joins behind it, so sleeping earns
   // no credit, and a stream of newcomers can't starve a team that's waiting.
   fair_pass: i128 = 0,
 }
-  claim @ranking.is_valid()
+  claim @ranking.is_valid() and @debtors.is_valid()
   claim every slot: TeamSlot { (@ranking.rank_of(slot) is not none) == @is_contending(slot) }
 
 pub spec fn Contenders.find(self, slot: TeamSlot) -> Team? { @teams.get(slot) }
@@ -99,6 +102,7 @@ pub fn Contenders.add_team(edit self, tenant: Tenant, waiting: Line) -> TeamSlot
 pub fn Contenders.remove_team(edit self, slot: TeamSlot) {
   require not @ranking.has(slot)
 
+  if @debtors.has(slot) { @drop_debtor(slot) }
   _ = @teams.remove(slot)
 }
 
@@ -107,6 +111,7 @@ pub fn Contenders.add_task(edit self, slot: TeamSlot) {
   claim @task_count(slot) == (old self).task_count(slot) + 1
   claim @keeps_rank_of(slot, old self)
 
+  if @debtors.has(slot) { @drop_debtor(slot) }
   edit team = @teams.at(slot)
   team.task_count += 1
   if team.task_count == 1 {
@@ -124,9 +129,18 @@ pub fn Contenders.remove_task(edit self, slot: TeamSlot) {
   edit team = @teams.at(slot)
   team.task_count -= 1
   if team.task_count == 0 {
-    @total_weight -= team.tenant.weight
     @ranking.remove(slot)
+    if team.pass > @fair_pass {
+      @debtors.add(slot, team.rank())
+    } else {
+      @total_weight -= team.tenant.weight
+    }
   }
+}
+
+fn Contenders.drop_debtor(edit self, slot: TeamSlot) {
+  @debtors.remove(slot)
+  @total_weight -= @teams.at(slot).tenant.weight
 }
 
 // How many tasks a team has plays no part in this, so a lone task is never passed over.
@@ -151,7 +165,23 @@ pub fn Contenders.begin_turn(edit self, slot: TeamSlot) {
 pub fn Contenders.charge(edit self, slot: TeamSlot) {
   edit team = @teams.at(slot)
   team.pass += team.stride
-  @fair_pass += unit_stride / @total_weight
+  @share_out_tick()
+}
+
+// Moves the fair pass on by a tick that's shared by weight. A debtor only takes what it owes, or it
+// would earn credit in its sleep.
+fn Contenders.share_out_tick(edit self) {
+  var left = unit_stride
+  while @debtors.first() is some(slot) {
+    // `begin_turn` may have moved the fair pass beyond it already.
+    gap = max(@teams.at(slot).pass - @fair_pass, 0)
+    if gap > left / @total_weight { break }
+    @fair_pass += gap
+    left -= Int(gap) * @total_weight
+    @drop_debtor(slot)
+  }
+
+  @fair_pass += left / @total_weight
 }
 
 pub fn Contenders.rerank(edit self, slot: TeamSlot) {

@@ -130,10 +130,25 @@ fn Model.runner(self, core: Int, thread: Int, edit spare: List<Task>) -> Runner?
   Runner { task: guest.id, group: guest.group, is_borrowed: true }
 }
 
+// A tick is shared by the groups that want the core, and by each sleeper until it owes nothing.
+fn Model.share_out_tick(edit self, core: Int) {
+  var left: i128 = one_tick
+  loop {
+    from = @cores[core].fair_pass
+    sharers = @groups.filter(group => @wants(group.id, core) or group.passes[core] > from)
+    total_weight = sharers.sum(group => group.weight)
+    end = from + left / total_weight
+    sleepers = sharers.filter(group => not @wants(group.id, core))
+    to = min(sleepers.map(group => group.passes[core]).min() else end, end)
+    @cores[core].fair_pass = to
+    left -= (to - from) * total_weight
+    if not sleepers.any(group => group.passes[core] == to) { return }
+  }
+}
+
 fn Model.charge(edit self, core: Int) {
   turn = @cores[core].turn else return
-  total_weight = @groups.filter(group => @wants(group.id, core)).sum(group => group.weight)
-  @cores[core].fair_pass += one_tick / total_weight
+  @share_out_tick(core)
   if @now + 1 == turn.runs_from { @cores[core].last_used_by = none }
   if @now >= turn.runs_from { @cores[core].last_used_by = @group(turn.group).added }
 

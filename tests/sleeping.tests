@@ -25,3 +25,15 @@ test "a light group that uses half its share delays nobody, however often it wak
   scheduler.enqueue(task("c1"))
   expect play(edit scheduler, 4) == ["a1 !a", "c1 !c", "a1 !a", "c1 !c"]
 }
+
+test "a sleeper that owes less than a tick earns no credit in the rest of it" {
+  var scheduler = Scheduler(Machine {})
+  scheduler.add_group(a, weight: 9)
+  scheduler.add_group(b)
+  for name in ["a1", "b1"] { scheduler.enqueue(task(name)) }
+  expect play(edit scheduler, 1) == ["a1 !a"]
+  scheduler.dequeue(task("a1").id)
+  expect play(edit scheduler, 1) == ["b1 --"]
+  scheduler.enqueue(task("a1"))
+  expect play(edit scheduler, 2) == ["a1 !a", "b1 !b"]
+}
