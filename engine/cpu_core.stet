@@ -88,7 +88,7 @@ pub fn Core.enqueue(edit self, edit roster: Roster, queued: Queued) -> TaskSlot 
   proved require queued.task.core == @number, @tenant(queued.team)?.id == queued.task.group
   claim @is_valid(roster) and @is_at_rest() and @has_tenants_of(old self)
   claim roster.changed_only(@number, old roster)
-  claim @keeps_ranks_of(old self)
+  claim @keeps_ranks_of(old self) and @turn_holder() == (old self).turn_holder()
   claim roster.counts_one_more(queued.task, old roster)
   claim roster.waiting.keeps_places_of(old roster.waiting)
     and roster.waiting.place(result) is not none
@@ -109,6 +109,13 @@ pub fn Core.dequeue(edit self, edit roster: Roster, slot: TaskSlot) {
   claim @is_valid(roster) and @is_at_rest() and @has_tenants_of(old self)
   claim roster.changed_only(@number, old roster)
   claim @keeps_ranks_of(old self)
+  claim @turn_holder()
+    == if (old self).turn_holder() is some(group) and roster.count(group, @number) > 0 {
+      some(group)
+    } else {
+      none
+    }
+
   claim (old roster).find(slot) is some(queued)
     and (old roster).counts_one_more(queued.task, roster)
   claim roster.find(slot) is none and roster.waiting.keeps_places_of(old roster.waiting)

@@ -69,6 +69,8 @@ pub type Scheduler {
   }
   // No call lets a task jump the line.
   claim every method except [tick] { @keeps_places_of(old self) }
+  // Only a tick begins a turn, and no other call cuts one short while its group has a task there.
+  claim every method except [tick, advance] { @keeps_turns_of(old self) }
   // No group gains by starting more tasks, or by taking them all out and coming back.
   claim every method except [tick, advance] { @keeps_ranks_of(old self) }
   // Nor does any call change a weight or a setting.
@@ -250,6 +252,9 @@ fn Scheduler.advance(edit self) {
 
   // Each turn goes to the most deserving group, with or without a partner.
   claim every index, core in @latest { (old self).is_fair_turn(index, core) }
+  claim every index, core in @latest {
+    @turn_holder(index) is none or @turn_holder(index) == core.holder
+  }
 
   // In that turn, the task that has waited longest runs first, and no thread idles while one waits.
   claim every index, core in @latest { (old self).is_fair_seating(index, core) }

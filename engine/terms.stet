@@ -65,6 +65,19 @@ spec fn runs_nothing_twice(cores: [CoreTick]) -> Bool {
   }
 }
 
+spec fn Scheduler.turn_holder(self, core: Int) -> GroupId? { (try @cores.get(core)).turn_holder() }
+
+// Whether no turn has begun since `before`, and one has only ended if its group has no task left.
+spec fn Scheduler.keeps_turns_of(self, before: Scheduler) -> Bool {
+  every core: Int {
+    if before.turn_holder(core) is some(group) and @roster.count(group, core) > 0 {
+      @turn_holder(core) == group
+    } else {
+      @turn_holder(core) is none
+    }
+  }
+}
+
 // Whether the right group holds a core in the next tick. A turn isn't cut short, and only a task
 // that's slow to stop can overstay it. Otherwise the core goes to the most deserving group, and is
 // only vacant if it has no task.
