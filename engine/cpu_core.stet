@@ -116,6 +116,7 @@ pub fn Core.dequeue(edit self, edit roster: Roster, slot: TaskSlot) {
       none
     }
 
+  claim every other: TaskSlot { other == slot or @grip(other) == (old self).grip(other) }
   claim (old roster).find(slot) is some(queued)
     and (old roster).counts_one_more(queued.task, roster)
   claim roster.find(slot) is none and roster.waiting.keeps_places_of(old roster.waiting)
@@ -154,6 +155,7 @@ pub fn Core.pick(edit self, edit roster: Roster, machine: Machine) {
   claim @is_valid(roster) and @is_at_rest() and @has_tenants_of(old self)
   claim roster.changed_only(@number, old roster) and identical(roster.tasks, old roster.tasks)
   claim @has_standings_of(old self) and @took_turn_fairly(old self)
+  claim @seated_safely(old self, roster)
   claim @seated_fairly(old self, old roster) and roster.waiting.keeps_places_of(old roster.waiting)
 
   if @turn is some(turn) { @wind_down(edit roster, turn) }
@@ -175,6 +177,7 @@ fn Core.wind_down(edit self, edit roster: Roster, turn: Turn) {
     if @is_seated(slot) { (old self).may_stay(slot) }
   }
 
+  claim @seated_safely(old self, roster)
   claim if (old self).is_mid_turn() {
     @turn == turn
   } else {

@@ -94,6 +94,35 @@ spec fn Scheduler.is_fair_turn(self, core: Int, next: CoreTick) -> Bool {
     and if state.is_mid_turn() { state.holding_group() == holder } else { @deserves(holder, core) }
 }
 
+// A task's hold on a thread of its own core, or none if it's waiting.
+spec fn Scheduler.grip(self, id: TaskId) -> Grip? {
+  (try @cores.get((try @task(id)).core)).grip(try @task_slots.get(id))
+}
+
+// Whether a task has had its due in the tick since `before`. It starts on a thread with all of its
+// `stop_ticks`, only uses them once its turn is over, and keeps the thread until they're gone.
+spec fn Scheduler.gives_time_to_stop(self, id: TaskId, before: Scheduler) -> Bool {
+  task = before.task(id) else return true
+  if before.grip(id) is some(was) and was.stop_left > 0 {
+    is_stopping = was.is_stopping or before.turn_holder(task.core) is none
+    return @grip(id) == Grip { is_stopping, stop_left: was.stop_left - Int(is_stopping) }
+  }
+
+  now = @grip(id) else return true
+  not now.is_stopping and (now == before.grip(id) or now.stop_left == task.stop_ticks)
+}
+
+// Whether the tasks that have a hold on a core's threads are just those of its own that run there.
+spec fn Scheduler.shows_its_grips(self, core: Int, tick: CoreTick) -> Bool {
+  every id: TaskId {
+    if @task(id)?.core == core {
+      (@grip(id) is not none) == any thread in tick.threads {
+        thread is :runs(runner) and runner.task == id and not runner.is_borrowed
+      }
+    }
+  }
+}
+
 // When a task last joined its line, as a ticket's number, or none if it has a thread of its own
 // core.
 spec fn Scheduler.waiting_since(self, id: TaskId) -> Int? {
