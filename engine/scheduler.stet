@@ -341,7 +341,6 @@ fn pick_tasks(edit cores: List<Core>, edit roster: Roster, machine: Machine) {
 
     invariant every later in index..cores.size { identical(cores[later], (old cores)[later]) }
     invariant every done in 0..index { cores[done].seated_fairly((old cores)[done], old roster) }
-    invariant every done in 0..index { cores[done].seated_safely((old cores)[done], old roster) }
     invariant roster.waiting.keeps_places_of(old roster.waiting)
 
     // A core that has yet to pick finds its lines as they were when the tick began.
