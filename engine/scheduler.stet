@@ -181,10 +181,30 @@ pub fn Scheduler.enqueue(edit self, task: Task) fails Refusal {
   team = group.teams.get_or_insert_by(task.core, () => core.add_team(tenant))
   slot = core.enqueue(edit @roster, Queued { task, group: group_slot, team })
   prove core.keeps_ranks_of((old @cores)[task.core])
+
+  // Only this team can move back, and only if its group had no task here.
+  prove every other: TeamSlot {
+    if (old @cores)[task.core].rank(other) is some(was) and core.rank(other) != was {
+      other == team and (old @roster).count(task.group, task.core) == 0
+    }
+  }
+
   proof others_stay_valid(old @cores, old @roster, @roster, task.core)
   @task_slots[task.id] = slot
   group.task_count += 1
   if task.is_lendable() { group.lendable.add(edit @lending_links, slot) }
+
+  // The other groups' lines of lendable tasks are left alone.
+  prove every other: TaskSlot {
+    other == slot or @lending_links.place(other) == (old @lending_links).place(other)
+  }
+
+  prove every other: GroupSlot {
+    if @groups.get(other) is some(kept) { kept.lendable.is_valid(@lending_links, kept.id, @ticks) }
+  } by {
+    cases other == group_slot
+  }
+
   prove are_valid(@cores, @roster)
   prove have_teams_of(@cores, @groups)
   prove can_lend(@groups, @roster, @lending_links, @ticks)
