@@ -1,13 +1,23 @@
 # Notes
 
 ## Open questions
-- **Should a new group have to wait for its first turn?** Here it doesn't, and it owes nothing for a
-  group that was removed. So rule 6 has a hole: a light rival that comes back as a new group after
-  each turn gets ahead of its share. With weights of 99 and 1, it holds 47 of the first 1,000 ticks
-  and not 10. The gain stops growing at about the time that it would have waited for a second turn
-  (99 ticks there). Charging every new group for a turn in advance would close the hole, but each
-  honest newcomer would then wait that long to start. Until that's decided, keep a stranger's group
-  between its builds, and don't remove it and add it again.
+- **Should a new group pay for its first turn in advance?** Here it doesn't, so it starts promptly.
+  But then rule 6 only holds of groups that are kept, and has two holes:
+  - A rival that comes back as a new group after each turn beats its share, for as long as it likes.
+    With weights of 99 and 1, it should hold 1% of the core. It holds 29% if it's removed and added
+    again, beside a group whose tasks run for 10 ticks each. Beside one whose task never leaves, it
+    only gets a head start that way, but holds 12.5% if each of its old groups is kept.
+  - The debt of a removed group falls on whoever arrives or wakes next, however much later. If a
+    task overstays by 100 ticks and its group is removed, the next newcomer waits 51. Such debts add
+    up, until the wait is about that between two turns of the lightest group that was removed.
+
+  Paying in advance held the rival to 1% in a trial. But each honest newcomer of weight 1 would then
+  wait 99 ticks to start, and it didn't cover tasks that are slow to stop. Until that's decided, keep
+  one group for each stranger, and don't remove it or add another between its builds.
+- **Should a group keep what it's owed when its last task leaves?** Here it loses that, even if its
+  next task is enqueued before the next tick. So a group of 5-tick tasks holds 37% of a core, beside
+  an equal one that overstays each turn by 20. Keeping it would let a group come back from a sleep
+  with credit, at a newcomer's expense. Where you can, enqueue the next task before you dequeue.
 - **Who is "most deserving"?** SPEC.md doesn't say. Here it's decided for each core: the task that has
   waited longest, in the group that has held that core least for its weight. Ranking groups first
   keeps a stranger from gaining time on a core by starting more tasks there.
@@ -25,7 +35,8 @@
 3. Every forced idle tick is charged to exactly one group, and I pay for no other idleness.
 4. In my turn, a thread isn't left idle while a task of mine that could use it is waiting.
 5. Borrowing never costs anyone a turn, and no task runs in two places at once.
-6. Nobody can take my share of a core by starting more tasks, or by leaving and coming back.
+6. Nobody can take my share of a core by starting more tasks, or by leaving and coming back. (The
+   first open question has the exceptions.)
 
 ## Other rules
 - Shares are fair on each core, and not across the machine: a group has a share of every core that
