@@ -47,7 +47,7 @@ fn main() {
 | `dequeue(id)` | Takes out a task that has finished or gone to sleep. Its thread is free in the next tick. |
 | `tick()` | Says what each core's two threads do next, and charges for it. |
 | `account(id)` | What a group has run and borrowed, and the forced idle that it has paid for. |
-| `remove_group(id)` | Forgets a group that has no tasks, and returns its final account. |
+| `remove_group(id)` | Forgets a group that has no tasks, and returns its final account. **Keep a stranger's group between its builds,** or it can beat its share (see [NOTES.md](NOTES.md)). |
 
 A bad id or core fails with a `Refusal`.
 
@@ -120,13 +120,15 @@ in the words of [engine/terms.stet](engine/terms.stet), and [engine/rules.stet](
 has the three main rules.
 - **Isolation.** Whatever runs on a core is a queued task that was enqueued in the group that holds
   the core, in a changeover too. No task runs in two places, and one that's pinned or slow to stop
-  never leaves its own core.
+  never leaves its own core. Unless it's dequeued, a task keeps its thread for its `stop_ticks`
+  after its turn is over, and each tick shows it there.
 - **Which group is next.** Each turn goes to the first in rank of the groups with a task on that
-  core, with or without a partner. A tick doesn't cut a turn short, and a core only drains while a
-  task that's slow to stop is on it. A core that has a task is never vacant.
+  core, with or without a partner. A turn that's under way keeps the core. Only a tick begins one,
+  and no other call ends one while its group has a task there. A core only drains while a task
+  that's slow to stop is on it. A core that has a task is never vacant.
 - **Which task is next.** While its group is running, a task only waits if friends from that core
   have both threads. If it was waiting already, they have waited longer, or were running and aren't
-  yet due to stop. No call lets a task jump its line.
+  yet due to stop. Only a tick gives a task a thread, and no call lets one jump its line.
 - **Rank.** A tick moves its holder back by an amount that depends only on its weight, and moves
   nobody else. Enqueuing and dequeuing never move a group forward.
 - **Charging.** A core has one forced idle thread for each of its tasks that runs nowhere, as far as
@@ -144,9 +146,10 @@ before `tick` returned.
 
 **Only tested,** by examples, and by random runs that are held to the rules in [NOTES.md](NOTES.md)
 and compared with a plain version:
-- How long a turn, a drain and a flush last, and that a flush comes between strangers.
+- How long a turn and a flush last, that a drain ends, and that a flush comes between strangers.
 - Where a new or returning group enters the ranking, how ties are broken, and so that shares follow
-  the weights. A light group that's removed and added again gets a head start (see NOTES.md).
-- That a partner is borrowed whenever one could be, and which one.
+  the weights. They don't if a stranger comes back as a new group, or if a group is removed just
+  after its turn (see NOTES.md).
+- That a partner is borrowed whenever one could be, which one, and that `borrows: false` stops it.
 - An account's `borrowed`, and how its forced idle is split between the two causes.
 - Workloads and their reports. The chart and the summary have only examples.
