@@ -18,21 +18,19 @@
   next task is enqueued before the next tick. So a group of 5-tick tasks holds 37% of a core, beside
   an equal one that overstays each turn by 20. Keeping it would let a group come back from a sleep
   with credit, at a newcomer's expense. Where you can, enqueue the next task before you dequeue.
-- **Who is "most deserving"?** SPEC.md doesn't say. Here it's decided for each core: the task that has
-  waited longest, in the group that has held that core least for its weight. Ranking groups first
-  keeps a stranger from gaining time on a core by starting more tasks there.
-- **When is an idle thread "forced"?** Here, when a task that's queued on that core is running
-  nowhere, and could have used the thread. A group with a core to itself pays for no idleness, even
-  if strangers are waiting on other cores.
-- **Who pays for a changeover?** Here the outgoing group pays while its task is slow to stop, and the
-  incoming group pays while the core is flushed for it.
 - **Should it balance load?** SPEC.md only asks for partners to be borrowed. So the caller chooses
   each task's core, and a core with no tasks of its own stays empty.
 
 ## Rules that must always hold
 1. My task never runs on a core in the same tick as a stranger's, even during a changeover.
-2. When my task is the most deserving, it gets the next turn, with or without a partner.
+2. When my task is the most deserving, it gets the next turn, with or without a partner. That's
+   decided for each core: it's the task that has waited longest, in the group that has held that
+   core least for its weight.
 3. Every forced idle tick is charged to exactly one group, and I pay for no other idleness.
+   - An idle thread is forced when a task that's queued on that core is running nowhere, and could
+     have used it. A group with a core to itself pays for none, even if strangers wait elsewhere.
+   - In a changeover, the outgoing group pays while its task is slow to stop, and the incoming group
+     pays while the core is flushed for it.
 4. In my turn, a thread isn't left idle while a task of mine that could use it is waiting.
 5. Borrowing never costs anyone a turn, and no task runs in two places at once.
 6. Nobody can take my share of a core by starting more tasks, or by leaving and coming back. (The
