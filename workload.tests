@@ -73,6 +73,14 @@ test "a job that's slow to stop keeps a stranger waiting" {
   expect workload(jobs).run().jobs[1].finished_at == 2 + stop_ticks
 }
 
+test "a group keeps what it's owed if one job ends in the tick that another arrives or wakes" {
+  // Ann overstays until tick 21. Bo's first job then ends in tick 26, when 16 more are owed.
+  second = each(Job { ..job("bo", [:run(16)]), arrives: 26 }, job("bo", [:sleep(26), :run(16)]))
+  slow = Job { ..job("ann", [:run(99)]), stop_ticks: 20 }
+  report = workload([slow, job("bo", [:run(5)]), second]).run(until: 50)
+  expect report.jobs.map(done => done.finished_at) == [none, 26, 42]
+}
+
 test "jobs that arrive or wake in the same tick line up as they're listed" {
   // Each is ready in tick 3, and the sleepers' alarms are set at different times.
   ways: List<Job> = [

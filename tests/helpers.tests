@@ -17,6 +17,33 @@ pub fn start(machine: Machine, tasks: [Task]) -> Scheduler {
   scheduler
 }
 
+// One core, on which a's first turn has just ended after overstaying, while b's task waited.
+pub fn overstayed(stop_ticks: Size) -> Scheduler {
+  var scheduler = start(Machine {}, [Task { ..task("a1"), stop_ticks }, task("b1")])
+  expect streaks(edit scheduler, 1 + stop_ticks) == [(a, 1 + stop_ticks)]
+  scheduler
+}
+
+// Runs a tick, and returns the group that held the first core.
+pub fn hold(edit scheduler: Scheduler) -> GroupId {
+  scheduler.tick()[0].holder else panic("the core is vacant")
+}
+
+// Runs some ticks, and returns each group that held the first core, and for how many in a row.
+pub fn streaks(edit scheduler: Scheduler, ticks: Size) -> List<(GroupId, Int)> {
+  var found = List<(GroupId, Int)>()
+  for _ in 0..ticks {
+    holder = hold(edit scheduler)
+    if edit found.last() is some(last) and last.0 == holder {
+      last.1 += 1
+    } else {
+      found.push((holder, 1))
+    }
+  }
+
+  found
+}
+
 // Runs some ticks, and returns a line for each, such as "a1 !a | b1 --". That has two cores, a
 // forced idle tick that's charged to a, and a plain idle one. A star marks a borrowed task.
 pub fn play(edit scheduler: Scheduler, ticks: Size) -> List<Text> {

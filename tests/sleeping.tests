@@ -37,13 +37,3 @@ test "a sleeper that owes less than a tick earns no credit in the rest of it" {
   scheduler.enqueue(task("a1"))
   expect play(edit scheduler, 2) == ["a1 !a", "b1 !b"]
 }
-
-test "a group loses what it's owed if its last task leaves before its next one comes" {
-  has_gap = each(false, true)
-  var scheduler = start(Machine {}, [Task { ..task("a1"), stop_ticks: 20 }, task("b1")])
-  _ = play(edit scheduler, 21)
-  if has_gap { scheduler.dequeue(task("b1").id) }
-  scheduler.enqueue(task("b2"))
-  if not has_gap { scheduler.dequeue(task("b1").id) }
-  expect play(edit scheduler, 30).find("a1 !a") == if has_gap { 11 } else { 21 }
-}
