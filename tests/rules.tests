@@ -235,12 +235,35 @@ test "6: a lone task keeps its share, however the others come and go" (seed: u32
   }
 }
 
-// Pits a resident against rivals of other weights that keep leaving and coming back. It may fall
-// behind its share by one turn for each rival. Rivals that come back as new groups owe nothing, and
-// can also put it behind by the time that the lightest would have waited for a second turn.
+// This leaves out the group that holds a core, whose turn would end.
+test "6: taking out a group's waiting task and putting it back changes nobody's turn" (seed: u32) {
+  script = random_script(seed)
+  var steady = Scheduler(script.machine), restless = Scheduler(script.machine)
+  var rng = random.new(seed), holders = List<GroupId?>.filled(script.machine.cores, none)
+  for round in script.rounds {
+    make_calls(edit steady, round.calls)
+    make_calls(edit restless, round.calls)
+    movers = round.queued.filter(task => {
+      is_alone = round.queued.count(other => are_teammates(task, other)) == 1
+      is_alone and holders[task.core] != task.group and rng.below(2) == 0
+    })
+
+    for task in movers { restless.dequeue(task.id) }
+    for task in movers { restless.enqueue(task) }
+    cores = steady.tick()
+    expect restless.tick().map(turn_of) == cores.map(turn_of)
+    holders = cores.map(core => core.holder)
+  }
+}
+
+// Pits a resident against rivals of other weights that keep leaving and coming back. Its own task
+// may be followed by another at any time. It may fall behind its share by one turn for each rival.
+// Rivals that come back as new groups owe nothing, and can also put it behind by the time that the
+// lightest would have waited for a second turn.
 test "6: a task keeps its weight's share, even if rivals are removed and added again" (
   seed: u32,
   are_replaced: Bool,
+  has_short_tasks: Bool,
 ) {
   var rng = random.new(seed)
   machine = Machine { slice_ticks: 1 + rng.below(4), flush_ticks: rng.below(3) }
@@ -264,6 +287,11 @@ test "6: a task keeps its weight's share, even if rivals are removed and added a
     lightest = min(lightest, weights[..rivals].min() else panic("there's a rival"))
     turns_behind = rivals + if are_replaced { weights[rivals].ceil_div(lightest) } else { 0 }
     expect F64(held + turns_behind * longest_turn) >= deserved
+
+    if has_short_tasks and rng.below(patience) == 0 {
+      scheduler.dequeue(TaskId(rivals))
+      scheduler.enqueue(Task { id: TaskId(rivals), group: resident, stop_ticks })
+    }
 
     // It's usually the rival that has just held the core, since that has the most to gain.
     if rng.below(patience) > 0 { continue }
