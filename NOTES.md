@@ -4,9 +4,8 @@
 - **Should a new group pay for its first turn in advance?** Here it doesn't, so it starts promptly.
   But then rule 6 only holds of groups that are kept, and has two holes:
   - A rival that comes back as a new group after each turn beats its share, for as long as it likes.
-    With weights of 99 and 1, it should hold 1% of the core. It holds 29% if it's removed and added
-    again, beside a group whose tasks run for 10 ticks each. Beside one whose task never leaves, it
-    only gets a head start that way, but holds 12.5% if each of its old groups is kept.
+    With weights of 99 and 1, it should hold 1% of the core. It gets a head start if it's removed and
+    added again, and holds 12.5% if each of its old groups is kept.
   - The debt of a removed group falls on whoever arrives or wakes next, however much later. If a
     task overstays by 100 ticks and its group is removed, the next newcomer waits 51. Such debts add
     up, until the wait is about that between two turns of the lightest group that was removed.
@@ -14,10 +13,6 @@
   Paying in advance held the rival to 1% in a trial. But each honest newcomer of weight 1 would then
   wait 99 ticks to start, and it didn't cover tasks that are slow to stop. Until that's decided, keep
   one group for each stranger, and don't remove it or add another between its builds.
-- **Should a group keep what it's owed when its last task leaves?** Here it loses that, even if its
-  next task is enqueued before the next tick. So a group of 5-tick tasks holds 37% of a core, beside
-  an equal one that overstays each turn by 20. Keeping it would let a group come back from a sleep
-  with credit, at a newcomer's expense. Where you can, enqueue the next task before you dequeue.
 - **Should it balance load?** SPEC.md only asks for partners to be borrowed. So the caller chooses
   each task's core, and a core with no tasks of its own stays empty.
 
@@ -42,6 +37,9 @@
 - Of two groups that are equally deserving, the one that was added first goes first. With a weight
   above 16, rounding may break the tie instead.
 - A turn is never cut short for a newcomer. It ends early only when its group has no task left there.
+- When a group's last task leaves a core, it keeps what it's owed there if another is enqueued before
+  the next tick. If a tick passes first, even with the core vacant, it loses that. In a workload, it
+  keeps it if one job ends or sleeps in the tick that another arrives or wakes.
 - A group earns no credit while it has no task on a core, and still owes for its last turn if it
   comes straight back. Until it has paid, it keeps its share of the core and spends that on the debt,
   so the others are repaid while it sleeps.

@@ -29,6 +29,7 @@ pub type Team {
   pub readonly waiting: Line,  // The second index, in which a partner is looked up.
   stride: Int,
   pass: i128 = 0,
+  left_at: Int? = none,  // How many ticks had passed when its last task left.
 }
   claim @stride == stride_for(@tenant.weight)
 
@@ -41,8 +42,8 @@ pub type Contenders {
   // until then, so that the others catch up while it sleeps, and not at a newcomer's expense.
   debtors: Ranking = Ranking(),
   total_weight: Int = 0,  // Of the teams in both rankings.
-  // The pass of a team that always got exactly its share. Nobody joins behind it, so sleeping earns
-  // no credit, and a stream of newcomers can't starve a team that's waiting.
+  // The pass of a team that always got exactly its share. No team that has missed a tick joins
+  // behind it, so sleeping earns no credit, and a stream of newcomers can't starve one that waits.
   fair_pass: i128 = 0,
 }
   claim @ranking.is_valid() and @debtors.is_valid()
@@ -106,7 +107,7 @@ pub fn Contenders.remove_team(edit self, slot: TeamSlot) {
   _ = @teams.remove(slot)
 }
 
-pub fn Contenders.add_task(edit self, slot: TeamSlot) {
+pub fn Contenders.add_task(edit self, slot: TeamSlot, now: Int) {
   claim @changed_only(slot, old self) and @is_stale(slot) == (old self).is_stale(slot)
   claim @task_count(slot) == (old self).task_count(slot) + 1
   claim @keeps_rank_of(slot, old self)
@@ -115,13 +116,13 @@ pub fn Contenders.add_task(edit self, slot: TeamSlot) {
   edit team = @teams.at(slot)
   team.task_count += 1
   if team.task_count == 1 {
-    team.pass = max(team.pass, @fair_pass)
+    if team.left_at != now { team.pass = max(team.pass, @fair_pass) }
     @total_weight += team.tenant.weight
     @ranking.add(slot, team.rank())
   }
 }
 
-pub fn Contenders.remove_task(edit self, slot: TeamSlot) {
+pub fn Contenders.remove_task(edit self, slot: TeamSlot, now: Int) {
   claim @changed_only(slot, old self) and (if @is_stale(slot) { (old self).is_stale(slot) })
   claim @task_count(slot) == (old self).task_count(slot) - 1
   claim @rank(slot) == (old self).rank(slot)
@@ -129,6 +130,7 @@ pub fn Contenders.remove_task(edit self, slot: TeamSlot) {
   edit team = @teams.at(slot)
   team.task_count -= 1
   if team.task_count == 0 {
+    team.left_at = now
     @ranking.remove(slot)
     if team.pass > @fair_pass {
       @debtors.add(slot, team.rank())

@@ -1,9 +1,9 @@
 import ./lines { LineName }
 
-fn Contenders.join(edit self, seniority: u32, weight: Weight) -> TeamSlot {
+fn Contenders.join(edit self, seniority: u32, weight: Weight, now: Int = 0) -> TeamSlot {
   tenant = Tenant { id: GroupId(Int(seniority)), slot: seniority, weight, seniority }
   slot = @add_team(tenant, Line(proof_only(LineName { group: tenant.id })))
-  @add_task(slot)
+  @add_task(slot, now)
   slot
 }
 
@@ -33,9 +33,9 @@ test "sleeping earns no credit" {
   var contenders = Contenders()
   worker = contenders.join(0, 1)
   sleeper = contenders.join(1, 1)
-  contenders.remove_task(sleeper)
+  contenders.remove_task(sleeper, now: 0)
   _ = contenders.turns(100)
-  contenders.add_task(sleeper)
+  contenders.add_task(sleeper, now: 100)
   expect contenders.turns(4) == [worker, sleeper, worker, sleeper]
 }
 
@@ -43,10 +43,10 @@ test "leaving and coming back sheds no debt" {
   var contenders = Contenders(), won = 0
   cheat = contenders.join(0, 1)
   _ = contenders.join(1, 9)
-  for _ in 0..100 {
+  for now in 1..=100 {
     if contenders.turns(1) == [cheat] { won += 1 }
-    contenders.remove_task(cheat)
-    contenders.add_task(cheat)
+    contenders.remove_task(cheat, now)
+    contenders.add_task(cheat, now)
   }
 
   expect won == 10
@@ -56,13 +56,13 @@ test "a stream of newcomers doesn't starve a resident" {
   var contenders = Contenders(), won = 0
   resident = contenders.join(0, 1)
   _ = contenders.join(1, 1)
-  for seniority in 2..102 {
+  for now in 1..=100 {
     winner = contenders.turns(1)[0]
     if winner == resident {
       won += 1
     } else {
-      _ = contenders.join(u32(seniority), 1)
-      contenders.remove_task(winner)
+      _ = contenders.join(u32(1 + now), 1, now)
+      contenders.remove_task(winner, now)
     }
   }
 

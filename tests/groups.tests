@@ -57,14 +57,9 @@ fn ticks_taken(comeback: Comeback, work: Int = Int.max_value()) -> List<Int> {
 
 // The first open question in NOTES.md is about the rest of this file.
 test "a light group gains nothing by coming back, but a head start by being added again" {
-  expect ticks_taken(:kept) == [10, 10, 10, 10]
-  expect ticks_taken(:replaced) == [47, 22, 18, 16]
-}
-
-test "that head start is renewed each time the resident's last task leaves" {
-  // The resident loses the tick that it's owed after each of the rival's turns, and no more.
-  expect ticks_taken(:kept, work: 10) == [11, 10, 10, 10]
-  expect ticks_taken(:replaced, work: 10) == [287, 285, 286, 286]
+  work = each(10, Int.max_value())
+  expect ticks_taken(:kept, work) == [10, 10, 10, 10]
+  expect ticks_taken(:replaced, work) == [47, 22, 18, 16]
 }
 
 test "each of a stream of new groups has a share of its own until it has paid for its turn" {

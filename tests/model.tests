@@ -6,7 +6,15 @@ import ./scripts { Call, make_calls, random_script }
 const one_tick = 720_720_000_000_000_000
 
 data PlainTask { task: Task, waiting_since: Int, thread: Int? = none, stops_at: Int? = none }
-data PlainGroup { id: GroupId, weight: Int, added: Int, passes: List<i128> }
+
+data PlainGroup {
+  id: GroupId,
+  weight: Int,
+  added: Int,
+  passes: List<i128>,
+  has_wanted: List<Bool>,  // Whether it has had a task on each core in the last tick, or since.
+}
+
 data PlainTurn { group: GroupId, runs_from: Int, runs_until: Int }
 data PlainCore { turn: PlainTurn? = none, fair_pass: i128 = 0, last_used_by: Int? = none }
 
@@ -28,16 +36,18 @@ fn Model.apply(edit self, call: Call) {
         weight,
         added: @stamp,
         passes: List.filled(@cores.size, i128(0)),
+        has_wanted: List.filled(@cores.size, false),
       })
     }
     :remove_group(id) => @groups.retain(group => group.id != id)
     :enqueue(task) => {
-      if not @wants(task.group, task.core) {
+      if not @group(task.group).has_wanted[task.core] {
         fair_pass = @cores[task.core].fair_pass
         edit pass = @group(task.group).passes[task.core]
         pass = max(pass, fair_pass)
       }
 
+      @group(task.group).has_wanted[task.core] = true
       @tasks.push(PlainTask { task, waiting_since: @stamp })
     }
     :dequeue(id) => {
@@ -179,6 +189,10 @@ fn Model.tick(edit self) -> List<(Phase, [Activity; 2])> {
   }
 
   for core in 0..@cores.size { @charge(core) }
+  for index in 0..@groups.size {
+    @groups[index].has_wanted = List.filled_by(@cores.size, core => @wants(@groups[index].id, core))
+  }
+
   @now += 1
   plan
 }
