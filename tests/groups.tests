@@ -1,5 +1,5 @@
 import coresched { Account, GroupId, Machine, Scheduler, Task }
-import ./helpers { a, account, b, c, play, start, task }
+import ./helpers { a, account, b, c, hold, overstayed, play, start, task }
 
 test "a group is removed, with its final account, once it has no tasks" {
   var scheduler = start(Machine {}, [task("a1"), task("b1")])
@@ -10,6 +10,18 @@ test "a group is removed, with its final account, once it has no tasks" {
   expect scheduler.remove_group(a) fails :unknown_group(_)
   expect scheduler.enqueue(task("a1")) fails :unknown_group(_)
   expect play(edit scheduler, 1) == ["b1 --"]
+}
+
+test "a group that's removed in debt is unknown at once" {
+  var scheduler = overstayed(100)
+  scheduler.dequeue(task("a1").id)
+  expect scheduler.remove_group(a) == Account { ran: 101, unpaired_idle: 1, changeover_idle: 100 }
+  for _ in 0..2 {
+    expect scheduler.account(a) is none
+    expect scheduler.remove_group(a) fails :unknown_group(_)
+    expect scheduler.enqueue(task("a1")) fails :unknown_group(_)
+    expect hold(edit scheduler) == b
+  }
 }
 
 test "a new group with an old id is a stranger, so the core is flushed for it" {
@@ -23,9 +35,13 @@ test "a new group with an old id is a stranger, so the core is flushed for it" {
   expect account(scheduler, a) == Account { ran: 1, changeover_idle: 1 }
 }
 
-// How a rival comes back after its turn: in its own group, in one that replaces it, or in a new one
-// while the old one is kept.
-type Comeback = kept | replaced | extra
+// How a rival comes back after its turn: whether its old group is removed, and under which id.
+table Comeback | is_removed: Bool | has_new_id: Bool {
+  kept         | false            | false
+  added_again  | true             | false
+  replaced     | true             | true
+  extra        | false            | true
+}
 
 // Counts the ticks that a light rival holds in each 1,000, if it leaves and comes back after every
 // turn. The resident's task is followed by another each time that it has run for `work` ticks.
@@ -46,8 +62,8 @@ fn ticks_taken(comeback: Comeback, work: Int = Int.max_value()) -> List<Int> {
 
     taken[now / 1000] += 1
     scheduler.dequeue(rival.id)
-    if comeback is :replaced { _ = scheduler.remove_group(rival.group) }
-    if comeback is :extra { rival.group = GroupId(Int(rival.group) + 1) }
+    if comeback.is_removed { _ = scheduler.remove_group(rival.group) }
+    if comeback.has_new_id { rival.group = GroupId(Int(rival.group) + 1) }
     if comeback is not :kept { scheduler.add_group(rival.group) }
     scheduler.enqueue(rival)
   }
@@ -55,24 +71,50 @@ fn ticks_taken(comeback: Comeback, work: Int = Int.max_value()) -> List<Int> {
   taken
 }
 
-// The first open question in NOTES.md is about the rest of this file.
+// The first open question in NOTES.md is about this test.
 test "a light group gains nothing by coming back, but a head start by being added again" {
   work = each(10, Int.max_value())
   expect ticks_taken(:kept, work) == [10, 10, 10, 10]
-  expect ticks_taken(:replaced, work) == [47, 22, 18, 16]
+  expect ticks_taken(:added_again, work) == [47, 22, 18, 16]
 }
 
 test "each of a stream of new groups has a share of its own until it has paid for its turn" {
-  expect ticks_taken(:extra) == [128, 125, 125, 125]
+  comeback = each(Comeback.extra, :replaced)
+  expect ticks_taken(comeback, work: each(10, Int.max_value())) == [128, 125, 125, 125]
 }
 
-test "the next group to come pays the debt of one that was removed" {
-  var scheduler = start(Machine {}, [Task { ..task("a1"), stop_ticks: 100 }, task("b1")])
-  _ = play(edit scheduler, 101)
+test "a newcomer doesn't pay for a turn that a removed group overstayed long ago" {
+  var scheduler = overstayed(100)
   scheduler.dequeue(task("a1").id)
-  _ = scheduler.remove_group(a)
+  for group in [a, c] { _ = scheduler.remove_group(group) }
   _ = play(edit scheduler, 1000)
+  newcomer = each(task("c1"), task("a1"))
+  scheduler.add_group(newcomer.group)
+  scheduler.enqueue(newcomer)
+  expect first_turn_and_share(edit scheduler, newcomer.group, 100) == (1, 50)
+}
+
+test "a newcomer doesn't pay for a hundred short builds whose groups were removed" {
+  var scheduler = Scheduler(Machine { slice_ticks: 10 })
+  scheduler.add_group(a, weight: 100)
+  scheduler.enqueue(task("a1"))
+  for number in 100..200 {
+    build = Task { ..task("b1"), group: GroupId(number) }
+    scheduler.add_group(build.group)
+    scheduler.enqueue(build)
+    while account(scheduler, build.group).ran < 10 { _ = scheduler.tick() }
+    scheduler.dequeue(build.id)
+    _ = scheduler.remove_group(build.group)
+    for _ in 0..2000 { _ = scheduler.tick() }
+  }
+
+  scheduler.add_group(c, weight: 100)
   scheduler.enqueue(task("c1"))
-  expect play(edit scheduler, 100).find("c1 !c") == 51
-  expect account(scheduler, c).ran == 25
+  expect first_turn_and_share(edit scheduler, c, 1000) == (10, 500)
+}
+
+// Runs some ticks, and returns how many a group waited through at first, and how many it held.
+fn first_turn_and_share(edit scheduler: Scheduler, group: GroupId, ticks: Size) -> (Int, Int) {
+  holders = List.filled_by(ticks, _ => hold(edit scheduler))
+  (holders.find(group) else ticks, holders.count(holder => holder == group))
 }
