@@ -30,6 +30,8 @@
 5. Borrowing never costs anyone a turn, and no task runs in two places at once.
 6. Nobody can take my share of a core by starting more tasks, or by leaving and coming back. (The
    first open question has the exceptions.)
+7. Whether a group with no tasks is removed or kept makes no difference to my turns, so long as its
+   id isn't added again.
 
 ## Other rules
 - Shares are fair on each core, and not across the machine: a group has a share of every core that

@@ -1,8 +1,7 @@
 // The rules of NOTES.md, judged only from what a caller passes in and gets back.
 import coresched { CoreTick, GroupId, Machine, Phase, Runner, Scheduler, Task, TaskId }
 import random { Rng }
-import ./helpers { account }
-import ./scripts { group_count, make_calls, random_script }
+import ./scripts { Call, group_count, make_calls, random_script }
 
 fn runners(core: CoreTick) -> List<Runner> { core.threads.filter_map(thread => thread.runner()) }
 
@@ -173,7 +172,7 @@ test "3: each thread that a waiting task could have used is charged once" (seed:
 }
 
 fn idle_charges(scheduler: Scheduler) -> List<Int> {
-  List.filled_by(group_count, group => account(scheduler, GroupId(group)).forced_idle())
+  List.filled_by(group_count, group => scheduler.account(GroupId(group))?.forced_idle() else 0)
 }
 
 test "4: no task runs alone while a friend that could join it waits" (seed: u32) {
@@ -372,5 +371,33 @@ test "6: a group gets its share from the tick that it arrives or wakes, whoever 
       stays[group] = none
       wakes_at[group] = now + 1 + habit.rest
     }
+  }
+}
+
+test "7: removing a group changes nothing that keeping it wouldn't" (seed: u32) {
+  script = random_script(seed)
+  var tidy = Scheduler(script.machine), hoarder = Scheduler(script.machine)
+
+  // Each group is given an id that has never been used, in place of the script's.
+  var ids = Map<GroupId, GroupId>(), groups_added = 0
+  for round in script.rounds {
+    for call in round.calls {
+      if call is :add_group(id, _) {
+        ids[id] = GroupId(groups_added)
+        groups_added += 1
+      }
+
+      renamed: Call = match call {
+        :add_group(id, weight) => :add_group(ids[id], weight)
+        :remove_group(id) => :remove_group(ids[id])
+        :enqueue(task) => :enqueue(Task { ..task, group: ids[task.group] })
+        :dequeue(_) => call
+      }
+
+      make_calls(edit tidy, [renamed])
+      if call is not :remove_group(_) { make_calls(edit hoarder, [renamed]) }
+    }
+
+    expect tidy.tick() == hoarder.tick()
   }
 }

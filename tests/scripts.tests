@@ -22,9 +22,9 @@ pub fn random_script(seed: u32) -> Script {
   task_ids = 2 + rng.below(8 * machine.cores)
   pace = 1 + rng.below(5)
 
-  var calls = List<Call>()
+  var calls = List<Call>(), groups = Set<GroupId>()
   for group in 0..group_count {
-    calls.push(:add_group(GroupId(group), random_weight(edit rng)))
+    calls.push(toggle_group(edit rng, edit groups, GroupId(group)))
   }
 
   for tick in 0..150 {
@@ -38,7 +38,7 @@ pub fn random_script(seed: u32) -> Script {
         is_pinned: rng.below(6) == 0,
       }
 
-      calls.append(toggle(edit rng, edit queued, task))
+      calls.append(toggle_task(edit rng, edit queued, edit groups, task))
     }
 
     rounds.push(Round { calls: replace(edit calls, []), queued })
@@ -47,18 +47,38 @@ pub fn random_script(seed: u32) -> Script {
   Script { machine, rounds }
 }
 
-fn random_weight(edit rng: Rng) -> Weight { u32([1, 1, 1, 2, 3, 17][rng.below(6)]) }
-
-// Enqueues the task, or dequeues the one that has its id. A group that empties may be replaced.
-fn toggle(edit rng: Rng, edit queued: List<Task>, task: Task) -> List<Call> {
-  at = queued.find_where(other => other.id == task.id) else {
-    queued.push(task)
-    return [:enqueue(task)]
+// Adds a group, or removes the one that has its id.
+fn toggle_group(edit rng: Rng, edit groups: Set<GroupId>, id: GroupId) -> Call {
+  if groups.has(id) {
+    _ = groups.swap_remove(id)
+    return :remove_group(id)
   }
 
-  group = queued.remove(at).group
-  if queued.any(other => other.group == group) or rng.below(2) == 0 { return [:dequeue(task.id)] }
-  [:dequeue(task.id), :remove_group(group), :add_group(group, random_weight(edit rng))]
+  groups.add(id)
+  :add_group(id, u32([1, 1, 1, 2, 3, 17][rng.below(6)]))
+}
+
+// Enqueues the task, or dequeues the one that has its id.
+fn toggle_task(
+  edit rng: Rng,
+  edit queued: List<Task>,
+  edit groups: Set<GroupId>,
+  task: Task,
+) -> List<Call> {
+  at = queued.find_where(other => other.id == task.id) else {
+    queued.push(task)
+    if groups.has(task.group) { return [:enqueue(task)] }
+    return [toggle_group(edit rng, edit groups, task.group), :enqueue(task)]
+  }
+
+  // A group with no tasks may be removed, and added again at once or later.
+  var calls: List<Call> = [:dequeue(task.id)]
+  for group in [queued.remove(at).group, task.group] {
+    if queued.any(other => other.group == group) { continue }
+    for _ in 0..rng.below(4) { calls.push(toggle_group(edit rng, edit groups, group)) }
+  }
+
+  calls
 }
 
 pub fn make_calls(edit scheduler: Scheduler, calls: [Call]) {
