@@ -2,13 +2,9 @@
 
 ## Open questions
 - **Should a new group pay for its first turn in advance?** Here it doesn't, so it starts promptly.
-  But then rule 6 only holds of groups that are kept, and has two holes:
-  - A rival that comes back as a new group after each turn beats its share, for as long as it likes.
-    With weights of 99 and 1, it should hold 1% of the core. It gets a head start if it's removed and
-    added again, and holds 12.5% if each of its old groups is kept.
-  - The debt of a removed group falls on whoever arrives or wakes next, however much later. If a
-    task overstays by 100 ticks and its group is removed, the next newcomer waits 51. Such debts add
-    up, until the wait is about that between two turns of the lightest group that was removed.
+  But then a rival that comes back as a new group after each turn beats its share. With weights of
+  99 and 1, it should hold 1% of the core. It gets a head start if it's removed and added again, and
+  holds 12.5% if it has a new id each time.
 
   Paying in advance held the rival to 1% in a trial. But each honest newcomer of weight 1 would then
   wait 99 ticks to start, and it didn't cover tasks that are slow to stop. Until that's decided, keep
@@ -44,7 +40,9 @@
   keeps it if one job ends or sleeps in the tick that another arrives or wakes.
 - A group earns no credit while it has no task on a core, and still owes for its last turn if it
   comes straight back. Until it has paid, it keeps its share of the core and spends that on the debt,
-  so the others are repaid while it sleeps.
+  so the others are repaid while it sleeps. Nothing is paid while the core is vacant.
+- A removed group's id is unknown to every call at once, but it goes on paying its debts like a
+  sleeper. Once they're paid, nothing of it is kept.
 - Draining and flushing count as holding the core. A flush doesn't use up the slice.
 - No task starts on a core that's draining for a stranger. If the same group has the next turn, its
   other tasks take each thread as it comes free.

@@ -22,7 +22,8 @@ pub spec fn stride_for(weight: Weight) -> Int { unit_stride / Int(weight) }
 // What a core knows of a group. Seniority counts the groups that were added before it.
 pub data Tenant { id: GroupId, slot: GroupSlot, weight: Weight, seniority: Int }
 
-// A group's tasks on one core. It outlives them, so that a group can't shed its pass by leaving.
+// A group's tasks on one core. It outlives them, so that a group can't shed its pass by leaving. If
+// the group is removed in debt, it outlives that too, as an orphan, until it has paid.
 pub type Team {
   pub readonly tenant: Tenant,
   pub readonly task_count: Size = 0,
@@ -30,6 +31,7 @@ pub type Team {
   stride: Int,
   pass: i128 = 0,
   left_at: Int? = none,  // How many ticks had passed when its last task left.
+  is_orphan: Bool = false,
 }
   claim @stride == stride_for(@tenant.weight)
 
@@ -49,7 +51,11 @@ pub type Contenders {
   claim @ranking.is_valid() and @debtors.is_valid()
   claim every slot: TeamSlot { (@ranking.rank_of(slot) is not none) == @is_contending(slot) }
 
-pub spec fn Contenders.find(self, slot: TeamSlot) -> Team? { @teams.get(slot) }
+// A team whose group hasn't been removed.
+pub spec fn Contenders.find(self, slot: TeamSlot) -> Team? {
+  team = try @teams.get(slot)
+  if team.is_orphan { none } else { team }
+}
 
 pub spec fn Contenders.task_count(self, slot: TeamSlot) -> Int { @find(slot)?.task_count else 0 }
 
@@ -100,10 +106,19 @@ pub fn Contenders.add_team(edit self, tenant: Tenant, waiting: Line) -> TeamSlot
   @teams.add(Team { tenant, waiting, stride: unit_stride / Int(tenant.weight) })
 }
 
-pub fn Contenders.remove_team(edit self, slot: TeamSlot) {
+// Returns true if the team is in debt, and so stays as an orphan.
+pub fn Contenders.remove_team(edit self, slot: TeamSlot) -> Bool {
   require not @ranking.has(slot)
 
-  if @debtors.has(slot) { @drop_debtor(slot) }
+  is_in_debt = @debtors.has(slot)
+  if is_in_debt { @teams.at(slot).is_orphan = true } else { _ = @teams.remove(slot) }
+  is_in_debt
+}
+
+pub fn Contenders.remove_orphan(edit self, slot: TeamSlot) {
+  require @teams.at(slot).is_orphan
+
+  @drop_debtor(slot)
   _ = @teams.remove(slot)
 }
 
@@ -163,16 +178,17 @@ pub fn Contenders.begin_turn(edit self, slot: TeamSlot) {
   @fair_pass = max(@fair_pass, @teams.at(slot).pass)
 }
 
-// Charges a team for holding the core for a tick. It keeps its place until `rerank`.
-pub fn Contenders.charge(edit self, slot: TeamSlot) {
+// Charges a team for holding the core for a tick. It keeps its place until `rerank`. Any orphan
+// that finishes paying in this tick is removed, and its group's id is added to `paid_off`.
+pub fn Contenders.charge(edit self, slot: TeamSlot, edit paid_off: List<GroupId>) {
   edit team = @teams.at(slot)
   team.pass += team.stride
-  @share_out_tick()
+  @share_out_tick(edit paid_off)
 }
 
 // Moves the fair pass on by a tick that's shared by weight. A debtor only takes what it owes, or it
 // would earn credit in its sleep.
-fn Contenders.share_out_tick(edit self) {
+fn Contenders.share_out_tick(edit self, edit paid_off: List<GroupId>) {
   var left = unit_stride
   while @debtors.first() is some(slot) {
     // `begin_turn` may have moved the fair pass beyond it already.
@@ -181,6 +197,7 @@ fn Contenders.share_out_tick(edit self) {
     @fair_pass += gap
     left -= Int(gap) * @total_weight
     @drop_debtor(slot)
+    if @teams.at(slot).is_orphan { paid_off.push(@teams.remove(slot).tenant.id) }
   }
 
   @fair_pass += left / @total_weight

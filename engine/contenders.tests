@@ -9,11 +9,11 @@ fn Contenders.join(edit self, seniority: u32, weight: Weight, now: Int = 0) -> T
 
 // Gives out turns of one tick, and returns who got them.
 fn Contenders.turns(edit self, count: Size) -> List<TeamSlot> {
-  var winners = List<TeamSlot>()
+  var winners = List<TeamSlot>(), paid_off = List<GroupId>()
   for _ in 0..count {
     winner = @most_deserving() else panic("nobody wants the core")
     @begin_turn(winner)
-    @charge(winner)
+    @charge(winner, edit paid_off)
     @rerank(winner)
     winners.push(winner)
   }

@@ -72,7 +72,8 @@ pub fn Core.add_team(edit self, tenant: Tenant) -> TeamSlot {
   @contenders.add_team(tenant, Line(proof_only(LineName { group: tenant.id, core: @number })))
 }
 
-pub fn Core.remove_team(edit self, team: TeamSlot) {
+// Returns true if the team is in debt, and so stays as an orphan.
+pub fn Core.remove_team(edit self, team: TeamSlot) -> Bool {
   proved require @is_settled()
   claim @is_settled() and @number == old @number and @is_at_rest() == (old self).is_at_rest()
   claim @tenant(team) is none and @has_other_teams_of(team, old self)
@@ -82,6 +83,8 @@ pub fn Core.remove_team(edit self, team: TeamSlot) {
 
   @contenders.remove_team(team)
 }
+
+pub fn Core.remove_orphan(edit self, team: TeamSlot) { @contenders.remove_orphan(team) }
 
 pub fn Core.enqueue(edit self, edit roster: Roster, queued: Queued, now: Int) -> TaskSlot {
   proved require @is_valid(roster), @is_at_rest()
@@ -302,13 +305,14 @@ pub fn Core.lend(edit self) {
 }
 
 // Counts the tick against the group that holds the core, and says what each thread does in it.
-pub fn Core.finish_tick(edit self) -> CoreTick {
+// Each removed group that finishes paying its debt here is added to `paid_off`.
+pub fn Core.finish_tick(edit self, edit paid_off: List<GroupId>) -> CoreTick {
   proved require @is_settled()
   claim @has_tenants_of(old self) and @has_finished(old self, result)
 
   left_waiting: Size = @waiting - replace(edit @lent, 0)
   edit turn = @turn else return CoreTick.vacant()
-  @contenders.charge(turn.team)
+  @contenders.charge(turn.team, edit paid_off)
   holder = @contenders.team(turn.team).tenant
   phase = turn.phase()
   if phase is :flushing {

@@ -44,6 +44,9 @@ type Group {
   account: Account = Account {},
 }
 
+// The teams that removed groups have left in debt, by the group's id and then by core.
+type Orphans = Map<GroupId, Map<Int, TeamSlot>>
+
 pub type Scheduler {
   machine: Machine,
   cores: List<Core>,
@@ -53,6 +56,7 @@ pub type Scheduler {
   task_slots: Map<TaskId, TaskSlot> = Map(),
   groups: Pool<Group> = Pool(),
   group_slots: Map<GroupId, GroupSlot> = Map(),
+  orphans: Orphans = Map(),
   groups_added: Int = 0,
   ticks: Int = 0,
 }
@@ -110,10 +114,13 @@ pub fn Scheduler.add_group(edit self, id: GroupId, weight: Weight = 1) fails Ref
   @group_slots[id] =
     @groups.add(Group { id, weight, seniority: @groups_added, lendable: Lendable(id) })
   @groups_added += 1
+  orphans = @orphans.swap_remove(id) else return
+  for core, orphan in orphans { @cores[core].remove_orphan(orphan) }
 }
 
-// Forgets a group that has no tasks queued, and returns its final account. If its id is added
-// again, that's a stranger.
+// Forgets a group that has no tasks queued, and returns its final account. It goes on paying any
+// debts, as if it had been kept, so nobody's turns change. If its id is added again, that's a
+// stranger.
 pub fn Scheduler.remove_group(edit self, id: GroupId) -> Account fails Refusal {
   claim succeeds == ((old self).group(id) is not none and (old @roster).count(id, none) == 0)
   claim if fails { identical(self, old self) }
@@ -142,7 +149,8 @@ pub fn Scheduler.remove_group(edit self, id: GroupId) -> Account fails Refusal {
 
     invariant every index, other in @cores { other.keeps_ranks_of((old @cores)[index]) }
 
-    @cores[core].remove_team(team)
+    is_orphan = @cores[core].remove_team(team)
+    if is_orphan { @orphans.get_or_insert(id, Map())[core] = team }
   }
 
   group.account
@@ -318,7 +326,7 @@ fn Scheduler.advance(edit self) {
   }
 
   spec lent = @cores
-  finish_ticks(edit @cores, edit @groups, edit @latest)
+  finish_ticks(edit @cores, edit @groups, edit @orphans, edit @latest)
   proof runs_each_task_once(old self, lent, roster, @latest)
   @ticks += 1
   prove every index, core in picked {
@@ -433,20 +441,27 @@ fn find_spare(
   none
 }
 
-fn finish_ticks(edit cores: List<Core>, edit groups: Pool<Group>, edit ticks: List<CoreTick>) {
+fn finish_ticks(
+  edit cores: List<Core>,
+  edit groups: Pool<Group>,
+  edit orphans: Orphans,
+  edit ticks: List<CoreTick>,
+) {
   proved require ticks.size == cores.size, every core in cores { core.is_settled() }
   proved require have_teams_of(cores, groups), have_distinct_ids(groups)
   claim have_same_tenants(cores, old cores) and ticks.size == cores.size
   claim differ_only_in_accounts(groups, old groups) and are_charged(groups, old groups, ticks)
   claim every index, core in cores { core.has_finished((old cores)[index], ticks[index]) }
 
+  var paid_off = List<GroupId>()
   for index in 0..cores.size {
     invariant have_same_tenants(cores, old cores) and ticks.size == cores.size
     invariant differ_only_in_accounts(groups, old groups)
     invariant are_charged(groups, old groups, ticks[..index])
 
     spec ticks_before = ticks[..index]
-    tick = cores[index].finish_tick()
+    tick = cores[index].finish_tick(edit paid_off)
+    while paid_off.pop() is some(id) { forget_orphan(edit orphans, id, index) }
     if cores[index].holder() is some(holder) {
       groups.at(holder.slot).account.charge(holder.id, tick)
     }
@@ -454,4 +469,9 @@ fn finish_ticks(edit cores: List<Core>, edit groups: Pool<Group>, edit ticks: Li
     ticks[index] = tick
     prove ticks[..index + 1] == ticks_before + [tick]
   }
+}
+
+fn forget_orphan(edit orphans: Orphans, id: GroupId, core: Int) {
+  _ = orphans[id].swap_remove(core)
+  if orphans[id].is_empty() { _ = orphans.swap_remove(id) }
 }

@@ -13,3 +13,40 @@ test "groups that come and go leave no teams on the cores" {
     _ = scheduler.remove_group(group)
   }
 }
+
+test "nothing is kept of a removed group on a core where it has paid its debt" {
+  var scheduler = Scheduler(Machine { cores: 3 })
+  (guest, resident, visitor) = (GroupId(0), GroupId(1), GroupId(2))
+  scheduler.add_group(guest)
+  scheduler.add_group(resident)
+
+  // The guest owes nothing on core 0. It's ahead by a tick on core 1, and by two on core 2.
+  for core in 0..3 {
+    scheduler.enqueue(Task { id: TaskId(core), group: guest, core, stop_ticks: Int(core == 2) })
+    if core > 0 {
+      scheduler.enqueue(Task { id: TaskId(10 + core), group: resident, core })
+    }
+  }
+
+  _ = scheduler.tick()
+  for core in 0..2 { scheduler.dequeue(TaskId(core)) }
+  scheduler.dequeue(TaskId(11))  // Nothing is paid while a core is vacant.
+  _ = scheduler.tick()
+  scheduler.enqueue(Task { id: TaskId(11), group: resident, core: 1 })
+  scheduler.dequeue(TaskId(2))
+  _ = scheduler.remove_group(guest)
+  expect scheduler.orphans[guest].keys() == [1, 2]
+  _ = scheduler.tick()
+  expect scheduler.orphans[guest].keys() == [2]
+  _ = scheduler.tick()
+  expect scheduler.orphans.is_empty()
+
+  // The next group is given each slot that the guest had.
+  scheduler.add_group(visitor)
+  for core in 0..3 {
+    scheduler.enqueue(Task { id: TaskId(core), group: visitor, core })
+  }
+
+  expect scheduler.group_slots[visitor] == 0
+  expect scheduler.groups.at(0).teams.values() == [0, 0, 0]
+}

@@ -31,6 +31,7 @@ fn Model.apply(edit self, call: Call) {
   @stamp += 1
   match call {
     :add_group(id, weight) => {
+      @groups.retain(group => group.id != id)
       @groups.push(PlainGroup {
         id,
         weight,
@@ -39,7 +40,7 @@ fn Model.apply(edit self, call: Call) {
         has_wanted: List.filled(@cores.size, false),
       })
     }
-    :remove_group(id) => @groups.retain(group => group.id != id)
+    :remove_group(id) => {}  // It's as if the group had been kept with no tasks.
     :enqueue(task) => {
       if not @group(task.group).has_wanted[task.core] {
         fair_pass = @cores[task.core].fair_pass
