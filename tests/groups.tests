@@ -1,5 +1,5 @@
-import coresched { Account, GroupId, Machine, Scheduler, Task }
-import ./helpers { a, account, b, c, hold, overstayed, play, start, task }
+import coresched { Account, GroupId, Machine, Scheduler, Task, Weight }
+import ./helpers { a, account, b, c, hold, overstayed, play, start, streaks, task }
 
 test "a group is removed, with its final account, once it has no tasks" {
   var scheduler = start(Machine {}, [task("a1"), task("b1")])
@@ -33,6 +33,52 @@ test "a new group with an old id is a stranger, so the core is flushed for it" {
   scheduler.enqueue(task("a1"))
   expect play(edit scheduler, 2) == ["!a --", "a1 --"]
   expect account(scheduler, a) == Account { ran: 1, changeover_idle: 1 }
+}
+
+test "a group that's added again owes the same ticks, and pays them out of its new share" {
+  (weight, wait) = each((1, 22), (3, 15))
+  var scheduler = overstayed(20)
+  add_again(edit scheduler, task("a1"), u32(weight))
+  expect account(scheduler, a) == Account {}
+  expect streaks(edit scheduler, wait + 1) == [(b, wait), (a, 1)]
+}
+
+test "a group that's added again only owes what has yet to be paid" {
+  var scheduler = overstayed(20)
+  scheduler.dequeue(task("a1").id)
+  _ = scheduler.remove_group(a)
+
+  // Of the 10.5 ticks that a owes, it pays 2 while it's removed, and 3 at its new weight.
+  _ = play(edit scheduler, 4)
+  scheduler.add_group(a, weight: 3)
+  _ = play(edit scheduler, 4)
+  _ = scheduler.remove_group(a)
+  scheduler.add_group(a)
+  scheduler.enqueue(task("a1"))
+  expect streaks(edit scheduler, 13) == [(b, 12), (a, 1)]
+}
+
+test "a debt is neither shed nor overflowed by the most extreme weights" {
+  var scheduler = overstayed(1000)
+  for weight in [u32.max_value(), 7, u32.max_value() - 1, 1] {
+    add_again(edit scheduler, task("a1"), weight)
+  }
+
+  expect streaks(edit scheduler, 1003) == [(b, 1002), (a, 1)]
+}
+
+test "a group that's added again inherits no credit" {
+  var scheduler = overstayed(20)
+  add_again(edit scheduler, task("b1"), 1)
+  expect streaks(edit scheduler, 12) == [(b, 11), (a, 1)]
+}
+
+// Takes out a group's only task, removes the group, and puts both back.
+fn add_again(edit scheduler: Scheduler, queued: Task, weight: Weight) {
+  scheduler.dequeue(queued.id)
+  _ = scheduler.remove_group(queued.group)
+  scheduler.add_group(queued.group, weight)
+  scheduler.enqueue(queued)
 }
 
 // How a rival comes back after its turn: whether its old group is removed, and under which id.
@@ -71,11 +117,9 @@ fn ticks_taken(comeback: Comeback, work: Int = Int.max_value()) -> List<Int> {
   taken
 }
 
-// The first open question in NOTES.md is about this test.
-test "a light group gains nothing by coming back, but a head start by being added again" {
-  work = each(10, Int.max_value())
-  expect ticks_taken(:kept, work) == [10, 10, 10, 10]
-  expect ticks_taken(:added_again, work) == [47, 22, 18, 16]
+test "a light group gains nothing by coming back, or by being removed and added again" {
+  comeback = each(Comeback.kept, :added_again)
+  expect ticks_taken(comeback, work: each(10, Int.max_value())) == [10, 10, 10, 10]
 }
 
 test "each of a stream of new groups has a share of its own until it has paid for its turn" {
