@@ -257,8 +257,6 @@ test "6: taking out a group's waiting task and putting it back changes nobody's 
 
 // Pits a resident against rivals of other weights that keep leaving and coming back. Its own task
 // may be followed by another at any time. It may fall behind its share by one turn for each rival.
-// Rivals that come back as new groups owe nothing, and can also put it behind by the time that the
-// lightest would have waited for a second turn.
 test "6: a task keeps its weight's share, even if rivals are removed and added again" (
   seed: u32,
   are_replaced: Bool,
@@ -278,14 +276,12 @@ test "6: a task keeps its weight's share, even if rivals are removed and added a
     scheduler.enqueue(Task { id: TaskId(group), group: GroupId(group), stop_ticks })
   }
 
-  var held = 0, deserved = 0.0, lightest = Int.max_value()
+  var held = 0, deserved = 0.0
   for _ in 0..1500 {
     holder = scheduler.tick()[0].holder else panic("the core is vacant")
     if holder == resident { held += 1 }
     deserved += F64(weights[rivals]) / F64(weights.sum())
-    lightest = min(lightest, weights[..rivals].min() else panic("there's a rival"))
-    turns_behind = rivals + if are_replaced { weights[rivals].ceil_div(lightest) } else { 0 }
-    expect F64(held + turns_behind * longest_turn) >= deserved
+    expect F64(held + rivals * longest_turn) >= deserved
 
     if has_short_tasks and rng.below(patience) == 0 {
       scheduler.dequeue(TaskId(rivals))
@@ -302,6 +298,47 @@ test "6: a task keeps its weight's share, even if rivals are removed and added a
     }
 
     scheduler.enqueue(Task { id: TaskId(rival), group: GroupId(rival), stop_ticks })
+  }
+}
+
+// Being added again also costs a group its credit, a flush and its place in a tie. So this has no
+// flushes, and only replaces the group that was added last, once it has missed a tick.
+test "6: a group owes just the same on every core, whenever it's removed and added again" (
+  seed: u32,
+) {
+  var rng = random.new(seed)
+  machine = Machine { cores: 1 + rng.below(3), slice_ticks: 1 + rng.below(4) }
+  last = 1 + rng.below(3)
+  var kept = Scheduler(machine)
+  weights = List.filled_by(last + 1, group => add_any_weight(edit kept, edit rng, group))
+  var replaced = copy kept, queued = List<Task>(), is_removed = false
+  for _ in 0..400 {
+    var calls = List<Call>()
+    group = GroupId(if rng.below(2) == 0 { last } else { rng.below(last) })
+    is_last = group == GroupId(last)
+    if queued.any(task => task.group == group) {
+      if not is_last and rng.below(8) > 0 { continue }
+      calls = queued.filter(task => task.group == group).map(task => Call.dequeue(task.id))
+      queued.retain(task => task.group != group)
+    } else if is_last and (is_removed or rng.below(2) == 0) {
+      if is_removed {
+        replaced.add_group(group, u32(weights[last]))
+      } else {
+        _ = replaced.remove_group(group)
+      }
+
+      is_removed = not is_removed
+    } else {
+      for core in 0..machine.cores {
+        task = Task { id: TaskId(10 * Int(group) + core), group, core, stop_ticks: rng.below(9) }
+        queued.push(task)
+        calls.push(:enqueue(task))
+      }
+    }
+
+    make_calls(edit kept, calls)
+    make_calls(edit replaced, calls)
+    for _ in 0..=rng.below(3) { expect replaced.tick() == kept.tick() }
   }
 }
 
