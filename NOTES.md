@@ -1,14 +1,6 @@
 # Notes
 
 ## Open questions
-- **Should a new group pay for its first turn in advance?** Here it doesn't, so it starts promptly.
-  But then a rival that comes back as a new group after each turn beats its share. With weights of
-  99 and 1, it should hold 1% of the core. It gets a head start if it's removed and added again, and
-  holds 12.5% if it has a new id each time.
-
-  Paying in advance held the rival to 1% in a trial. But each honest newcomer of weight 1 would then
-  wait 99 ticks to start, and it didn't cover tasks that are slow to stop. Until that's decided, keep
-  one group for each stranger, and don't remove it or add another between its builds.
 - **Should it balance load?** SPEC.md only asks for partners to be borrowed. So the caller chooses
   each task's core, and a core with no tasks of its own stays empty.
 
@@ -24,8 +16,8 @@
      pays while the core is flushed for it.
 4. In my turn, a thread isn't left idle while a task of mine that could use it is waiting.
 5. Borrowing never costs anyone a turn, and no task runs in two places at once.
-6. Nobody can take my share of a core by starting more tasks, or by leaving and coming back. (The
-   first open question has the exceptions.)
+6. Nobody can take my share of a core by starting more tasks, by leaving and coming back, or by being
+   removed and added again under the same id.
 7. Whether a group with no tasks is removed or kept makes no difference to my turns, so long as its
    id isn't added again.
 
@@ -33,7 +25,7 @@
 - Shares are fair on each core, and not across the machine: a group has a share of every core that
   the caller puts its tasks on.
 - Of two groups that are equally deserving, the one that was added first goes first. With a weight
-  above 16, rounding may break the tie instead.
+  above 16, rounding may break the tie instead. A debt that passes to a new weight is rounded up.
 - A turn is never cut short for a newcomer. It ends early only when its group has no task left there.
 - When a group's last task leaves a core, it keeps what it's owed there if another is enqueued before
   the next tick. If a tick passes first, even with the core vacant, it loses that. In a workload, it
@@ -50,7 +42,11 @@
   line for its group's next one.
 - There's no flush for a core's first group, or when the last group to run there returns. A flush
   that's abandoned starts again from the beginning.
-- A group that's removed and added again is a stranger, with an empty account.
+- A group that's added under a removed one's id owes, on each core, the ticks that that one has yet
+  to pay there. It pays them out of its own share from then on, with or without a task. It inherits
+  no credit, its account is empty, it counts as added last, and the core is flushed for it.
+- A new group doesn't pay for its first turn in advance. A different id is a different customer, so
+  each of a stream of new ids has a share of its own until it has paid.
 - A loan lasts one tick. Cores borrow in the order of their numbers, whether or not their idleness
   would be forced, and take the friend that was enqueued first. A task with `stop_ticks` isn't lent.
 - In a workload, jobs that arrive or wake in the same tick are enqueued in the order that they're

@@ -42,14 +42,23 @@ fn main() {
 
 | Call | What it does |
 |-|-|
-| `add_group(id, weight = 1)` | Adds a trust group. |
+| `add_group(id, weight = 1)` | Adds a trust group. If its id was used before, it owes what the old group has yet to pay. |
 | `enqueue(task)` | Makes a task ready, when it starts or wakes. |
 | `dequeue(id)` | Takes out a task that has finished or gone to sleep. Its thread is free in the next tick. |
 | `tick()` | Says what each core's two threads do next, and charges for it. |
 | `account(id)` | What a group has run and borrowed, and the forced idle that it has paid for. |
-| `remove_group(id)` | Forgets a group that has no tasks, and returns its final account. **Keep a stranger's group between its builds,** or it can beat its share (see [NOTES.md](NOTES.md)). |
+| `remove_group(id)` | Forgets a group that has no tasks, and returns its final account. Nobody's turns change. |
 
 A bad id or core fails with a `Refusal`.
+
+**Give a customer the same id each time that you add its group.** A group that has held a core for
+more than its share owes the others that time, and the debt follows its id, even if the group is
+removed. A different id is a different customer, which owes nothing and has a share of its own. So
+beside a group of weight 99, a customer of weight 1 that's added again after each turn holds 1% of a
+core under one id, and 12.5% under a new id each time.
+
+A group keeps what it's owed on a core between two tasks, if you enqueue the second before the next
+tick. If a tick passes without either, it loses that credit.
 
 | Setting | Default | Meaning |
 |-|-|-|
@@ -148,8 +157,7 @@ before `tick` returned.
 and compared with a plain version:
 - How long a turn and a flush last, that a drain ends, and that a flush comes between strangers.
 - Where a new or returning group enters the ranking, how ties are broken, and so that shares follow
-  the weights. They don't if a stranger comes back as a new group, or if a group is removed just
-  after its turn (see NOTES.md).
+  the weights. That includes a group that's removed, or added again.
 - That a partner is borrowed whenever one could be, which one, and that `borrows: false` stops it.
 - An account's `borrowed`, and how its forced idle is split between the two causes.
 - Workloads and their reports. The chart and the summary have only examples.

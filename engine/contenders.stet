@@ -19,6 +19,9 @@ const unit_stride = 720_720_000_000_000_000
 // What a tick on a core adds to the pass of a group with this weight.
 pub spec fn stride_for(weight: Weight) -> Int { unit_stride / Int(weight) }
 
+// Time on a core that a group has to pay back, with `unit_stride` to a tick whatever its weight.
+pub type Debt = i128
+
 // What a core knows of a group. Seniority counts the groups that were added before it.
 pub data Tenant { id: GroupId, slot: GroupSlot, weight: Weight, seniority: Int }
 
@@ -29,7 +32,7 @@ pub type Team {
   pub readonly task_count: Size = 0,
   pub readonly waiting: Line,  // The second index, in which a partner is looked up.
   stride: Int,
-  pass: i128 = 0,
+  pass: i128,
   left_at: Int? = none,  // How many ticks had passed when its last task left.
   is_orphan: Bool = false,
 }
@@ -102,8 +105,16 @@ pub fn Contenders.team(self, slot: TeamSlot) -> read Team { @teams.at(slot) }
 
 pub fn Contenders.line(self, slot: TeamSlot) -> edit Line { @teams.at(slot).waiting }
 
-pub fn Contenders.add_team(edit self, tenant: Tenant, waiting: Line) -> TeamSlot {
-  @teams.add(Team { tenant, waiting, stride: unit_stride / Int(tenant.weight) })
+pub fn Contenders.add_team(edit self, tenant: Tenant, waiting: Line, debt: Debt = 0) -> TeamSlot {
+  // This rounds up, so that a change of weight never sheds any of a debt.
+  pass = @fair_pass + (debt.div_round(tenant.weight, :ceiling) else never)
+  slot = @teams.add(Team { tenant, waiting, stride: unit_stride / Int(tenant.weight), pass })
+  if debt > 0 {
+    @debtors.add(slot, @teams.at(slot).rank())
+    @total_weight += tenant.weight
+  }
+
+  slot
 }
 
 // Returns true if the team is in debt, and so stays as an orphan.
@@ -115,11 +126,13 @@ pub fn Contenders.remove_team(edit self, slot: TeamSlot) -> Bool {
   is_in_debt
 }
 
-pub fn Contenders.remove_orphan(edit self, slot: TeamSlot) {
+// Returns what it had yet to pay.
+pub fn Contenders.remove_orphan(edit self, slot: TeamSlot) -> Debt {
   require @teams.at(slot).is_orphan
 
   @drop_debtor(slot)
-  _ = @teams.remove(slot)
+  orphan = @teams.remove(slot)
+  (orphan.pass - @fair_pass) * orphan.tenant.weight
 }
 
 pub fn Contenders.add_task(edit self, slot: TeamSlot, now: Int) {

@@ -44,6 +44,10 @@ type Group {
   account: Account = Account {},
 }
 
+fn Group.tenant(self, slot: GroupSlot) -> Tenant {
+  Tenant { id: @id, slot, weight: @weight, seniority: @seniority }
+}
+
 // The teams that removed groups have left in debt, by the group's id and then by core.
 type Orphans = Map<GroupId, Map<Int, TeamSlot>>
 
@@ -102,7 +106,8 @@ pub fn Scheduler.new(machine: Machine) -> Scheduler {
 }
 
 // Adds a group of tasks that trust each other. Groups that want the same core hold it in proportion
-// to their weights.
+// to their weights. If a group with this id was removed, the new one owes each core the ticks that
+// the old one has yet to pay there, and is otherwise a stranger to it.
 pub fn Scheduler.add_group(edit self, id: GroupId, weight: Weight = 1) fails Refusal {
   claim fails == (old @group_slots).has(id)
   claim if fails { identical(self, old self) }
@@ -111,16 +116,20 @@ pub fn Scheduler.add_group(edit self, id: GroupId, weight: Weight = 1) fails Ref
   claim every other: GroupId { other == id or @account(other) == (old self).account(other) }
 
   if @group_slots.has(id) { fail :duplicate_group(id) }
-  @group_slots[id] =
-    @groups.add(Group { id, weight, seniority: @groups_added, lendable: Lendable(id) })
+  slot = @groups.add(Group { id, weight, seniority: @groups_added, lendable: Lendable(id) })
+  @group_slots[id] = slot
   @groups_added += 1
+
   orphans = @orphans.swap_remove(id) else return
-  for core, orphan in orphans { @cores[core].remove_orphan(orphan) }
+  edit group = @groups.at(slot)
+  for core, orphan in orphans {
+    debt = @cores[core].remove_orphan(orphan)
+    group.teams[core] = @cores[core].add_team(group.tenant(slot), debt)
+  }
 }
 
 // Forgets a group that has no tasks queued, and returns its final account. It goes on paying any
-// debts, as if it had been kept, so nobody's turns change. If its id is added again, that's a
-// stranger.
+// debts, as if it had been kept, so nobody's turns change.
 pub fn Scheduler.remove_group(edit self, id: GroupId) -> Account fails Refusal {
   claim succeeds == ((old self).group(id) is not none and (old @roster).count(id, none) == 0)
   claim if fails { identical(self, old self) }
@@ -179,13 +188,7 @@ pub fn Scheduler.enqueue(edit self, task: Task) fails Refusal {
   if @task_slots.has(task.id) { fail :duplicate_task(task.id) }
 
   edit group = @groups.at(group_slot)
-  tenant = Tenant {
-    id: task.group,
-    slot: group_slot,
-    weight: group.weight,
-    seniority: group.seniority,
-  }
-
+  tenant = group.tenant(group_slot)
   team = group.teams.get_or_insert_by(task.core, () => core.add_team(tenant))
   slot = core.enqueue(edit @roster, Queued { task, group: group_slot, team }, @ticks)
   prove core.keeps_ranks_of((old @cores)[task.core])

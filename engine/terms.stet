@@ -7,7 +7,7 @@ spec fn Scheduler.task(self, id: TaskId) -> Task? { @roster.find(try @task_slots
 
 spec fn Scheduler.group(self, id: GroupId) -> Group? { @groups.get(try @group_slots.get(id)) }
 
-// Where a group stands on a core, or none if it has never had a task there.
+// Where a group stands on a core, or none if it has never had a task or a debt there.
 spec fn Scheduler.rank(self, group: GroupId, core: Int) -> Rank? {
   team = try @group(group)?.teams.get(core)
   @cores.get(core)?.rank(team)

@@ -31,14 +31,13 @@ fn Model.apply(edit self, call: Call) {
   @stamp += 1
   match call {
     :add_group(id, weight) => {
-      @groups.retain(group => group.id != id)
-      @groups.push(PlainGroup {
-        id,
-        weight,
-        added: @stamp,
-        passes: List.filled(@cores.size, i128(0)),
-        has_wanted: List.filled(@cores.size, false),
+      passes = List.filled_by(@cores.size, core => {
+        @cores[core].fair_pass + (@debt(id, core) + weight - 1) / weight
       })
+
+      has_wanted = List.filled(@cores.size, false)
+      @groups.retain(group => group.id != id)
+      @groups.push(PlainGroup { id, weight, added: @stamp, passes, has_wanted })
     }
     :remove_group(id) => {}  // It's as if the group had been kept with no tasks.
     :enqueue(task) => {
@@ -64,6 +63,12 @@ fn Model.apply(edit self, call: Call) {
 
 fn Model.group(self, id: GroupId) -> edit PlainGroup {
   @groups.first_where(group => group.id == id) else panic("no such group")
+}
+
+// What the last group with this id has yet to pay on a core, with `one_tick` to a tick.
+fn Model.debt(self, id: GroupId, core: Int) -> i128 {
+  group = @groups.first_where(other => other.id == id) else return 0
+  max(group.passes[core] - @cores[core].fair_pass, 0) * group.weight
 }
 
 fn Model.wants(self, group: GroupId, core: Int) -> Bool {
