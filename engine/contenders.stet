@@ -99,6 +99,11 @@ pub spec fn Contenders.changed_only(self, slot: TeamSlot, before: Contenders) ->
     }
 }
 
+// Whether every team but the orphans is as it was in `before`.
+pub spec fn Contenders.has_teams_of(self, before: Contenders) -> Bool {
+  identical(@ranking, before.ranking) and every slot: TeamSlot { @find(slot) == before.find(slot) }
+}
+
 pub fn Contenders.new() -> Contenders { Contenders {} }
 
 pub fn Contenders.team(self, slot: TeamSlot) -> read Team { @teams.at(slot) }
@@ -129,6 +134,7 @@ pub fn Contenders.remove_team(edit self, slot: TeamSlot) -> Bool {
 // Returns what it had yet to pay.
 pub fn Contenders.remove_orphan(edit self, slot: TeamSlot) -> Debt {
   require @teams.at(slot).is_orphan
+  claim @has_teams_of(old self)
 
   @drop_debtor(slot)
   orphan = @teams.remove(slot)
@@ -136,6 +142,7 @@ pub fn Contenders.remove_orphan(edit self, slot: TeamSlot) -> Debt {
 }
 
 pub fn Contenders.add_task(edit self, slot: TeamSlot, now: Int) {
+  proved require @find(slot) is not none
   claim @changed_only(slot, old self) and @is_stale(slot) == (old self).is_stale(slot)
   claim @task_count(slot) == (old self).task_count(slot) + 1
   claim @keeps_rank_of(slot, old self)
@@ -151,6 +158,7 @@ pub fn Contenders.add_task(edit self, slot: TeamSlot, now: Int) {
 }
 
 pub fn Contenders.remove_task(edit self, slot: TeamSlot, now: Int) {
+  proved require @find(slot) is not none
   claim @changed_only(slot, old self) and (if @is_stale(slot) { (old self).is_stale(slot) })
   claim @task_count(slot) == (old self).task_count(slot) - 1
   claim @rank(slot) == (old self).rank(slot)
@@ -202,8 +210,12 @@ pub fn Contenders.charge(edit self, slot: TeamSlot, edit paid_off: List<GroupId>
 // Moves the fair pass on by a tick that's shared by weight. A debtor only takes what it owes, or it
 // would earn credit in its sleep.
 fn Contenders.share_out_tick(edit self, edit paid_off: List<GroupId>) {
+  claim @has_teams_of(old self)
+
   var left = unit_stride
   while @debtors.first() is some(slot) {
+    invariant @has_teams_of(old self)
+
     // `begin_turn` may have moved the fair pass beyond it already.
     gap = max(@teams.at(slot).pass - @fair_pass, 0)
     if gap > left / @total_weight { break }

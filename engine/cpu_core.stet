@@ -85,7 +85,16 @@ pub fn Core.remove_team(edit self, team: TeamSlot) -> Bool {
   @contenders.remove_team(team)
 }
 
-pub fn Core.remove_orphan(edit self, team: TeamSlot) -> Debt { @contenders.remove_orphan(team) }
+pub fn Core.remove_orphan(edit self, team: TeamSlot) -> Debt {
+  proved require @is_settled()
+  claim @is_settled() and @number == old @number and @is_at_rest() == (old self).is_at_rest()
+  claim @contenders.has_teams_of(old @contenders)
+  claim every roster: Roster {
+    if (old self).is_valid(roster) { @agrees_with(roster) }
+  }
+
+  @contenders.remove_orphan(team)
+}
 
 pub fn Core.enqueue(edit self, edit roster: Roster, queued: Queued, now: Int) -> TaskSlot {
   proved require @is_valid(roster), @is_at_rest()
@@ -274,6 +283,7 @@ fn Core.fill_seat(edit self, edit roster: Roster, team: TeamSlot, thread: Thread
 
 // The group whose task is left without a partner after `pick`, if there is one.
 pub fn Core.unpaired_group(self) -> Tenant? {
+  proved require @is_settled()
   claim if result is some(tenant) {
     @seated() < 2
       and @holding_group() == tenant.id

@@ -122,10 +122,31 @@ pub fn Scheduler.add_group(edit self, id: GroupId, weight: Weight = 1) fails Ref
 
   orphans = @orphans.swap_remove(id) else return
   edit group = @groups.at(slot)
-  for core, orphan in orphans {
-    debt = @cores[core].remove_orphan(orphan)
-    group.teams[core] = @cores[core].add_team(group.tenant(slot), debt)
+  group.teams = adopt(edit @cores, orphans, group.tenant(slot))
+}
+
+// Turns each of a removed group's orphans into a team of a new tenant, and returns those by core.
+fn adopt(
+  edit cores: List<Core>,
+  orphans: Map<Int, TeamSlot>,
+  tenant: Tenant,
+) -> Map<Int, TeamSlot> {
+  proved require every core in cores {
+    core.is_settled() and every team: TeamSlot { core.tenant(team)?.id != tenant.id }
   }
+
+  claim have_added_teams(cores, old cores, result, tenant)
+
+  var teams = Map<Int, TeamSlot>()
+  for core, orphan in orphans {
+    invariant have_added_teams(cores, old cores, teams, tenant)
+    invariant every index: Int { not (teams.has(index) and _rest.has(index)) }
+
+    debt = cores[core].remove_orphan(orphan)
+    teams[core] = cores[core].add_team(tenant, debt)
+  }
+
+  teams
 }
 
 // Forgets a group that has no tasks queued, and returns its final account. It goes on paying any
