@@ -80,6 +80,18 @@ pub spec fn Contenders.is_most_deserving(self, slot: TeamSlot) -> Bool {
   }
 }
 
+// Whether a team has a task, or has had one since the latest tick.
+pub spec fn Contenders.is_awake(self, slot: TeamSlot, now: Int) -> Bool {
+  @find(slot) is some(team) and (team.task_count > 0 or team.left_at == now)
+}
+
+// Whether each team that was awake in `before` still is, and has the same rank.
+pub spec fn Contenders.keeps_credits_of(self, before: Contenders, now: Int) -> Bool {
+  every slot: TeamSlot {
+    if before.is_awake(slot, now) { @is_awake(slot, now) and @rank(slot) == before.rank(slot) }
+  }
+}
+
 // Whether a team ranks as it did in `before`. If it had no task then, it may rank further back.
 pub spec fn Contenders.keeps_rank_of(self, slot: TeamSlot, before: Contenders) -> Bool {
   was = before.rank(slot) else return true
@@ -145,7 +157,7 @@ pub fn Contenders.add_task(edit self, slot: TeamSlot, now: Int) {
   proved require @find(slot) is not none
   claim @changed_only(slot, old self) and @is_stale(slot) == (old self).is_stale(slot)
   claim @task_count(slot) == (old self).task_count(slot) + 1
-  claim @keeps_rank_of(slot, old self)
+  claim @keeps_rank_of(slot, old self) and @keeps_credits_of(old self, now)
 
   if @debtors.has(slot) { @drop_debtor(slot) }
   edit team = @teams.at(slot)
@@ -161,7 +173,7 @@ pub fn Contenders.remove_task(edit self, slot: TeamSlot, now: Int) {
   proved require @find(slot) is not none
   claim @changed_only(slot, old self) and (if @is_stale(slot) { (old self).is_stale(slot) })
   claim @task_count(slot) == (old self).task_count(slot) - 1
-  claim @rank(slot) == (old self).rank(slot)
+  claim @rank(slot) == (old self).rank(slot) and @keeps_credits_of(old self, now)
 
   edit team = @teams.at(slot)
   team.task_count -= 1

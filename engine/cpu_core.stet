@@ -102,6 +102,7 @@ pub fn Core.enqueue(edit self, edit roster: Roster, queued: Queued, now: Int) ->
   claim @is_valid(roster) and @is_at_rest() and @has_tenants_of(old self)
   claim roster.changed_only(@number, old roster)
   claim @keeps_ranks_of(old self) and @turn_holder() == (old self).turn_holder()
+  claim @keeps_credits_of(old self, now)
   claim roster.counts_one_more(queued.task, old roster)
   claim roster.waiting.keeps_places_of(old roster.waiting)
     and roster.waiting.place(result) is not none
@@ -121,7 +122,7 @@ pub fn Core.dequeue(edit self, edit roster: Roster, slot: TaskSlot, now: Int) {
   proved require @is_valid(roster), @is_at_rest(), roster.find(slot)?.task.core == @number
   claim @is_valid(roster) and @is_at_rest() and @has_tenants_of(old self)
   claim roster.changed_only(@number, old roster)
-  claim @keeps_ranks_of(old self)
+  claim @keeps_ranks_of(old self) and @keeps_credits_of(old self, now)
   claim @turn_holder()
     == if (old self).turn_holder() is some(group) and roster.count(group, @number) > 0 {
       some(group)

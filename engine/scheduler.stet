@@ -85,7 +85,9 @@ pub type Scheduler {
   }
   // No group gains by starting more tasks, or by taking them all out and coming back.
   claim every method except [tick, advance] { @keeps_ranks_of(old self) }
-  // Nor does any call change a weight or a setting.
+  // Nor does one lose its place between two tasks, unless a tick passes.
+  claim every method except [tick, advance] { @keeps_credits_of(old self) }
+  // No call changes a weight or a setting.
   claim every method except [tick] { @machine == old @machine }
   claim every method except [tick] {
     every id: GroupId {
@@ -177,7 +179,7 @@ pub fn Scheduler.remove_group(edit self, id: GroupId) -> Account fails Refusal {
       }
     }
 
-    invariant every index, other in @cores { other.keeps_ranks_of((old @cores)[index]) }
+    invariant every index, other in @cores { other.has_remaining_teams_of((old @cores)[index]) }
 
     is_orphan = @cores[core].remove_team(team)
     if is_orphan { @orphans.get_or_insert(id, Map())[core] = team }

@@ -26,6 +26,25 @@ spec fn Scheduler.keeps_ranks_of(self, before: Scheduler) -> Bool {
   }
 }
 
+// Whether a group has a task on a core, or its last one there has left since the latest tick.
+spec fn Scheduler.is_awake(self, group: GroupId, core: Int) -> Bool {
+  @group(group)?.teams.get(core) is some(team)
+    and @cores.get(core) is some(state)
+    and state.is_awake(team, @ticks)
+}
+
+// Whether each group that was awake on a core in `before` still is, and has just the same rank,
+// unless it has been removed.
+spec fn Scheduler.keeps_credits_of(self, before: Scheduler) -> Bool {
+  every id: GroupId {
+    every core: Int {
+      if before.is_awake(id, core) and @group(id) is not none {
+        @is_awake(id, core) and @rank(id, core) == before.rank(id, core)
+      }
+    }
+  }
+}
+
 // Whether a group has a task on a core, and no group that has one there is ahead of it. It doesn't
 // matter how many tasks either has.
 spec fn Scheduler.deserves(self, group: GroupId, core: Int) -> Bool {

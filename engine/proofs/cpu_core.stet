@@ -14,6 +14,13 @@ pub spec fn Core.has_other_teams_of(self, team: TeamSlot, before: Core) -> Bool 
   }
 }
 
+// Whether each team that's still here is as it was in `before`.
+pub spec fn Core.has_remaining_teams_of(self, before: Core) -> Bool {
+  every team: TeamSlot {
+    @tenant(team) is none or @contenders.find(team) == before.contenders.find(team)
+  }
+}
+
 // Whether this is `before`, with one more team.
 pub spec fn Core.has_added_team(self, team: TeamSlot, tenant: Tenant, before: Core) -> Bool {
   @is_settled()
@@ -154,6 +161,14 @@ pub spec fn Core.keeps_ranks_of(self, before: Core) -> Bool {
   every team: TeamSlot {
     @tenant(team) is none or @contenders.keeps_rank_of(team, before.contenders)
   }
+}
+
+pub spec fn Core.is_awake(self, team: TeamSlot, now: Int) -> Bool {
+  @contenders.is_awake(team, now)
+}
+
+pub spec fn Core.keeps_credits_of(self, before: Core, now: Int) -> Bool {
+  @contenders.keeps_credits_of(before.contenders, now)
 }
 
 pub spec fn Core.has_standings_of(self, before: Core) -> Bool {
