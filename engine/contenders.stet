@@ -9,6 +9,7 @@ import ./pool { Pool }
 import ./ranking { Rank, Ranking }
 
 pub type Weight = u32 where it >= 1
+type TotalWeight = Int where it >= 0
 pub type GroupSlot = u32
 pub type TeamSlot = u32
 
@@ -46,13 +47,18 @@ pub type Contenders {
   // The teams that have no task, but have yet to be reached by the fair pass. Each keeps its share
   // until then, so that the others catch up while it sleeps, and not at a newcomer's expense.
   debtors: Ranking = Ranking(),
-  total_weight: Int = 0,  // Of the teams in both rankings.
+  total_weight: TotalWeight = 0,  // Of the teams in both rankings.
   // The pass of a team that always got exactly its share. No team that has missed a tick joins
   // behind it, so sleeping earns no credit, and a stream of newcomers can't starve one that waits.
   fair_pass: i128 = 0,
 }
   claim @ranking.is_valid() and @debtors.is_valid()
   claim every slot: TeamSlot { (@ranking.rank_of(slot) is not none) == @is_contending(slot) }
+  claim every slot: TeamSlot {
+    if @teams.get(slot) is some(team) and team.task_count == 0 and team.pass > @fair_pass {
+      @debtors.rank_of(slot) is not none
+    }
+  }
 
 // A team whose group hasn't been removed.
 pub spec fn Contenders.find(self, slot: TeamSlot) -> Team? {
@@ -116,6 +122,33 @@ pub spec fn Contenders.has_teams_of(self, before: Contenders) -> Bool {
   identical(@ranking, before.ranking) and every slot: TeamSlot { @find(slot) == before.find(slot) }
 }
 
+// What a team has yet to pay, as a Debt, if it's the team or the orphan of this id.
+pub spec fn Contenders.debt(self, slot: TeamSlot, id: GroupId) -> Int {
+  opaque
+
+  team = @teams.get(slot) else return 0
+  if team.tenant.id == id { max(team.pass - @fair_pass, 0) * team.tenant.weight } else { 0 }
+}
+
+pub spec fn Contenders.has_debts_of(self, before: Contenders) -> Bool {
+  every slot: TeamSlot {
+    every id: GroupId { @debt(slot, id) == before.debt(slot, id) }
+  }
+}
+
+pub spec fn Contenders.has_other_debts_of(self, id: GroupId, before: Contenders) -> Bool {
+  every slot: TeamSlot {
+    every other: GroupId {
+      other == id or @debt(slot, other) == before.debt(slot, other)
+    }
+  }
+}
+
+// Whether the next tick is shared by the same teams, in the same order, as it would be in `before`.
+pub spec fn Contenders.shares_like(self, before: Contenders) -> Bool {
+  identical(self, Contenders { ..before, teams: @teams }) and @has_debts_of(before)
+}
+
 pub fn Contenders.new() -> Contenders { Contenders {} }
 
 pub fn Contenders.team(self, slot: TeamSlot) -> read Team { @teams.at(slot) }
@@ -123,6 +156,9 @@ pub fn Contenders.team(self, slot: TeamSlot) -> read Team { @teams.at(slot) }
 pub fn Contenders.line(self, slot: TeamSlot) -> edit Line { @teams.at(slot).waiting }
 
 pub fn Contenders.add_team(edit self, tenant: Tenant, waiting: Line, debt: Debt = 0) -> TeamSlot {
+  claim max(debt, 0) <= @debt(result, tenant.id) < max(debt, 0) + tenant.weight
+  claim @has_other_debts_of(tenant.id, old self) and (if debt == 0 { @has_debts_of(old self) })
+
   // This rounds up, so that a change of weight never sheds any of a debt.
   pass = @fair_pass + (debt.div_round(tenant.weight, :ceiling) else never)
   slot = @teams.add(Team { tenant, waiting, stride: unit_stride / Int(tenant.weight), pass })
@@ -137,6 +173,9 @@ pub fn Contenders.add_team(edit self, tenant: Tenant, waiting: Line, debt: Debt 
 // Returns true if the team is in debt, and so stays as an orphan.
 pub fn Contenders.remove_team(edit self, slot: TeamSlot) -> Bool {
   require not @ranking.has(slot)
+  proved require @find(slot) is not none
+  claim @shares_like(old self)
+  claim result or every id: GroupId { @debt(slot, id) == 0 }
 
   is_in_debt = @debtors.has(slot)
   if is_in_debt { @teams.at(slot).is_orphan = true } else { _ = @teams.remove(slot) }
@@ -144,12 +183,13 @@ pub fn Contenders.remove_team(edit self, slot: TeamSlot) -> Bool {
 }
 
 // Returns what it had yet to pay.
-pub fn Contenders.remove_orphan(edit self, slot: TeamSlot) -> Debt {
-  require @teams.at(slot).is_orphan
+pub fn Contenders.remove_orphan(edit self, slot: TeamSlot, id: GroupId) -> Debt {
+  require @teams.at(slot).is_orphan, @teams.at(slot).tenant.id == id
   claim @has_teams_of(old self)
+  claim max(result, 0) == (old self).debt(slot, id) and @has_other_debts_of(id, old self)
 
-  @drop_debtor(slot)
   orphan = @teams.remove(slot)
+  @drop_debtor(slot, orphan.tenant.weight)
   (orphan.pass - @fair_pass) * orphan.tenant.weight
 }
 
@@ -158,14 +198,15 @@ pub fn Contenders.add_task(edit self, slot: TeamSlot, now: Int) {
   claim @changed_only(slot, old self) and @is_stale(slot) == (old self).is_stale(slot)
   claim @task_count(slot) == (old self).task_count(slot) + 1
   claim @keeps_rank_of(slot, old self) and @keeps_credits_of(old self, now)
+  claim @has_debts_of(old self)
 
-  if @debtors.has(slot) { @drop_debtor(slot) }
   edit team = @teams.at(slot)
   team.task_count += 1
   if team.task_count == 1 {
     if team.left_at != now { team.pass = max(team.pass, @fair_pass) }
     @total_weight += team.tenant.weight
     @ranking.add(slot, team.rank())
+    if @debtors.has(slot) { @drop_debtor(slot, team.tenant.weight) }
   }
 }
 
@@ -174,6 +215,7 @@ pub fn Contenders.remove_task(edit self, slot: TeamSlot, now: Int) {
   claim @changed_only(slot, old self) and (if @is_stale(slot) { (old self).is_stale(slot) })
   claim @task_count(slot) == (old self).task_count(slot) - 1
   claim @rank(slot) == (old self).rank(slot) and @keeps_credits_of(old self, now)
+  claim @has_debts_of(old self)
 
   edit team = @teams.at(slot)
   team.task_count -= 1
@@ -188,9 +230,13 @@ pub fn Contenders.remove_task(edit self, slot: TeamSlot, now: Int) {
   }
 }
 
-fn Contenders.drop_debtor(edit self, slot: TeamSlot) {
+fn Contenders.drop_debtor(edit self, slot: TeamSlot, weight: Weight) {
+  proved require if @teams.get(slot) is some(team) {
+    team.task_count > 0 or team.pass <= @fair_pass
+  }
+
   @debtors.remove(slot)
-  @total_weight -= @teams.at(slot).tenant.weight
+  @total_weight -= weight
 }
 
 // How many tasks a team has plays no part in this, so a lone task is never passed over.
@@ -214,6 +260,8 @@ pub fn Contenders.begin_turn(edit self, slot: TeamSlot) {
 // Charges a team for holding the core for a tick. It keeps its place until `rerank`. Any orphan
 // that finishes paying in this tick is removed, and its group's id is added to `paid_off`.
 pub fn Contenders.charge(edit self, slot: TeamSlot, edit paid_off: List<GroupId>) {
+  proved require @is_contending(slot)
+
   edit team = @teams.at(slot)
   team.pass += team.stride
   @share_out_tick(edit paid_off)
@@ -226,14 +274,14 @@ fn Contenders.share_out_tick(edit self, edit paid_off: List<GroupId>) {
 
   var left = unit_stride
   while @debtors.first() is some(slot) {
-    invariant @has_teams_of(old self)
+    invariant @has_teams_of(old self) and left >= 0
 
     // `begin_turn` may have moved the fair pass beyond it already.
     gap = max(@teams.at(slot).pass - @fair_pass, 0)
     if gap > left / @total_weight { break }
     @fair_pass += gap
     left -= Int(gap) * @total_weight
-    @drop_debtor(slot)
+    @drop_debtor(slot, @teams.at(slot).tenant.weight)
     if @teams.at(slot).is_orphan { paid_off.push(@teams.remove(slot).tenant.id) }
   }
 

@@ -65,6 +65,8 @@ pub fn Core.add_team(edit self, tenant: Tenant, debt: Debt = 0) -> TeamSlot {
   claim (old self).tenant(result) is none
     and @tenant(result) == tenant
     and @has_other_teams_of(result, old self)
+  claim max(debt, 0) <= @debt(result, tenant.id) < max(debt, 0) + tenant.weight
+  claim @has_other_debts_of(tenant.id, old self) and (if debt == 0 { @has_debts_of(old self) })
   claim every roster: Roster {
     if (old self).is_valid(roster) { @agrees_with(roster) }
   }
@@ -75,7 +77,9 @@ pub fn Core.add_team(edit self, tenant: Tenant, debt: Debt = 0) -> TeamSlot {
 
 // Returns true if the team is in debt, and so stays as an orphan.
 pub fn Core.remove_team(edit self, team: TeamSlot) -> Bool {
-  proved require @is_settled()
+  proved require @is_settled(), @tenant(team) is not none
+  claim @shares_like(old self)
+  claim result or every id: GroupId { @debt(team, id) == 0 }
   claim @is_settled() and @number == old @number and @is_at_rest() == (old self).is_at_rest()
   claim @tenant(team) is none and @has_other_teams_of(team, old self)
   claim every roster: Roster {
@@ -85,15 +89,16 @@ pub fn Core.remove_team(edit self, team: TeamSlot) -> Bool {
   @contenders.remove_team(team)
 }
 
-pub fn Core.remove_orphan(edit self, team: TeamSlot) -> Debt {
+pub fn Core.remove_orphan(edit self, team: TeamSlot, id: GroupId) -> Debt {
   proved require @is_settled()
   claim @is_settled() and @number == old @number and @is_at_rest() == (old self).is_at_rest()
   claim @contenders.has_teams_of(old @contenders)
+  claim max(result, 0) == (old self).debt(team, id) and @has_other_debts_of(id, old self)
   claim every roster: Roster {
     if (old self).is_valid(roster) { @agrees_with(roster) }
   }
 
-  @contenders.remove_orphan(team)
+  @contenders.remove_orphan(team, id)
 }
 
 pub fn Core.enqueue(edit self, edit roster: Roster, queued: Queued, now: Int) -> TaskSlot {
@@ -102,7 +107,7 @@ pub fn Core.enqueue(edit self, edit roster: Roster, queued: Queued, now: Int) ->
   claim @is_valid(roster) and @is_at_rest() and @has_tenants_of(old self)
   claim roster.changed_only(@number, old roster)
   claim @keeps_ranks_of(old self) and @turn_holder() == (old self).turn_holder()
-  claim @keeps_credits_of(old self, now)
+  claim @keeps_credits_of(old self, now) and @has_debts_of(old self)
   claim roster.counts_one_more(queued.task, old roster)
   claim roster.waiting.keeps_places_of(old roster.waiting)
     and roster.waiting.place(result) is not none
@@ -122,7 +127,7 @@ pub fn Core.dequeue(edit self, edit roster: Roster, slot: TaskSlot, now: Int) {
   proved require @is_valid(roster), @is_at_rest(), roster.find(slot)?.task.core == @number
   claim @is_valid(roster) and @is_at_rest() and @has_tenants_of(old self)
   claim roster.changed_only(@number, old roster)
-  claim @keeps_ranks_of(old self) and @keeps_credits_of(old self, now)
+  claim @keeps_ranks_of(old self) and @keeps_credits_of(old self, now) and @has_debts_of(old self)
   claim @turn_holder()
     == if (old self).turn_holder() is some(group) and roster.count(group, @number) > 0 {
       some(group)

@@ -70,6 +70,7 @@ pub type Scheduler {
   claim have_teams_of(@cores, @groups)
   claim finds_tasks(@task_slots, @roster)
   claim finds_groups(@group_slots, @groups)
+  claim every id: GroupId { not (@group_slots.has(id) and @orphans.has(id)) }
   claim have_tasks_of(@groups, @roster)
   claim can_lend(@groups, @roster, @lending_links, @ticks)
   claim every slot: GroupSlot {
@@ -87,6 +88,12 @@ pub type Scheduler {
   claim every method except [tick, advance] { @keeps_ranks_of(old self) }
   // Nor does one lose its place between two tasks, unless a tick passes.
   claim every method except [tick, advance] { @keeps_credits_of(old self) }
+  // Only a tick pays a debt or runs one up. `add_group` says how it may round one.
+  claim every method except [tick, advance, add_group] {
+    every id: GroupId {
+      every core: Int { @debt(id, core) == (old self).debt(id, core) }
+    }
+  }
   // No call changes a weight or a setting.
   claim every method except [tick] { @machine == old @machine }
   claim every method except [tick] {
@@ -117,6 +124,15 @@ pub fn Scheduler.add_group(edit self, id: GroupId, weight: Weight = 1) fails Ref
   claim if succeeds { @account(id) == Account {} and @group(id)?.weight == weight }
   claim every other: GroupId { other == id or @account(other) == (old self).account(other) }
 
+  // Nobody sheds a debt. This id's may be rounded up, by less than a part in 10^8 of a tick.
+  claim every other: GroupId {
+    every core: Int {
+      0
+        <= @debt(other, core) - (old self).debt(other, core)
+        < if other == id { Int(weight) } else { 1 }
+    }
+  }
+
   if @group_slots.has(id) { fail :duplicate_group(id) }
   slot = @groups.add(Group { id, weight, seniority: @groups_added, lendable: Lendable(id) })
   @group_slots[id] = slot
@@ -138,13 +154,19 @@ fn adopt(
   }
 
   claim have_added_teams(cores, old cores, result, tenant)
+  claim every index: Int { result.has(index) == orphans.has(index) }
+  claim have_adopted_debts(cores, old cores, result, orphans, tenant)
 
   var teams = Map<Int, TeamSlot>()
   for core, orphan in orphans {
     invariant have_added_teams(cores, old cores, teams, tenant)
-    invariant every index: Int { not (teams.has(index) and _rest.has(index)) }
+    invariant every index: Int {
+      teams.has(index) == (orphans.has(index) and not _rest.has(index))
+    }
 
-    debt = cores[core].remove_orphan(orphan)
+    invariant have_adopted_debts(cores, old cores, teams, orphans, tenant)
+
+    debt = cores[core].remove_orphan(orphan, tenant.id)
     teams[core] = cores[core].add_team(tenant, debt)
   }
 
@@ -159,6 +181,9 @@ pub fn Scheduler.remove_group(edit self, id: GroupId) -> Account fails Refusal {
   claim every task: TaskId { @task(task) == (old self).task(task) }
   claim if succeeds { (old self).account(id) == result and @account(id) is none }
   claim every other: GroupId { other == id or @account(other) == (old self).account(other) }
+
+  // Each core goes on sharing its ticks among the same teams and debtors.
+  claim every index, core in @cores { core.shares_like((old @cores)[index]) }
 
   slot = @group_slots.get(id) else fail :unknown_group(id)
   if @groups.at(slot).task_count > 0 { fail :busy_group(id) }
@@ -180,6 +205,20 @@ pub fn Scheduler.remove_group(edit self, id: GroupId) -> Account fails Refusal {
     }
 
     invariant every index, other in @cores { other.has_remaining_teams_of((old @cores)[index]) }
+    invariant every index, other in @cores { other.shares_like((old @cores)[index]) }
+    invariant every other: GroupId {
+      other == id or identical(@orphans.get(other), (old @orphans).get(other))
+    }
+
+    invariant every index: Int {
+      if @orphans.get(id)?.get(index) is some(orphan) {
+        group.teams.get(index) == orphan
+      } else if group.teams.get(index) is some(gone) and not _rest.has(index) {
+        (old @cores)[index].debt(gone, id) == 0
+      } else {
+        true
+      }
+    }
 
     is_orphan = @cores[core].remove_team(team)
     if is_orphan { @orphans.get_or_insert(id, Map())[core] = team }
@@ -215,6 +254,8 @@ pub fn Scheduler.enqueue(edit self, task: Task) fails Refusal {
   team = group.teams.get_or_insert_by(task.core, () => core.add_team(tenant))
   slot = core.enqueue(edit @roster, Queued { task, group: group_slot, team }, @ticks)
   prove core.keeps_ranks_of((old @cores)[task.core])
+  prove core.turn_holder() == (old @cores)[task.core].turn_holder()
+  prove core.has_debts_of((old @cores)[task.core])
 
   // Only this team can move back, and only if its group had no task here.
   prove every other: TeamSlot {
@@ -476,6 +517,10 @@ fn finish_ticks(
   proved require ticks.size == cores.size, every core in cores { core.is_settled() }
   proved require have_teams_of(cores, groups), have_distinct_ids(groups)
   claim have_same_tenants(cores, old cores) and ticks.size == cores.size
+  claim every id: GroupId {
+    if orphans.has(id) { (old orphans).has(id) }
+  }
+
   claim differ_only_in_accounts(groups, old groups) and are_charged(groups, old groups, ticks)
   claim every index, core in cores { core.has_finished((old cores)[index], ticks[index]) }
 

@@ -45,6 +45,16 @@ spec fn Scheduler.keeps_credits_of(self, before: Scheduler) -> Bool {
   }
 }
 
+// What an id has yet to pay on a core, as a Debt, whether or not its group has been removed.
+spec fn Scheduler.debt(self, id: GroupId, core: Int) -> Int {
+  team = @team(id, core) else return 0
+  @cores.get(core)?.debt(team, id) else 0
+}
+
+spec fn Scheduler.team(self, id: GroupId, core: Int) -> TeamSlot? {
+  if @group(id) is some(group) { group.teams.get(core) } else { @orphans.get(id)?.get(core) }
+}
+
 // Whether a group has a task on a core, and no group that has one there is ahead of it. It doesn't
 // matter how many tasks either has.
 spec fn Scheduler.deserves(self, group: GroupId, core: Int) -> Bool {

@@ -171,6 +171,21 @@ pub spec fn Core.keeps_credits_of(self, before: Core, now: Int) -> Bool {
   @contenders.keeps_credits_of(before.contenders, now)
 }
 
+pub spec fn Core.debt(self, team: TeamSlot, id: GroupId) -> Int { @contenders.debt(team, id) }
+
+pub spec fn Core.has_debts_of(self, before: Core) -> Bool {
+  @contenders.has_debts_of(before.contenders)
+}
+
+pub spec fn Core.has_other_debts_of(self, id: GroupId, before: Core) -> Bool {
+  @contenders.has_other_debts_of(id, before.contenders)
+}
+
+pub spec fn Core.shares_like(self, before: Core) -> Bool {
+  identical(self, Core { ..before, contenders: @contenders })
+    and @contenders.shares_like(before.contenders)
+}
+
 pub spec fn Core.has_standings_of(self, before: Core) -> Bool {
   every team: TeamSlot {
     @rank(team) == before.rank(team)

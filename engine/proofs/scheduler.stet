@@ -61,6 +61,22 @@ spec fn have_added_teams(
     }
 }
 
+// Whether each of these teams owes what its core's orphan did, and no other id's debt has changed.
+spec fn have_adopted_debts(
+  cores: [Core],
+  before: [Core],
+  teams: Map<Int, TeamSlot>,
+  orphans: Map<Int, TeamSlot>,
+  tenant: Tenant,
+) -> Bool {
+  cores.size == before.size and every index, core in cores {
+    core.has_other_debts_of(tenant.id, before[index])
+      and if teams.get(index) is some(team) and orphans.get(index) is some(orphan) {
+        0 <= core.debt(team, tenant.id) - before[index].debt(orphan, tenant.id) < tenant.weight
+      }
+  }
+}
+
 spec fn finds_tasks(slots: Map<TaskId, TaskSlot>, roster: Roster) -> Bool {
   (every id: TaskId {
     if slots.get(id) is some(slot) { roster.find(slot)?.task.id == id }
