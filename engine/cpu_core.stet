@@ -119,6 +119,8 @@ pub fn Core.enqueue(edit self, edit roster: Roster, queued: Queued, now: Int) ->
   slot = roster.add(queued)
   @contenders.add_task(queued.team, now)
   @line_up(edit roster, queued.team, slot)
+  prove @has_tenants_of(old self) and @is_settled()
+  prove roster.is_valid()
   slot
 }
 

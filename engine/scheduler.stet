@@ -127,9 +127,8 @@ pub fn Scheduler.add_group(edit self, id: GroupId, weight: Weight = 1) fails Ref
   // Nobody sheds a debt. This id's may be rounded up, by less than a part in 10^8 of a tick.
   claim every other: GroupId {
     every core: Int {
-      0
-        <= @debt(other, core) - (old self).debt(other, core)
-        < if other == id { Int(weight) } else { 1 }
+      added = @debt(other, core) - (old self).debt(other, core)
+      added == 0 or (other == id and 0 < added < weight)
     }
   }
 
@@ -278,6 +277,11 @@ pub fn Scheduler.enqueue(edit self, task: Task) fails Refusal {
     if @groups.get(other) is some(kept) { kept.lendable.is_valid(@lending_links, kept.id, @ticks) }
   } by {
     cases other == group_slot
+  }
+
+  prove every index, other in @cores {
+    other.turn_holder() == (old @cores)[index].turn_holder()
+      and if other.turn_holder() is some(holder) { @roster.count(holder, index) > 0 }
   }
 
   prove are_valid(@cores, @roster)
