@@ -16,8 +16,8 @@
      pays while the core is flushed for it.
 4. In my turn, a thread isn't left idle while a task of mine that could use it is waiting.
 5. Borrowing never costs anyone a turn, and no task runs in two places at once.
-6. Nobody can take my share of a core by starting more tasks, by leaving and coming back, or by being
-   removed and added again under the same id.
+6. Nobody can take my share of a core by starting more tasks, by leaving and coming back, or by
+   being removed and added again under the same id.
 7. Whether a group with no tasks is removed or kept makes no difference to my turns, so long as its
    id isn't added again.
 
@@ -27,12 +27,12 @@
 - Of two groups that are equally deserving, the one that was added first goes first. With a weight
   above 16, rounding may break the tie instead. A debt that passes to a new weight is rounded up.
 - A turn is never cut short for a newcomer. It ends early only when its group has no task left there.
-- When a group's last task leaves a core, it keeps what it's owed there if another is enqueued before
-  the next tick. If a tick passes first, even with the core vacant, it loses that. In a workload, it
-  keeps it if one job ends or sleeps in the tick that another arrives or wakes.
+- When a group's last task leaves a core, it keeps what it's owed there if another is enqueued
+  before the next tick. If a tick passes first, even with the core vacant, it loses that. In a
+  workload, it keeps it if one job ends or sleeps in the tick that another arrives or wakes.
 - A group earns no credit while it has no task on a core, and still owes for its last turn if it
-  comes straight back. Until it has paid, it keeps its share of the core and spends that on the debt,
-  so the others are repaid while it sleeps. Nothing is paid while the core is vacant.
+  comes straight back. Until it has paid, it keeps its share of the core and spends that on the
+  debt, so the others are repaid while it sleeps. Nothing is paid while the core is vacant.
 - A removed group's id is unknown to every call at once, but it goes on paying its debts like a
   sleeper. Once they're paid, nothing of it is kept.
 - Draining and flushing count as holding the core. A flush doesn't use up the slice.

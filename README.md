@@ -139,7 +139,12 @@ has the three main rules.
   have both threads. If it was waiting already, they have waited longer, or were running and aren't
   yet due to stop. Only a tick gives a task a thread, and no call lets one jump its line.
 - **Rank.** A tick moves its holder back by an amount that depends only on its weight, and moves
-  nobody else. Enqueuing and dequeuing never move a group forward.
+  nobody else. Enqueuing and dequeuing never move a group forward. They don't move it back on a core
+  where it has a task, or has had one since the last tick.
+- **Debts.** Only a tick pays what an id owes on a core, even if its group is removed, or added
+  again at any weight. Adding it again can round that up, by less than a part in 10^8 of a tick.
+  Removing a group moves no group that has a task, and leaves the total weight that shares each core
+  as it was.
 - **Charging.** A core has one forced idle thread for each of its tasks that runs nowhere, as far as
   its empty threads go. Each is added once to the account of the group that holds the core, as is
   each thread that runs a task. Nothing else adds to a group's `ran` or `forced_idle()`.
@@ -147,7 +152,7 @@ has the three main rules.
   and then it changes nothing.
 
 These are about calls that return. It isn't proved that a call never panics, or that it ends. In a
-program that adds this package, `stet prove` proves some of them again, which takes about 20 seconds
+program that adds this package, `stet prove` proves some of them again, which takes about a minute
 the first time.
 
 **Also checked on every tick,** though it's proved never to fire: a stranger on a core would panic
@@ -156,8 +161,11 @@ before `tick` returned.
 **Only tested,** by examples, and by random runs that are held to the rules in [NOTES.md](NOTES.md)
 and compared with a plain version:
 - How long a turn and a flush last, that a drain ends, and that a flush comes between strangers.
-- Where a new or returning group enters the ranking, how ties are broken, and so that shares follow
-  the weights. That includes a group that's removed, or added again.
+- Where a new group enters the ranking, or one that has missed a tick, how ties are broken, how
+  ticks pay debts, and so that shares follow the weights, however groups come and go under their own
+  ids.
+- That all later turns are the same whether a group is removed or kept. That nothing is kept of it
+  once it has paid has only examples.
 - That a partner is borrowed whenever one could be, which one, and that `borrows: false` stops it.
 - An account's `borrowed`, and how its forced idle is split between the two causes.
 - Workloads and their reports. The chart and the summary have only examples.
