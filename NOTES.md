@@ -1,8 +1,9 @@
 # Notes
 
 ## Open questions
-- **Should it balance load?** SPEC.md only asks for partners to be borrowed. So the caller chooses
-  each task's core, and a core with no tasks of its own stays empty.
+- **Which of two jobs that stop in the same tick was dequeued last?** It can break a tie when their
+  group's next job is placed, and the ticket doesn't say. They're dequeued in the order of the cores
+  and threads that they ran on, as they always were.
 
 ## Rules that must always hold
 1. My task never runs on a core in the same tick as a stranger's, even during a changeover.
@@ -20,10 +21,30 @@
    being removed and added again under the same id.
 7. Whether a group with no tasks is removed or kept makes no difference to my turns, so long as its
    id isn't added again.
+8. No core is vacant in a tick while a movable task is left waiting.
+   - A task is movable if it named no core, isn't pinned, and isn't on a thread of its core. While a
+     core is being flushed for a group, the first two in that group's line there aren't movable.
+9. Only a movable task is moved. A move never takes my task off a thread, loses it, or sheds a debt.
+   Once moved, my task runs before it moves again.
 
 ## Other rules
 - Shares are fair on each core, and not across the machine: a group has a share of every core that
-  the caller puts its tasks on.
+  its tasks are on.
+- A task with no core is placed as it's enqueued, and a job each time that it arrives or wakes. It
+  goes where it would get the largest part of a thread. Counting the new task, that's its group's
+  weight over the total weight of the groups with tasks there, times 2/n if its group would have n
+  tasks there and n is above 2. Parts are compared exactly, and debts and credit don't count.
+- A tie goes to a core where the group has a task, then to the core from which one of its tasks was
+  last dequeued, then to the lowest number. A move isn't a dequeue, and a group that's added again
+  has no last core.
+- After every core has picked and before any borrows, the cores with no task take work in the order
+  of their numbers, even with borrowing off. Each takes the movable task that was enqueued first,
+  and that group's next from any core. The group's turn begins in that tick, with any flush.
+- A moved task belongs to its new core, and keeps its place in the order of enqueuing. For debts and
+  credit, it has left one core and joined the other just before that tick.
+- A move doesn't change what the old core has picked. If that core was draining for the group that
+  moved, it drains for that tick too.
+- Neither placing nor a tick searches through the waiting tasks.
 - Of two groups that are equally deserving, the one that was added first goes first. With a weight
   above 16, rounding may break the tie instead. A debt that passes to a new weight is rounded up.
 - A turn is never cut short for a newcomer. It ends early only when its group has no task left there.
