@@ -103,12 +103,12 @@ pub fn Core.remove_orphan(edit self, team: TeamSlot, id: GroupId) -> Debt {
 
 pub fn Core.enqueue(edit self, edit roster: Roster, queued: Queued, now: Int) -> TaskSlot {
   proved require @is_valid(roster), @is_at_rest()
-  proved require queued.task.core == @number, @tenant(queued.team)?.id == queued.task.group
+  proved require queued.core == @number, @tenant(queued.team)?.id == queued.task.group
   claim @is_valid(roster) and @is_at_rest() and @has_tenants_of(old self)
   claim roster.changed_only(@number, old roster)
   claim @keeps_ranks_of(old self) and @turn_holder() == (old self).turn_holder()
   claim @keeps_credits_of(old self, now) and @has_debts_of(old self)
-  claim roster.counts_one_more(queued.task, old roster)
+  claim roster.counts_one_more(queued, old roster)
   claim roster.waiting.keeps_places_of(old roster.waiting)
     and roster.waiting.place(result) is not none
   claim (old roster).find(result) is none and roster.find(result) == queued
@@ -126,7 +126,7 @@ pub fn Core.enqueue(edit self, edit roster: Roster, queued: Queued, now: Int) ->
 
 // A turn ends early if its group has no task left here.
 pub fn Core.dequeue(edit self, edit roster: Roster, slot: TaskSlot, now: Int) {
-  proved require @is_valid(roster), @is_at_rest(), roster.find(slot)?.task.core == @number
+  proved require @is_valid(roster), @is_at_rest(), roster.find(slot)?.core == @number
   claim @is_valid(roster) and @is_at_rest() and @has_tenants_of(old self)
   claim roster.changed_only(@number, old roster)
   claim @keeps_ranks_of(old self) and @keeps_credits_of(old self, now) and @has_debts_of(old self)
@@ -138,8 +138,7 @@ pub fn Core.dequeue(edit self, edit roster: Roster, slot: TaskSlot, now: Int) {
     }
 
   claim every other: TaskSlot { other == slot or @grip(other) == (old self).grip(other) }
-  claim (old roster).find(slot) is some(queued)
-    and (old roster).counts_one_more(queued.task, roster)
+  claim (old roster).find(slot) is some(queued) and (old roster).counts_one_more(queued, roster)
   claim roster.find(slot) is none and roster.waiting.keeps_places_of(old roster.waiting)
   claim every other: TaskSlot {
     other == slot or roster.find(other) == (old roster).find(other)

@@ -21,7 +21,8 @@ pub fn Task.is_lendable(self) -> Bool { not @is_pinned and @stop_ticks == 0 }
 
 pub type TaskSlot = u32
 
-pub data Queued { task: Task, group: GroupSlot, team: TeamSlot }
+// `core` is the one that the task is on now.
+pub data Queued { task: Task, core: Int, group: GroupSlot, team: TeamSlot }
 
 pub data Roster {
   tasks: Pool<Queued> = Pool(),
@@ -32,7 +33,7 @@ pub fn Roster.add(edit self, queued: Queued) -> TaskSlot {
   claim (old self).find(result) is none and @find(result) == queued
   claim every other: TaskSlot { other == result or @find(other) == (old self).find(other) }
   claim identical(@waiting, old @waiting)
-  claim @counts_one_more(queued.task, old self)
+  claim @counts_one_more(queued, old self)
 
   @tasks.add(queued)
 }
@@ -41,7 +42,7 @@ pub fn Roster.remove(edit self, slot: TaskSlot) {
   claim @find(slot) is none
   claim every other: TaskSlot { other == slot or @find(other) == (old self).find(other) }
   claim identical(@waiting, old @waiting)
-  claim (old self).find(slot) is some(queued) and (old self).counts_one_more(queued.task, self)
+  claim (old self).find(slot) is some(queued) and (old self).counts_one_more(queued, self)
 
   _ = @tasks.remove(slot)
 }
@@ -49,7 +50,7 @@ pub fn Roster.remove(edit self, slot: TaskSlot) {
 // The rest of this file is only for the proofs.
 
 // The line in which a task waits for a thread of its own core.
-internal spec fn Task.line(self) -> LineName { LineName { group: @group, core: @core } }
+internal spec fn Queued.line(self) -> LineName { LineName { group: @task.group, core: @core } }
 
 pub spec fn Roster.find(self, slot: TaskSlot) -> Queued? { @tasks.get(slot) }
 
@@ -63,24 +64,24 @@ spec fn count_among(tasks: Pool<Queued>, group: GroupId?, core: Int?) -> Int {
 
   claim result >= 0
   claim every slot: TaskSlot {
-    if tasks.get(slot) is some(queued) and queued.task.is_among(group, core) { result > 0 }
+    if tasks.get(slot) is some(queued) and queued.is_among(group, core) { result > 0 }
   }
 
   claim result == 0 or any slot: TaskSlot {
-    tasks.get(slot) is some(queued) and queued.task.is_among(group, core)
+    tasks.get(slot) is some(queued) and queued.is_among(group, core)
   }
 
-  tasks.count(queued => queued.task.is_among(group, core))
+  tasks.count(queued => queued.is_among(group, core))
 }
 
-spec fn Task.is_among(self, group: GroupId?, core: Int?) -> Bool {
-  (group is none or group == @group) and (core is none or core == @core)
+spec fn Queued.is_among(self, group: GroupId?, core: Int?) -> Bool {
+  (group is none or group == @task.group) and (core is none or core == @core)
 }
 
-pub spec fn Roster.counts_one_more(self, task: Task, other: Roster) -> Bool {
+pub spec fn Roster.counts_one_more(self, queued: Queued, other: Roster) -> Bool {
   every group: GroupId? {
     every core: Int? {
-      @count(group, core) == other.count(group, core) + Int(task.is_among(group, core))
+      @count(group, core) == other.count(group, core) + Int(queued.is_among(group, core))
     }
   }
 }
@@ -88,15 +89,15 @@ pub spec fn Roster.counts_one_more(self, task: Task, other: Roster) -> Bool {
 // Whether only queued tasks are waiting, each in its own line.
 pub spec fn Roster.is_valid(self) -> Bool {
   @waiting.is_valid() and every slot: TaskSlot {
-    if @waiting.place(slot) is some(place) { @find(slot)?.task.line() == place.line }
+    if @waiting.place(slot) is some(place) { @find(slot)?.line() == place.line }
   }
 }
 
 // Whether the tasks of all the other cores are as they were in `before`, and in the same places.
 pub spec fn Roster.changed_only(self, core: Int, before: Roster) -> Bool {
   (every slot: TaskSlot {
-    if (@find(slot) is some(now) and now.task.core != core)
-        or (before.find(slot) is some(was) and was.task.core != core) {
+    if (@find(slot) is some(now) and now.core != core)
+        or (before.find(slot) is some(was) and was.core != core) {
       @find(slot) == before.find(slot) and @waiting.place(slot) == before.waiting.place(slot)
     }
   })

@@ -17,8 +17,10 @@ fn tick_by_the_rules(edit scheduler: Scheduler) -> List<CoreTick> {
 
   // If my task is alone and its group is next, it runs now, or the core is being flushed for it.
   claim every id: TaskId {
-    if before.task(id) is some(mine) and before.is_alone_and_next(mine) {
-      result.get(mine.core) is some(core)
+    if before.task(id) is some(mine)
+        and before.core_of(id) is some(home)
+        and before.is_alone_and_next(mine, home) {
+      result.get(home) is some(core)
         and core.holder == mine.group
         and (core.phase is :flushing or any thread in core.threads { thread.runner()?.task == id })
     }
@@ -44,15 +46,15 @@ fn tick_by_the_rules(edit scheduler: Scheduler) -> List<CoreTick> {
 
 // Whether a task has no partner on its core, the last turn there is over, no task there is slow to
 // stop, and its group ranks ahead of all the others.
-spec fn Scheduler.is_alone_and_next(self, mine: Task) -> Bool {
-  @cores.get(mine.core) is some(core)
+spec fn Scheduler.is_alone_and_next(self, mine: Task, home: Int) -> Bool {
+  @cores.get(home) is some(core)
     and not core.is_mid_turn()
-    and @rank(mine.group, mine.core) is some(rank)
+    and @rank(mine.group, home) is some(rank)
     and every id: TaskId {
-      if @task(id) is some(other) and other.core == mine.core {
+      if @task(id) is some(other) and @core_of(id) == home {
         other.stop_ticks == 0
           and (id == mine.id
-            or (@rank(other.group, mine.core) is some(rival) and rank.is_ahead_of(rival)))
+            or (@rank(other.group, home) is some(rival) and rank.is_ahead_of(rival)))
       }
     }
 }

@@ -230,6 +230,11 @@ pub fn Scheduler.account(self, id: GroupId) -> Account? {
   @groups.at(try @group_slots.get(id)).account
 }
 
+// The core that a task is on now, or none if it isn't queued. Being borrowed doesn't change it.
+pub fn Scheduler.core_of(self, id: TaskId) -> Int? {
+  @roster.tasks.at(try @task_slots.get(id)).core
+}
+
 // Makes a task ready to run, when it starts or wakes. It joins the back of its group's line.
 pub fn Scheduler.enqueue(edit self, task: Task) fails Refusal {
   claim succeeds
@@ -251,7 +256,8 @@ pub fn Scheduler.enqueue(edit self, task: Task) fails Refusal {
   edit group = @groups.at(group_slot)
   tenant = group.tenant(group_slot)
   team = group.teams.get_or_insert_by(task.core, () => core.add_team(tenant))
-  slot = core.enqueue(edit @roster, Queued { task, group: group_slot, team }, @ticks)
+  slot =
+    core.enqueue(edit @roster, Queued { task, core: task.core, group: group_slot, team }, @ticks)
   prove core.keeps_ranks_of((old @cores)[task.core])
   prove core.turn_holder() == (old @cores)[task.core].turn_holder()
   prove core.has_debts_of((old @cores)[task.core])
@@ -300,17 +306,17 @@ pub fn Scheduler.dequeue(edit self, id: TaskId) fails Refusal {
   claim every group: GroupId { @account(group) == (old self).account(group) }
 
   slot = @task_slots.swap_remove(id) else fail :unknown_task(id)
-  Queued { task, group: group_slot, .. } = @roster.tasks.at(slot)
+  Queued { task, core: home, group: group_slot, .. } = @roster.tasks.at(slot)
   edit group = @groups.at(group_slot)
-  @cores[task.core].dequeue(edit @roster, slot, @ticks)
-  prove @cores[task.core].keeps_ranks_of((old @cores)[task.core])
+  @cores[home].dequeue(edit @roster, slot, @ticks)
+  prove @cores[home].keeps_ranks_of((old @cores)[home])
   prove every index, core in @cores {
     every other: TaskSlot {
       other == slot or core.grip(other) == (old @cores)[index].grip(other)
     }
   }
 
-  proof others_stay_valid(old @cores, old @roster, @roster, task.core)
+  proof others_stay_valid(old @cores, old @roster, @roster, home)
   group.task_count -= 1
   if task.is_lendable() { group.lendable.remove(edit @lending_links, slot) }
   prove every other: TaskSlot {
@@ -445,7 +451,7 @@ fn pick_tasks(edit cores: List<Core>, edit roster: Roster, machine: Machine) {
 
     // A core that has yet to pick finds its lines as they were when the tick began.
     invariant every slot: TaskSlot {
-      if roster.find(slot) is some(queued) and queued.task.core >= index {
+      if roster.find(slot) is some(queued) and queued.core >= index {
         roster.waiting.place(slot) == (old roster).waiting.place(slot)
       }
     }
@@ -503,10 +509,10 @@ fn find_spare(
   }
 
   while lendable.next_candidate(links, now) is some(slot) {
-    task = roster.tasks.at(slot).task
-    if cores[task.core].thread_of(slot) is not none { continue }
+    Queued { task, core: home, .. } = roster.tasks.at(slot)
+    if cores[home].thread_of(slot) is not none { continue }
     runner = Runner { task: task.id, group: task.group, is_borrowed: true }
-    return Loan { slot, home: task.core, runner }
+    return Loan { slot, home, runner }
   }
 
   none

@@ -59,7 +59,7 @@ spec fn Scheduler.team(self, id: GroupId, core: Int) -> TeamSlot? {
 // matter how many tasks either has.
 spec fn Scheduler.deserves(self, group: GroupId, core: Int) -> Bool {
   @roster.count(group, core) > 0 and @rank(group, core) is some(best) and every id: TaskId {
-    if @task(id) is some(rival) and rival.core == core {
+    if @task(id) is some(rival) and @core_of(id) == core {
       @rank(rival.group, core) is some(rank) and not rank.is_ahead_of(best)
     }
   }
@@ -76,7 +76,7 @@ spec fn Scheduler.runs_only_friends(self, core: Int, next: CoreTick) -> Bool {
         and if runner.is_borrowed {
           not task.is_pinned and task.stop_ticks == 0
         } else {
-          task.core == core
+          @core_of(runner.task) == core
         }
     }
   }
@@ -112,7 +112,7 @@ spec fn Scheduler.keeps_turns_of(self, before: Scheduler) -> Bool {
 // only vacant if it has no task.
 spec fn Scheduler.is_fair_turn(self, core: Int, next: CoreTick) -> Bool {
   state = @cores.get(core) else return false
-  holder = next.holder else return every id: TaskId { @task(id)?.core != core }
+  holder = next.holder else return every id: TaskId { @core_of(id) != core }
   if next.phase is :draining {
     return not state.is_mid_turn() and any thread in next.threads {
       thread is :runs(runner) and @task(runner.task) is some(task) and task.stop_ticks > 0
@@ -125,15 +125,16 @@ spec fn Scheduler.is_fair_turn(self, core: Int, next: CoreTick) -> Bool {
 
 // A task's hold on a thread of its own core, or none if it's waiting.
 spec fn Scheduler.grip(self, id: TaskId) -> Grip? {
-  (try @cores.get((try @task(id)).core)).grip(try @task_slots.get(id))
+  (try @cores.get(try @core_of(id))).grip(try @task_slots.get(id))
 }
 
 // Whether a task has had its due in the tick since `before`. It starts on a thread with all of its
 // `stop_ticks`, only uses them once its turn is over, and keeps the thread until they're gone.
 spec fn Scheduler.gives_time_to_stop(self, id: TaskId, before: Scheduler) -> Bool {
   task = before.task(id) else return true
+  core = before.core_of(id) else return true
   if before.grip(id) is some(was) and was.stop_left > 0 {
-    is_stopping = was.is_stopping or before.turn_holder(task.core) is none
+    is_stopping = was.is_stopping or before.turn_holder(core) is none
     return @grip(id) == Grip { is_stopping, stop_left: was.stop_left - Int(is_stopping) }
   }
 
@@ -144,7 +145,7 @@ spec fn Scheduler.gives_time_to_stop(self, id: TaskId, before: Scheduler) -> Boo
 // Whether the tasks that have a hold on a core's threads are just those of its own that run there.
 spec fn Scheduler.shows_its_grips(self, core: Int, tick: CoreTick) -> Bool {
   every id: TaskId {
-    if @task(id)?.core == core {
+    if @core_of(id) == core {
       (@grip(id) is not none) == any thread in tick.threads {
         thread is :runs(runner) and runner.task == id and not runner.is_borrowed
       }
@@ -179,11 +180,11 @@ spec fn Scheduler.is_fair_seating(self, core: Int, next: CoreTick) -> Bool {
   every id: TaskId {
     if next.phase is :running
         and @task(id) is some(task)
-        and task.core == core
+        and @core_of(id) == core
         and next.holder == task.group {
       (any thread in next.threads { thread.runner()?.task == id }) or every thread in next.threads {
         thread is :runs(friend)
-          and @task(friend.task)?.core == core
+          and @core_of(friend.task) == core
           and @goes_before(friend.task, id, core)
       }
     }
@@ -207,6 +208,4 @@ spec fn Scheduler.count_from(self, core: Int, tick: CoreTick) -> Int {
   Int(@home_of(tick.threads[0]) == core) + Int(@home_of(tick.threads[1]) == core)
 }
 
-spec fn Scheduler.home_of(self, thread: Activity) -> Int? {
-  @task((try thread.runner()).task)?.core
-}
+spec fn Scheduler.home_of(self, thread: Activity) -> Int? { @core_of((try thread.runner()).task) }

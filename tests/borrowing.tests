@@ -46,3 +46,9 @@ test "a borrowed task can finish away from home" {
   scheduler.enqueue(task("c1"))  // This reuses the slot of b1.
   expect play(edit scheduler, 1) == ["a1 !a | b2 --"]
 }
+
+test "a borrowed task is still on its own core, and one that isn't queued is on none" {
+  var scheduler = start(Machine { cores: 2 }, [task("a1"), task("b1"), task("b2", core: 1)])
+  expect play(edit scheduler, 1) == ["a1 -- | b2 b1*"]
+  expect ["b1", "b2", "b3"].map(name => scheduler.core_of(task(name).id)) == [0, 1, none]
+}

@@ -6,7 +6,7 @@ spec fn are_valid(cores: [Core], roster: Roster) -> Bool {
   roster.is_valid()
     and (every index, core in cores { core.number == index and core.is_valid(roster) })
     and every slot: TaskSlot {
-      if roster.find(slot) is some(queued) { 0 <= queued.task.core < cores.size }
+      if roster.find(slot) is some(queued) { 0 <= queued.core < cores.size }
     }
 }
 
@@ -126,9 +126,9 @@ spec fn have_same_choices(cores: [Core], before: [Core]) -> Bool {
 
 // Whether a loan describes a queued task that has no thread at home.
 spec fn is_spare(loan: Loan, cores: [Core], roster: Roster) -> Bool {
-  roster.find(loan.slot)?.task is some(task)
-    and loan.home == task.core
-    and loan.runner == Runner { task: task.id, group: task.group, is_borrowed: true }
+  roster.find(loan.slot) is some(queued)
+    and loan.home == queued.core
+    and loan.runner == Runner { task: queued.task.id, group: queued.task.group, is_borrowed: true }
     and 0 <= loan.home < cores.size
     and not cores[loan.home].is_seated(loan.slot)
 }
@@ -225,7 +225,7 @@ proof fn turn_is_fair(before: Scheduler, index: Int, picked: Core, roster: Roste
   prove every id: TaskId {
     if before.task_slots.get(id) is some(slot)
         and before.roster.find(slot) is some(queued)
-        and queued.task.core == index {
+        and queued.core == index {
       core.is_contending(queued.team)
         and before.rank(queued.task.group, index) == core.rank(queued.team)
     }
@@ -263,9 +263,9 @@ proof fn runs_each_task_once(before: Scheduler, cores: [Core], roster: Roster, t
     every thread in tick.threads {
       if thread is :runs(runner) {
         before.task_slots.get(runner.task) is some(slot)
-          and roster.find(slot)?.task is some(task)
-          and if cores[task.core].is_seated(slot) {
-            index == task.core
+          and roster.find(slot) is some(queued)
+          and if cores[queued.core].is_seated(slot) {
+            index == queued.core
           } else {
             cores[index].guest?.slot == slot
           }
@@ -315,14 +315,18 @@ proof fn lone_task_deserves_its_core(scheduler: Scheduler) {
   claim every id: TaskId {
     every group: GroupId {
       if scheduler.task(id) is some(mine)
-          and scheduler.is_alone_and_next(mine)
-          and scheduler.deserves(group, mine.core) {
+          and scheduler.core_of(id) is some(core)
+          and scheduler.is_alone_and_next(mine, core)
+          and scheduler.deserves(group, core) {
         group == mine.group
       }
     }
   }
 
   prove every slot: TaskSlot {
-    if scheduler.roster.find(slot) is some(queued) { scheduler.task(queued.task.id) == queued.task }
+    if scheduler.roster.find(slot) is some(queued) {
+      scheduler.task(queued.task.id) == queued.task
+        and scheduler.core_of(queued.task.id) == queued.core
+    }
   }
 }
