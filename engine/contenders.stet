@@ -41,13 +41,18 @@ pub type Team {
 
 pub fn Team.rank(self) -> Rank { Rank { pass: @pass, seniority: @tenant.seniority } }
 
+// Who has tasks on a core, as one group sees it: how many are its own, and what the other groups
+// weigh together.
+pub data Crowd { friends: Size, strangers_weight: Int }
+
 pub type Contenders {
   teams: Pool<Team> = Pool(),
   ranking: Ranking = Ranking(),  // The teams that have tasks.
   // The teams that have no task, but have yet to be reached by the fair pass. Each keeps its share
   // until then, so that the others catch up while it sleeps, and not at a newcomer's expense.
   debtors: Ranking = Ranking(),
-  total_weight: TotalWeight = 0,  // Of the teams in both rankings.
+  total_weight: TotalWeight = 0,   // Of the teams in both rankings.
+  ranked_weight: TotalWeight = 0,  // Of just the teams that have tasks.
   // The pass of a team that always got exactly its share. No team that has missed a tick joins
   // behind it, so sleeping earns no credit, and a stream of newcomers can't starve one that waits.
   fair_pass: i128 = 0,
@@ -155,6 +160,15 @@ pub fn Contenders.team(self, slot: TeamSlot) -> read Team { @teams.at(slot) }
 
 pub fn Contenders.line(self, slot: TeamSlot) -> edit Line { @teams.at(slot).waiting }
 
+// `slot` is the group's team here, if it has one.
+pub fn Contenders.crowd(self, slot: TeamSlot?) -> Crowd {
+  if slot is some(own) and @teams.at(own) is Team { task_count, tenant, .. } and task_count > 0 {
+    return Crowd { friends: task_count, strangers_weight: @ranked_weight - tenant.weight }
+  }
+
+  Crowd { friends: 0, strangers_weight: @ranked_weight }
+}
+
 pub fn Contenders.add_team(edit self, tenant: Tenant, waiting: Line, debt: Debt = 0) -> TeamSlot {
   claim max(debt, 0) <= @debt(result, tenant.id) < max(debt, 0) + tenant.weight
   claim @has_other_debts_of(tenant.id, old self) and (if debt == 0 { @has_debts_of(old self) })
@@ -205,6 +219,7 @@ pub fn Contenders.add_task(edit self, slot: TeamSlot, now: Int) {
   if team.task_count == 1 {
     if team.left_at != now { team.pass = max(team.pass, @fair_pass) }
     @total_weight += team.tenant.weight
+    @ranked_weight += team.tenant.weight
     @ranking.add(slot, team.rank())
     if @debtors.has(slot) { @drop_debtor(slot, team.tenant.weight) }
   }
@@ -221,6 +236,7 @@ pub fn Contenders.remove_task(edit self, slot: TeamSlot, now: Int) {
   team.task_count -= 1
   if team.task_count == 0 {
     team.left_at = now
+    @ranked_weight -= team.tenant.weight
     @ranking.remove(slot)
     if team.pass > @fair_pass {
       @debtors.add(slot, team.rank())

@@ -2,7 +2,7 @@
 
 part proofs/cpu_core
 
-import ./contenders { Contenders, Debt, TeamSlot, Tenant, stride_for }
+import ./contenders { Contenders, Crowd, Debt, TeamSlot, Tenant, stride_for }
 import ./ledger { CoreTick, GroupId, Phase, Runner }
 import ./lines { Line, LineName }
 import ./ranking { Rank }
@@ -58,6 +58,8 @@ pub fn Core.new(number: Int) -> Core {
 }
 
 pub fn Core.holder(self) -> Tenant? { @contenders.team((try @turn).team).tenant }
+
+pub fn Core.crowd(self, team: TeamSlot?) -> Crowd { @contenders.crowd(team) }
 
 pub fn Core.add_team(edit self, tenant: Tenant, debt: Debt = 0) -> TeamSlot {
   proved require @is_settled(), every team: TeamSlot { @tenant(team)?.id != tenant.id }

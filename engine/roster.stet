@@ -11,7 +11,7 @@ pub type Ticks = Int where it >= 0
 pub data Task {
   id: TaskId,
   group: GroupId,
-  core: Int = 0,            // Cores are numbered from 0.
+  core: Int? = none,        // Cores are numbered from 0. With none, the scheduler chooses.
   stop_ticks: Ticks = 0,    // How long it keeps its thread after it's asked to stop.
   is_pinned: Bool = false,  // Whether to keep other cores from borrowing it.
 }

@@ -8,6 +8,7 @@ import ./cpu_core { Core, Grip, Loan, Machine }
 import ./ledger { Account, Activity, CoreTick, GroupId, Runner, TaskId }
 import ./lending { Lendable }
 import ./lines { LineName, Links }
+import ./placing { best_core }
 import ./pool { Pool }
 import ./ranking { Rank }
 import ./roster { Queued, Roster, Task, TaskSlot }
@@ -40,6 +41,7 @@ type Group {
   seniority: Int,
   teams: Map<Int, TeamSlot> = Map(),  // By core.
   task_count: Size = 0,
+  last_core: Int? = none,  // Where one of its tasks was last dequeued.
   lendable: Lendable,
   account: Account = Account {},
 }
@@ -235,11 +237,12 @@ pub fn Scheduler.core_of(self, id: TaskId) -> Int? {
   @roster.tasks.at(try @task_slots.get(id)).core
 }
 
-// Makes a task ready to run, when it starts or wakes. It joins the back of its group's line.
+// Makes a task ready to run, when it starts or wakes. It joins the back of its group's line, on the
+// core that it names, or else on the one where it would get the largest part of a thread.
 pub fn Scheduler.enqueue(edit self, task: Task) fails Refusal {
   claim succeeds
     == (old @group_slots.has(task.group)
-      and 0 <= task.core < @machine.cores
+      and (if task.core is some(named) { 0 <= named < @machine.cores })
       and (old self).task(task.id) is none)
   claim if fails { identical(self, old self) }
   claim if succeeds {
@@ -250,26 +253,27 @@ pub fn Scheduler.enqueue(edit self, task: Task) fails Refusal {
   claim every group: GroupId { @account(group) == (old self).account(group) }
 
   group_slot = @group_slots.get(task.group) else fail :unknown_group(task.group)
-  edit core = @cores.get(task.core) else fail :unknown_core(task.core)
+  if task.core is some(named) and not 0 <= named < @cores.size { fail :unknown_core(named) }
   if @task_slots.has(task.id) { fail :duplicate_task(task.id) }
 
   edit group = @groups.at(group_slot)
+  home = task.core else best_core(@cores, group.teams, group.weight, group.last_core)
+  edit core = @cores[home]
   tenant = group.tenant(group_slot)
-  team = group.teams.get_or_insert_by(task.core, () => core.add_team(tenant))
-  slot =
-    core.enqueue(edit @roster, Queued { task, core: task.core, group: group_slot, team }, @ticks)
-  prove core.keeps_ranks_of((old @cores)[task.core])
-  prove core.turn_holder() == (old @cores)[task.core].turn_holder()
-  prove core.has_debts_of((old @cores)[task.core])
+  team = group.teams.get_or_insert_by(home, () => core.add_team(tenant))
+  slot = core.enqueue(edit @roster, Queued { task, core: home, group: group_slot, team }, @ticks)
+  prove core.keeps_ranks_of((old @cores)[home])
+  prove core.turn_holder() == (old @cores)[home].turn_holder()
+  prove core.has_debts_of((old @cores)[home])
 
   // Only this team can move back, and only if its group had no task here.
   prove every other: TeamSlot {
-    if (old @cores)[task.core].rank(other) is some(was) and core.rank(other) != was {
-      other == team and (old @roster).count(task.group, task.core) == 0
+    if (old @cores)[home].rank(other) is some(was) and core.rank(other) != was {
+      other == team and (old @roster).count(task.group, home) == 0
     }
   }
 
-  proof others_stay_valid(old @cores, old @roster, @roster, task.core)
+  proof others_stay_valid(old @cores, old @roster, @roster, home)
   @task_slots[task.id] = slot
   group.task_count += 1
   if task.is_lendable() { group.lendable.add(edit @lending_links, slot) }
@@ -318,6 +322,7 @@ pub fn Scheduler.dequeue(edit self, id: TaskId) fails Refusal {
 
   proof others_stay_valid(old @cores, old @roster, @roster, home)
   group.task_count -= 1
+  group.last_core = home
   if task.is_lendable() { group.lendable.remove(edit @lending_links, slot) }
   prove every other: TaskSlot {
     other == slot or @lending_links.place(other) == (old @lending_links).place(other)

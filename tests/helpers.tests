@@ -1,18 +1,31 @@
 // A shorthand for tests, in which task 21 is "b1": task 1 of group b.
-import coresched { Account, Activity, GroupId, Machine, Scheduler, Task, TaskId }
+import coresched { Account, Activity, GroupId, Machine, Scheduler, Task, TaskId, Weight }
 
 pub const a = GroupId(1)
 pub const b = GroupId(2)
 pub const c = GroupId(3)
+pub const d = GroupId(4)
 
 pub fn task(name: Str, core: Int = 0) -> Task {
   group = Int(name[0] - 'a') + 1
   Task { id: TaskId(10 * group + Int(name[1] - '0')), group: GroupId(group), core }
 }
 
+// A task that names no core.
+pub fn loose(name: Str) -> Task { Task { ..task(name), core: none } }
+
+pub fn cores_of(scheduler: Scheduler, names: [Str]) -> List<Int?> {
+  names.map(name => scheduler.core_of(task(name).id))
+}
+
 pub fn start(machine: Machine, tasks: [Task]) -> Scheduler {
+  weighted(machine, [1, 1, 1, 1], tasks)
+}
+
+// Adds a group for each weight, beginning with a.
+pub fn weighted(machine: Machine, weights: [Weight], tasks: [Task]) -> Scheduler {
   var scheduler = Scheduler(machine)
-  for group in [a, b, c] { scheduler.add_group(group) }
+  for index, weight in weights { scheduler.add_group(GroupId(index + 1), weight) }
   for queued in tasks { scheduler.enqueue(queued) }
   scheduler
 }
@@ -66,7 +79,7 @@ fn label(activity: Activity) -> Text {
   }
 }
 
-fn letter(group: GroupId) -> Char { Char("abc"[Int(group) - 1]) }
+fn letter(group: GroupId) -> Char { Char("abcd"[Int(group) - 1]) }
 
 pub fn account(scheduler: Scheduler, group: GroupId) -> Account {
   scheduler.account(group) else panic("the group wasn't added")

@@ -1,11 +1,17 @@
 // A plain version of the scheduler. It has no indexes and no running counts: it searches one list
 // of tasks for everything, and works out phases from the clock.
 import coresched { Activity, GroupId, Machine, Phase, Runner, Scheduler, Task, TaskId }
-import ./scripts { Call, make_calls, random_script }
+import ./scripts { Call, Naming, make_calls, random_script }
 
 const one_tick = 720_720_000_000_000_000
 
-data PlainTask { task: Task, waiting_since: Int, thread: Int? = none, stops_at: Int? = none }
+data PlainTask {
+  task: Task,
+  core: Int,
+  waiting_since: Int,
+  thread: Int? = none,
+  stops_at: Int? = none,
+}
 
 data PlainGroup {
   id: GroupId,
@@ -13,6 +19,7 @@ data PlainGroup {
   added: Int,
   passes: List<i128>,
   has_wanted: List<Bool>,  // Whether it has had a task on each core in the last tick, or since.
+  last_core: Int? = none,
 }
 
 data PlainTurn { group: GroupId, runs_from: Int, runs_until: Int }
@@ -41,16 +48,13 @@ fn Model.apply(edit self, call: Call) {
     }
     :remove_group(id) => {}  // It's as if the group had been kept with no tasks.
     :enqueue(task) => {
-      if not @group(task.group).has_wanted[task.core] {
-        fair_pass = @cores[task.core].fair_pass
-        edit pass = @group(task.group).passes[task.core]
-        pass = max(pass, fair_pass)
-      }
-
-      @group(task.group).has_wanted[task.core] = true
-      @tasks.push(PlainTask { task, waiting_since: @stamp })
+      core = task.core else @place(task.group)
+      @join(task.group, core)
+      @tasks.push(PlainTask { task, core, waiting_since: @stamp })
     }
     :dequeue(id) => {
+      leaver = @tasks.first_where(entry => entry.task.id == id) else panic("no such task")
+      @group(leaver.task.group).last_core = leaver.core
       @tasks.retain(entry => entry.task.id != id)
       for core in 0..@cores.size {
         if @cores[core].turn is some(turn) and not @wants(turn.group, core) {
@@ -59,6 +63,32 @@ fn Model.apply(edit self, call: Call) {
       }
     }
   }
+}
+
+fn Model.join(edit self, id: GroupId, core: Int) {
+  fair_pass = @cores[core].fair_pass
+  edit group = @group(id)
+  if not group.has_wanted[core] { group.passes[core] = max(group.passes[core], fair_pass) }
+  group.has_wanted[core] = true
+}
+
+// The part of a thread that a group's new task would get on a core, as a fraction.
+fn Model.part(self, id: GroupId, core: Int) -> (Int, Int) {
+  total =
+    @groups.filter(group => group.id == id or @wants(group.id, core)).sum(group => group.weight)
+  n = 1 + @tasks.count(entry => entry.task.group == id and entry.core == core)
+  if n > 2 { (@group(id).weight * 2, total * n) } else { (@group(id).weight, total) }
+}
+
+fn Model.place(self, id: GroupId) -> Int {
+  all = List.filled_by(@cores.size, core => core)
+  var best = all.filter(core => all.all(other => {
+    (mine, theirs) = (@part(id, core), @part(id, other))
+    mine.0 * theirs.1 >= theirs.0 * mine.1
+  }))
+
+  if best.any(core => @wants(id, core)) { best.retain(core => @wants(id, core)) }
+  if @group(id).last_core is some(last) and best.has(last) { last } else { best[0] }
 }
 
 fn Model.group(self, id: GroupId) -> edit PlainGroup {
@@ -72,11 +102,11 @@ fn Model.debt(self, id: GroupId, core: Int) -> i128 {
 }
 
 fn Model.wants(self, group: GroupId, core: Int) -> Bool {
-  @tasks.any(entry => entry.task.group == group and entry.task.core == core)
+  @tasks.any(entry => entry.task.group == group and entry.core == core)
 }
 
 fn Model.on_thread(self, core: Int, thread: Int) -> Task? {
-  @tasks.first_where(entry => entry.task.core == core and entry.thread == thread)?.task
+  @tasks.first_where(entry => entry.core == core and entry.thread == thread)?.task
 }
 
 fn Model.phase(self, core: Int) -> Phase {
@@ -94,11 +124,11 @@ fn Model.stop_tasks(edit self, core: Int) {
   is_over = @phase(core) is :draining
   for thread in 0..2 {
     for edit entry in @tasks {
-      if entry.task.core != core or entry.thread != thread { continue }
+      if entry.core != core or entry.thread != thread { continue }
       if is_over and entry.stops_at is none { entry.stops_at = @now + entry.task.stop_ticks }
       if entry.stops_at == @now {
         @stamp += 1
-        entry = PlainTask { task: entry.task, waiting_since: @stamp }
+        entry = PlainTask { task: entry.task, core: entry.core, waiting_since: @stamp }
       }
     }
   }
@@ -125,7 +155,7 @@ fn Model.start_tasks(edit self, core: Int) {
   for thread in 0..2 {
     if @on_thread(core, thread) is not none { continue }
     ready = @tasks.filter(
-      entry => entry.task.core == core and entry.task.group == holder and entry.thread is none
+      entry => entry.core == core and entry.task.group == holder and entry.thread is none
     )
     next = ready.min_by(entry => entry.waiting_since) else return
     for edit entry in @tasks {
@@ -135,14 +165,14 @@ fn Model.start_tasks(edit self, core: Int) {
 }
 
 // Returns who runs on a thread. A borrowed task is taken out of `spare`.
-fn Model.runner(self, core: Int, thread: Int, edit spare: List<Task>) -> Runner? {
+fn Model.runner(self, core: Int, thread: Int, edit spare: List<PlainTask>) -> Runner? {
   if @on_thread(core, thread) is some(task) { return Runner { task: task.id, group: task.group } }
   if @phase(core) is not :running { return none }
   holder = @cores[core].turn?.group
   at = try spare.find_where(
-    task => task.group == holder and not task.is_pinned and task.stop_ticks == 0
+    entry => entry.task.group == holder and not entry.task.is_pinned and entry.task.stop_ticks == 0
   )
-  guest = spare.remove(at)
+  guest = spare.remove(at).task
   Runner { task: guest.id, group: guest.group, is_borrowed: true }
 }
 
@@ -179,7 +209,7 @@ fn Model.tick(edit self) -> List<(Phase, [Activity; 2])> {
     @start_tasks(core)
   }
 
-  var spare = @tasks.filter(entry => entry.thread is none).map(entry => entry.task)
+  var spare = @tasks.filter(entry => entry.thread is none)
   var plan = List.filled_by(@cores.size, core => (@phase(core), [Activity.idle; 2]))
   for core in 0..@cores.size {
     for thread in 0..2 {
@@ -188,9 +218,9 @@ fn Model.tick(edit self) -> List<(Phase, [Activity; 2])> {
   }
 
   // Each task that's left over blames one empty thread of its core on the group that holds it.
-  for task in spare {
-    turn = @cores[task.core].turn else panic("a core with tasks is vacant")
-    edit threads = plan[task.core].1
+  for entry in spare {
+    turn = @cores[entry.core].turn else panic("a core with tasks is vacant")
+    edit threads = plan[entry.core].1
     if threads.find(:idle) is some(thread) { threads[thread] = :forced_idle(turn.group) }
   }
 
@@ -204,7 +234,7 @@ fn Model.tick(edit self) -> List<(Phase, [Activity; 2])> {
 }
 
 test "the scheduler agrees with the plain version in every tick" (seed: u32) {
-  script = random_script(seed)
+  script = random_script(seed, each(Naming.all))
   var scheduler = Scheduler(script.machine)
   var model = Model {
     machine: script.machine,
@@ -215,5 +245,6 @@ test "the scheduler agrees with the plain version in every tick" (seed: u32) {
     make_calls(edit scheduler, round.calls)
     for call in round.calls { model.apply(call) }
     expect scheduler.tick().map(core => (core.phase, core.threads)) == model.tick()
+    for entry in model.tasks { expect scheduler.core_of(entry.task.id) == entry.core }
   }
 }

@@ -244,7 +244,9 @@ test "6: taking out a group's waiting task and putting it back changes nobody's 
     make_calls(edit restless, round.calls)
     movers = round.queued.filter(task => {
       is_alone = round.queued.count(other => are_teammates(task, other)) == 1
-      is_alone and holders[task.core] != task.group and rng.below(2) == 0
+      is_alone
+        and holders[task.core else panic("it names a core")] != task.group
+        and rng.below(2) == 0
     })
 
     for task in movers { restless.dequeue(task.id) }

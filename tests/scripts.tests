@@ -11,7 +11,10 @@ pub data Round { calls: List<Call>, queued: List<Task> }
 
 pub data Script { machine: Machine, rounds: List<Round> }
 
-pub fn random_script(seed: u32) -> Script {
+// Which tasks name their cores.
+pub type Naming = always | sometimes
+
+pub fn random_script(seed: u32, naming: Naming = :always) -> Script {
   var rng = random.new(seed), queued = List<Task>(), rounds = List<Round>()
   machine = Machine {
     cores: 1 + rng.below(4),
@@ -21,6 +24,7 @@ pub fn random_script(seed: u32) -> Script {
 
   task_ids = 2 + rng.below(8 * machine.cores)
   pace = 1 + rng.below(5)
+  unnamed_in_4 = if naming is :always { 0 } else { 1 + rng.below(4) }
 
   var calls = List<Call>(), groups = Set<GroupId>()
   for group in 0..group_count {
@@ -30,7 +34,7 @@ pub fn random_script(seed: u32) -> Script {
   for tick in 0..150 {
     changes = if tick == 0 { task_ids } else if tick % pace == 0 { rng.below(4) } else { 0 }
     for _ in 0..changes {
-      task = Task {
+      var task = Task {
         id: TaskId(rng.below(task_ids)),
         group: GroupId(rng.below(group_count)),
         core: rng.below(machine.cores),
@@ -38,6 +42,7 @@ pub fn random_script(seed: u32) -> Script {
         is_pinned: rng.below(6) == 0,
       }
 
+      if unnamed_in_4 > 0 and rng.below(4) < unnamed_in_4 { task.core = none }
       calls.append(toggle_task(edit rng, edit queued, edit groups, task))
     }
 
