@@ -6,8 +6,8 @@ fn sample() -> Report {
     machine: Machine { cores: 2, slice_ticks: 2, flush_ticks: 1 },
     groups: [Group { name: "ann" }, Group { name: "bo" }],
     jobs: [
-      Job { name: "docs", group: "ann", steps: [:run(2)] },
-      Job { name: "lint", group: "bo", steps: [:run(2)] },
+      Job { name: "docs", group: "ann", steps: [:run(2)], core: 0 },
+      Job { name: "lint", group: "bo", steps: [:run(2)], core: 0 },
       Job { name: "link", group: "bo", steps: [:run(1)], core: 1 },
     ],
   }.run()

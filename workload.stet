@@ -11,13 +11,14 @@ pub data Group { name: Text, weight: Weight = 1 }
 // `run` needs that many ticks on a thread, and `sleep` lets that many pass without one.
 pub type Step = run(Ticks) | sleep(Ticks)
 
-// A task with a script. `core`, `stop_ticks` and `is_pinned` are those of a Task.
+// A task with a script. `core`, `stop_ticks` and `is_pinned` are those of a Task. With no core,
+// it's placed afresh each time that it arrives or wakes.
 pub data Job {
   name: Text,
   group: Text,
   steps: List<Step>,
   arrives: Ticks = 0,
-  core: Int = 0,
+  core: Int? = none,
   stop_ticks: Ticks = 0,
   is_pinned: Bool = false,
 }
@@ -55,7 +56,10 @@ fn Workload.tasks(self) -> List<Task> {
   for index, job in @jobs {
     Job { name, core, stop_ticks, is_pinned, .. } = job
     group = ids.get(job.group) else fail Mistake.unknown_group(name, job.group)
-    if not 0 <= core < @machine.cores { fail Mistake.unknown_core(name, core) }
+    if core is some(named) and not 0 <= named < @machine.cores {
+      fail Mistake.unknown_core(name, named)
+    }
+
     tasks.push(Task { id: TaskId(index), group, core, stop_ticks, is_pinned })
   }
 

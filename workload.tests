@@ -4,7 +4,9 @@ fn workload(jobs: List<Job>, machine: Machine = Machine {}) -> Workload {
   Workload { machine, groups: [Group { name: "ann" }, Group { name: "bo" }], jobs }
 }
 
-fn job(group: Str, steps: List<Step>) -> Job { Job { name: "build", group, steps } }
+fn job(group: Str, steps: List<Step>) -> Job { Job { name: "build", group, steps, core: 0 } }
+
+fn loose(group: Str, steps: List<Step>) -> Job { Job { name: "build", group, steps } }
 
 test "a report has the timelines, the shares and the lost capacity" {
   jobs: List<Job> = [job("ann", [:run(4)]), job("bo", [:run(2)]), job("bo", [:run(2)])]
@@ -65,6 +67,26 @@ test "a pinned job waits for its own core" {
   report = workload(jobs, Machine { cores: 2 }).run()
   expect report.jobs[1].finished_at == if is_pinned { 2 } else { 1 }
   expect report.groups[1].account.borrowed == if is_pinned { 0 } else { 1 }
+}
+
+test "a job with no core is placed each time that it arrives or wakes" {
+  jobs: List<Job> = [
+    loose("ann", [:run(1), :sleep(2), :run(1)]),
+    Job { ..job("bo", [:run(9)]), arrives: 2 },
+  ]
+  report = workload(jobs, Machine { cores: 2 }).run()
+  expect report.at(0, 0)?.holder == GroupId(0) and report.at(1, 3)?.holder == GroupId(0)
+  expect report.capacity.forced_idle == 0
+}
+
+test "of jobs that stop in the same tick, the one on the highest core is dequeued last" {
+  jobs: List<Job> = [
+    Job { ..job("ann", [:run(1)]), core: 2 },
+    Job { ..job("ann", [:run(1)]), core: 1 },
+    Job { ..loose("ann", [:run(1)]), arrives: 1 },
+  ]
+
+  expect workload(jobs, Machine { cores: 3 }).run().at(2, 1)?.holder == GroupId(0)
 }
 
 test "a job that's slow to stop keeps a stranger waiting" {

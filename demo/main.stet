@@ -8,9 +8,9 @@ fn builds(borrows: Bool) -> Workload {
     machine: Machine { cores: 2, slice_ticks: 6, flush_ticks: 1, borrows },
     groups: [Group { name: "ann", weight: 2 }, Group { name: "bo" }, Group { name: "cy" }],
     jobs: [
-      Job { name: "compile", group: "ann", steps: [:run(30)] },
+      Job { name: "compile", group: "ann", core: 0, steps: [:run(30)] },
       Job { name: "test", group: "ann", core: 1, arrives: 2, steps: [:run(24)] },
-      Job { name: "bundle", group: "bo", steps: [:run(16)] },
+      Job { name: "bundle", group: "bo", core: 0, steps: [:run(16)] },
       Job { name: "fetch", group: "bo", core: 1, steps: [:run(8), :sleep(5), :run(8)] },
       Job { name: "image", group: "cy", core: 1, arrives: 10, steps: [:run(12)], stop_ticks: 2 },
     ],

@@ -27,11 +27,6 @@ fn play_plainly(script: Workload, until: Int) -> Played {
       if wants[index].is_empty() and played.finished_at[index] is none {
         played.finished_at[index] = played.ticks.size
       }
-
-      if wants[index].first() != :thread and queued.has(index) {
-        scheduler.dequeue(TaskId(index))
-        _ = queued.swap_remove(index)
-      }
     }
 
     if played.ticks.size == until or wants.all(left => left.is_empty()) { return played }
@@ -47,6 +42,12 @@ fn play_plainly(script: Workload, until: Int) -> Played {
     for index, edit left in wants {
       ran = cores.any(core => core.threads.any(thread => thread.runner()?.task == TaskId(index)))
       if ran or left.first() == :rest { _ = left.remove(0) }
+    }
+
+    for runner in cores.flat_map(core => core.threads.filter_map(thread => thread.runner())) {
+      if wants[Int(runner.task)].first() == :thread { continue }
+      scheduler.dequeue(runner.task)
+      _ = queued.swap_remove(Int(runner.task))
     }
 
     played.ticks.push(cores)
@@ -81,8 +82,14 @@ fn random_step(edit rng: Rng) -> Step {
 
 test "a workload's report agrees with playing it plainly" (seed: u32) {
   var rng = random.new(seed)
-  script = random_workload(edit rng)
+  var script = random_workload(edit rng)
   until = rng.below(60)
+  if each(false, true) {
+    for edit job in script.jobs {
+      if rng.below(4) > 0 { job.core = none }
+    }
+  }
+
   report = script.run(until)
   played = play_plainly(script, until)
   expect report.ticks == played.ticks.size
