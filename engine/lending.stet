@@ -6,10 +6,10 @@ import ./roster { TaskSlot }
 
 pub type Lendable { line: Line, cursor: TaskSlot? = none, cursor_tick: Int? = none }
 
-pub spec fn Lendable.group(self) -> GroupId { @line.name.group }
+pub spec fn Lendable.group(self) -> GroupId? { @line.name.group }
 
 // Whether this is the line of `group`, and any search that it has begun in `tick` is inside it.
-pub spec fn Lendable.is_valid(self, links: Links, group: GroupId, tick: Int) -> Bool {
+pub spec fn Lendable.is_valid(self, links: Links, group: GroupId?, tick: Int) -> Bool {
   @line.name == LineName { group }
     and links.agrees_with(@line)
     and (@is_unsearched(tick)

@@ -5,8 +5,8 @@
 
 import ./ledger { GroupId }
 
-// A line has tasks of one group, from one core or from any.
-pub data LineName { group: GroupId, core: Int? = none }
+// A line has tasks of one group or of any, from one core or from any.
+pub data LineName { group: GroupId? = none, core: Int? = none }
 
 // Where a member stands. A later arrival has a higher ticket.
 pub spec data Place { line: LineName, ticket: Int }

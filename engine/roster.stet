@@ -13,11 +13,14 @@ pub data Task {
   group: GroupId,
   core: Int? = none,        // Cores are numbered from 0. With none, the scheduler chooses.
   stop_ticks: Ticks = 0,    // How long it keeps its thread after it's asked to stop.
-  is_pinned: Bool = false,  // Whether to keep other cores from borrowing it.
+  is_pinned: Bool = false,  // Whether to keep other cores from borrowing or taking it.
 }
 
 // A task that's slow to stop isn't lent, since it couldn't be back in time for its turn at home.
 pub fn Task.is_lendable(self) -> Bool { not @is_pinned and @stop_ticks == 0 }
+
+// Whether it may be moved to another core, at times when its own doesn't need it.
+pub fn Task.is_mover(self) -> Bool { @core is none and not @is_pinned }
 
 pub type TaskSlot = u32
 

@@ -8,6 +8,7 @@ import ./cpu_core { Core, Grip, Loan, Machine }
 import ./ledger { Account, Activity, CoreTick, GroupId, Runner, TaskId }
 import ./lending { Lendable }
 import ./lines { LineName, Links }
+import ./movers { Movers }
 import ./placing { best_core }
 import ./pool { Pool }
 import ./ranking { Rank }
@@ -59,6 +60,7 @@ pub type Scheduler {
   latest: List<CoreTick>,  // What `tick` returns, kept here so that a tick needn't allocate.
   roster: Roster = Roster {},
   lending_links: Links = Links(),
+  movers: Movers = Movers(),
   task_slots: Map<TaskId, TaskSlot> = Map(),
   groups: Pool<Group> = Pool(),
   group_slots: Map<GroupId, GroupSlot> = Map(),
@@ -277,6 +279,7 @@ pub fn Scheduler.enqueue(edit self, task: Task) fails Refusal {
   @task_slots[task.id] = slot
   group.task_count += 1
   if task.is_lendable() { group.lendable.add(edit @lending_links, slot) }
+  if task.is_mover() { @movers.add(slot, task.group) }
 
   // The other groups' lines of lendable tasks are left alone.
   prove every other: TaskSlot {
@@ -324,6 +327,7 @@ pub fn Scheduler.dequeue(edit self, id: TaskId) fails Refusal {
   group.task_count -= 1
   group.last_core = home
   if task.is_lendable() { group.lendable.remove(edit @lending_links, slot) }
+  if task.is_mover() { @movers.remove(slot, task.group) }
   prove every other: TaskSlot {
     other == slot or @lending_links.place(other) == (old @lending_links).place(other)
   }
