@@ -79,6 +79,29 @@ test "a job with no core is placed each time that it arrives or wakes" {
   expect report.capacity.forced_idle == 0
 }
 
+test "a report counts the moves, and naming every core avoids them" {
+  core: Int? = if each(false, true) { 0 } else { none }
+  (finished_at, forced_idle, moves) = if core is none {
+    ([12, 2, 14], 3, 1)
+  } else {
+    ([25, 7, 29], 29, 0)
+  }
+
+  report = Workload {
+    machine: Machine { cores: 2, slice_ticks: 4, flush_ticks: 1 },
+    groups: [Group { name: "a" }, Group { name: "b" }, Group { name: "c" }],
+    jobs: [
+      Job { name: "a1", group: "a", core, steps: [:run(12)] },
+      Job { name: "b1", group: "b", core, steps: [:run(2)] },
+      Job { name: "c1", group: "c", core, steps: [:run(6), :sleep(2), :run(3)] },
+    ],
+  }.run()
+
+  expect report.jobs.filter_map(done => done.finished_at) == finished_at
+  expect report.capacity.forced_idle == forced_idle
+  expect report.groups.map(group => group.account.moves) == [0, 0, moves]
+}
+
 test "of jobs that stop in the same tick, the one on the highest core is dequeued last" {
   jobs: List<Job> = [
     Job { ..job("ann", [:run(1)]), core: 2 },

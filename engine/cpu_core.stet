@@ -290,6 +290,17 @@ fn Core.fill_seat(edit self, edit roster: Roster, team: TeamSlot, thread: Thread
   @waiting -= 1
 }
 
+// Whether `pick` found no task.
+pub fn Core.is_vacant(self) -> Bool { @turn is none }
+
+// Whether, after `pick`, a task is on a thread, or is one of the two that a flush is for.
+pub fn Core.needs(self, slot: TaskSlot, roster: Roster) -> Bool {
+  if @thread_of(slot) is not none { return true }
+  @turn is some(turn)
+    and turn.phase() is :flushing
+    and roster.waiting.is_among_first_two(@contenders.team(turn.team).waiting, slot)
+}
+
 // The group whose task is left without a partner after `pick`, if there is one.
 pub fn Core.unpaired_group(self) -> Tenant? {
   proved require @is_settled()

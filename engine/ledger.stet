@@ -95,12 +95,13 @@ fn CoreTick.count(self, matches: fn(Activity) -> Bool) -> Int {
   Int(matches(@threads[0])) + Int(matches(@threads[1]))
 }
 
-// What a group has been charged, in ticks of one hardware thread.
+// What a group has been charged, in ticks of one hardware thread, and its tasks' moves.
 pub data Account {
   ran: Int = 0,
   borrowed: Int = 0,         // The part of `ran` that its tasks spent away from their own cores.
   unpaired_idle: Int = 0,    // Forced idle beside a task that had no partner.
   changeover_idle: Int = 0,  // Forced idle while a core was draining or flushing.
+  moves: Int = 0,            // How many times one of its tasks was moved to another core.
 }
 
 pub fn Account.forced_idle(self) -> Int { @unpaired_idle + @changeover_idle }

@@ -107,6 +107,10 @@ pub fn Links.after(self, member: u32) -> u32? {
   @links[member].next
 }
 
+pub fn Links.is_among_first_two(self, line: Line, member: u32) -> Bool {
+  line.first is some(first) and (first == member or @after(first) == member)
+}
+
 pub fn Links.push(edit self, edit line: Line, member: u32) {
   proved require @is_valid(), @agrees_with(line), @place(member) is none
   claim @is_valid() and @agrees_with(line) and line.name == old line.name

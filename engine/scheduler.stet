@@ -1,7 +1,7 @@
 // The whole machine. It checks what callers pass in, turns their ids into slots, and runs each tick
 // across the cores.
 
-part terms, rules, proofs/scheduler
+part moving, terms, rules, proofs/scheduler
 
 import ./contenders { GroupSlot, TeamSlot, Tenant, Weight, stride_for }
 import ./cpu_core { Core, Grip, Loan, Machine }
@@ -9,7 +9,7 @@ import ./ledger { Account, Activity, CoreTick, GroupId, Runner, TaskId }
 import ./lending { Lendable }
 import ./lines { LineName, Links }
 import ./movers { Movers }
-import ./placing { best_core }
+import ./placing
 import ./pool { Pool }
 import ./ranking { Rank }
 import ./roster { Queued, Roster, Task, TaskSlot }
@@ -49,6 +49,10 @@ type Group {
 
 fn Group.tenant(self, slot: GroupSlot) -> Tenant {
   Tenant { id: @id, slot, weight: @weight, seniority: @seniority }
+}
+
+fn Group.best_core(self, cores: [Core]) -> Int {
+  placing.best_core(cores, @teams, @weight, @last_core)
 }
 
 // The teams that removed groups have left in debt, by the group's id and then by core.
@@ -258,25 +262,10 @@ pub fn Scheduler.enqueue(edit self, task: Task) fails Refusal {
   if task.core is some(named) and not 0 <= named < @cores.size { fail :unknown_core(named) }
   if @task_slots.has(task.id) { fail :duplicate_task(task.id) }
 
-  edit group = @groups.at(group_slot)
-  home = task.core else best_core(@cores, group.teams, group.weight, group.last_core)
-  edit core = @cores[home]
-  tenant = group.tenant(group_slot)
-  team = group.teams.get_or_insert_by(home, () => core.add_team(tenant))
-  slot = core.enqueue(edit @roster, Queued { task, core: home, group: group_slot, team }, @ticks)
-  prove core.keeps_ranks_of((old @cores)[home])
-  prove core.turn_holder() == (old @cores)[home].turn_holder()
-  prove core.has_debts_of((old @cores)[home])
-
-  // Only this team can move back, and only if its group had no task here.
-  prove every other: TeamSlot {
-    if (old @cores)[home].rank(other) is some(was) and core.rank(other) != was {
-      other == team and (old @roster).count(task.group, home) == 0
-    }
-  }
-
-  proof others_stay_valid(old @cores, old @roster, @roster, home)
+  home = task.core else @groups.at(group_slot).best_core(@cores)
+  slot = join_core(edit @cores, edit @groups, edit @roster, task, group_slot, home, @ticks)
   @task_slots[task.id] = slot
+  edit group = @groups.at(group_slot)
   group.task_count += 1
   if task.is_lendable() { group.lendable.add(edit @lending_links, slot) }
   if task.is_mover() { @movers.add(slot, task.group) }
@@ -300,6 +289,23 @@ pub fn Scheduler.enqueue(edit self, task: Task) fails Refusal {
   prove are_valid(@cores, @roster)
   prove have_teams_of(@cores, @groups)
   prove can_lend(@groups, @roster, @lending_links, @ticks)
+}
+
+// Puts a task at the back of its group's line on a core, and returns its slot.
+fn join_core(
+  edit cores: List<Core>,
+  edit groups: Pool<Group>,
+  edit roster: Roster,
+  task: Task,
+  group_slot: GroupSlot,
+  index: Int,
+  now: Int,
+) -> TaskSlot {
+  edit core = cores[index]
+  edit group = groups.at(group_slot)
+  tenant = group.tenant(group_slot)
+  team = group.teams.get_or_insert_by(index, () => core.add_team(tenant))
+  core.enqueue(edit roster, Queued { task, core: index, group: group_slot, team }, now)
 }
 
 // Takes out a task that has finished or gone to sleep. If it was running, its thread is free in the
@@ -403,6 +409,7 @@ fn Scheduler.advance(edit self) {
   }
 
   pick_tasks(edit @cores, edit @roster, @machine)
+  move_tasks(edit @cores, edit @groups, edit @roster, @movers, @machine, @ticks)
   spec picked = @cores
   spec roster = @roster
 

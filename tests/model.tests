@@ -20,6 +20,7 @@ data PlainGroup {
   passes: List<i128>,
   has_wanted: List<Bool>,  // Whether it has had a task on each core in the last tick, or since.
   last_core: Int? = none,
+  moves: Int = 0,
 }
 
 data PlainTurn { group: GroupId, runs_from: Int, runs_until: Int }
@@ -164,6 +165,41 @@ fn Model.start_tasks(edit self, core: Int) {
   }
 }
 
+fn Model.is_movable(self, entry: PlainTask) -> Bool {
+  if entry.task.core is not none or entry.task.is_pinned or entry.thread is not none {
+    return false
+  }
+
+  ahead = @tasks.count(other => {
+    other.core == entry.core
+      and other.task.group == entry.task.group
+      and other.waiting_since < entry.waiting_since
+  })
+
+  is_flushed_for =
+    @phase(entry.core) is :flushing and @cores[entry.core].turn?.group == entry.task.group
+  not (is_flushed_for and ahead < 2)
+}
+
+fn Model.take_work(edit self, core: Int) {
+  if @tasks.any(entry => entry.core == core) { return }
+  movable = @tasks.filter(entry => @is_movable(entry))
+  group = movable.first()?.task.group else return
+  for taken in movable.filter(entry => entry.task.group == group).first_items(2) {
+    @stamp += 1
+    @join(group, core)
+    @group(group).moves += 1
+    for edit entry in @tasks {
+      if entry.task.id == taken.task.id {
+        entry = PlainTask { task: entry.task, core, waiting_since: @stamp }
+      }
+    }
+  }
+
+  @choose_group(core)
+  @start_tasks(core)
+}
+
 // Returns who runs on a thread. A borrowed task is taken out of `spare`.
 fn Model.runner(self, core: Int, thread: Int, edit spare: List<PlainTask>) -> Runner? {
   if @on_thread(core, thread) is some(task) { return Runner { task: task.id, group: task.group } }
@@ -209,6 +245,7 @@ fn Model.tick(edit self) -> List<(Phase, [Activity; 2])> {
     @start_tasks(core)
   }
 
+  for core in 0..@cores.size { @take_work(core) }
   var spare = @tasks.filter(entry => entry.thread is none)
   var plan = List.filled_by(@cores.size, core => (@phase(core), [Activity.idle; 2]))
   for core in 0..@cores.size {
@@ -246,5 +283,8 @@ test "the scheduler agrees with the plain version in every tick" (seed: u32) {
     for call in round.calls { model.apply(call) }
     expect scheduler.tick().map(core => (core.phase, core.threads)) == model.tick()
     for entry in model.tasks { expect scheduler.core_of(entry.task.id) == entry.core }
+    for group in model.groups {
+      if scheduler.account(group.id) is some(account) { expect account.moves == group.moves }
+    }
   }
 }
