@@ -1,7 +1,7 @@
 // The rules of NOTES.md, judged only from what a caller passes in and gets back.
 import coresched { CoreTick, GroupId, Machine, Phase, Runner, Scheduler, Task, TaskId }
 import random { Rng }
-import ./scripts { Call, group_count, make_calls, random_script }
+import ./scripts { Call, Naming, group_count, make_calls, random_script }
 
 fn runners(core: CoreTick) -> List<Runner> { core.threads.filter_map(thread => thread.runner()) }
 
@@ -10,8 +10,13 @@ fn left_waiting(queued: [Task], cores: [CoreTick]) -> List<Task> {
   queued.filter(task => not running.has(task.id))
 }
 
+// The same tasks, each naming the core that it's on now.
+fn located(queued: [Task], scheduler: Scheduler) -> List<Task> {
+  queued.map(task => Task { ..task, core: scheduler.core_of(task.id) })
+}
+
 test "1: strangers never share a core's tick, and a whole flush comes between them" (seed: u32) {
-  script = random_script(seed)
+  script = random_script(seed, each(Naming.all))
   var scheduler = Scheduler(script.machine), last_use = Map<Int, (GroupId, Int)>()
   for now, round in script.rounds {
     make_calls(edit scheduler, round.calls)
@@ -87,7 +92,7 @@ fn turn_of(core: CoreTick) -> (Phase, GroupId?, Set<TaskId>) {
 }
 
 test "2: no task starts ahead of a friend that has waited longer" (seed: u32) {
-  script = random_script(seed)
+  script = random_script(seed, each(Naming.all))
   var scheduler = Scheduler(script.machine), clock = 0
 
   // For the tasks that had no seat at home in the last tick.
@@ -101,9 +106,10 @@ test "2: no task starts ahead of a friend that has waited longer" (seed: u32) {
 
     clock += 1
     seated = scheduler.tick().flat_map(core => turn_of(core).2.keys())
-    for task in round.queued.filter(task => seated.has(task.id)) {
+    queued = located(round.queued, scheduler)
+    for task in queued.filter(task => seated.has(task.id)) {
       since = waiting_since.swap_remove(task.id) else continue
-      for friend in round.queued {
+      for friend in queued {
         if are_teammates(task, friend) and not seated.has(friend.id) {
           expect (waiting_since.get(friend.id) else clock) >= since
         }
@@ -154,13 +160,13 @@ test "2: each turn goes to the group that has held the core least for its weight
 fn range_of(size: Size) -> List<Int> { List.filled_by(size, index => index) }
 
 test "3: each thread that a waiting task could have used is charged once" (seed: u32) {
-  script = random_script(seed)
+  script = random_script(seed, each(Naming.all))
   var scheduler = Scheduler(script.machine)
   for round in script.rounds {
     make_calls(edit scheduler, round.calls)
     var owed = idle_charges(scheduler)
     cores = copy scheduler.tick()
-    waiting = left_waiting(round.queued, cores)
+    waiting = left_waiting(located(round.queued, scheduler), cores)
     for index, core in cores {
       lost = min(2 - runners(core).size, waiting.count(task => task.core == index))
       expect core.threads.count(thread => thread is :forced_idle(_)) == lost
@@ -176,12 +182,12 @@ fn idle_charges(scheduler: Scheduler) -> List<Int> {
 }
 
 test "4: no task runs alone while a friend that could join it waits" (seed: u32) {
-  script = random_script(seed)
+  script = random_script(seed, each(Naming.all))
   var scheduler = Scheduler(script.machine)
   for round in script.rounds {
     make_calls(edit scheduler, round.calls)
-    cores = scheduler.tick()
-    for task in left_waiting(round.queued, cores) {
+    cores = copy scheduler.tick()
+    for task in left_waiting(located(round.queued, scheduler), cores) {
       for index, core in cores {
         can_join = task.core == index or (not task.is_pinned and task.stop_ticks == 0)
         if can_join and core.holder == task.group and core.phase is :running {
@@ -193,7 +199,7 @@ test "4: no task runs alone while a friend that could join it waits" (seed: u32)
 }
 
 test "5: borrowing only fills empty threads, and never runs a task twice" (seed: u32) {
-  script = random_script(seed)
+  script = random_script(seed, each(Naming.all))
   var borrower = Scheduler(script.machine)
   var plain = Scheduler(Machine { ..script.machine, borrows: false })
   for round in script.rounds {
@@ -414,7 +420,7 @@ test "6: a group gets its share from the tick that it arrives or wakes, whoever 
 }
 
 test "7: removing a group changes nothing that keeping it wouldn't" (seed: u32) {
-  script = random_script(seed)
+  script = random_script(seed, each(Naming.all))
   var tidy = Scheduler(script.machine), hoarder = Scheduler(script.machine)
 
   // Each group is given an id that has never been used, in place of the script's.
@@ -438,5 +444,88 @@ test "7: removing a group changes nothing that keeping it wouldn't" (seed: u32) 
     }
 
     expect tidy.tick() == hoarder.tick()
+  }
+}
+
+test "8: no core is vacant while a movable task is left waiting" (seed: u32) {
+  script = random_script(seed, :sometimes)
+  var scheduler = Scheduler(Machine { ..script.machine, borrows: each(true, false) })
+  for round in script.rounds {
+    make_calls(edit scheduler, round.calls)
+    cores = copy scheduler.tick()
+    if cores.all(core => core.phase is not :vacant) { continue }
+    for index, core in cores {
+      seated = turn_of(core).2
+      waiting = round.queued.filter(task => {
+        is_free = task.core is none and not task.is_pinned
+        is_free and scheduler.core_of(task.id) == index and not seated.has(task.id)
+      })
+
+      expect waiting.all(task => core.phase is :flushing and core.holder == task.group)
+      expect waiting.size <= 2
+    }
+  }
+}
+
+test "9: only free tasks move, each is counted, and each runs before it moves again" (seed: u32) {
+  script = random_script(seed, :sometimes)
+  var scheduler = Scheduler(script.machine), yet_to_run = Set<TaskId>()
+  for round in script.rounds {
+    make_calls(edit scheduler, round.calls)
+    for call in round.calls {
+      if call is :dequeue(id) { _ = yet_to_run.swap_remove(id) }
+    }
+
+    before = located(round.queued, scheduler)
+    var moves = move_counts(scheduler)
+    cores = copy scheduler.tick()
+    for at, task in round.queued {
+      core = scheduler.core_of(task.id) else panic("a task was lost")
+      expect task.core is none or task.core == core
+      if before[at].core != core {
+        expect not task.is_pinned and not yet_to_run.has(task.id)
+        expect before.all(other => other.core != core) and cores[core].holder == task.group
+        yet_to_run.add(task.id)
+        moves[Int(task.group)] += 1
+      }
+
+      if turn_of(cores[core]).2.has(task.id) { _ = yet_to_run.swap_remove(task.id) }
+    }
+
+    expect move_counts(scheduler) == moves
+  }
+}
+
+fn move_counts(scheduler: Scheduler) -> List<Int> {
+  List.filled_by(group_count, group => scheduler.account(GroupId(group))?.moves else 0)
+}
+
+// Its twin names every core, and is told of each move beforehand. There are no slow tasks, since a
+// core that's draining picks differently if its stranger has already left.
+test "9: a move gives every core the turns that leaving and joining before the tick would" (
+  seed: u32,
+) {
+  script = random_script(seed, :sometimes)
+  var scheduler = Scheduler(script.machine), by_hand = Scheduler(script.machine)
+  for round in script.rounds {
+    for call in round.calls {
+      if call is :enqueue(task) {
+        prompt = Task { ..task, stop_ticks: 0 }
+        scheduler.enqueue(prompt)
+        by_hand.enqueue(located([prompt], scheduler)[0])
+      } else {
+        make_calls(edit scheduler, [call])
+        make_calls(edit by_hand, [call])
+      }
+    }
+
+    turns = scheduler.tick().map(core => (core.phase, core.holder))
+    for task in located(round.queued, scheduler) {
+      if by_hand.core_of(task.id) == task.core { continue }
+      by_hand.dequeue(task.id)
+      by_hand.enqueue(Task { ..task, stop_ticks: 0 })
+    }
+
+    expect by_hand.tick().map(core => (core.phase, core.holder)) == turns
   }
 }
