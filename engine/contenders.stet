@@ -162,11 +162,10 @@ pub fn Contenders.line(self, slot: TeamSlot) -> edit Line { @teams.at(slot).wait
 
 // `slot` is the group's team here, if it has one.
 pub fn Contenders.crowd(self, slot: TeamSlot?) -> Crowd {
-  if slot is some(own) and @teams.at(own) is Team { task_count, tenant, .. } and task_count > 0 {
-    return Crowd { friends: task_count, strangers_weight: @ranked_weight - tenant.weight }
-  }
-
-  Crowd { friends: 0, strangers_weight: @ranked_weight }
+  own = slot else return Crowd { friends: 0, strangers_weight: @ranked_weight }
+  team = @teams.at(own)
+  own_weight = if team.task_count > 0 { Int(team.tenant.weight) } else { 0 }
+  Crowd { friends: team.task_count, strangers_weight: @ranked_weight - own_weight }
 }
 
 pub fn Contenders.add_team(edit self, tenant: Tenant, waiting: Line, debt: Debt = 0) -> TeamSlot {
