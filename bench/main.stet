@@ -1,5 +1,5 @@
 // Times the scheduler on busy machines, where one task finishes and another starts in every tick,
-// and then a large scripted workload.
+// and then a large scripted workload, with its jobs' cores named and left to the scheduler.
 import coresched { GroupId, Machine, Scheduler, Task, TaskId }
 import random { Rng }
 import coresched/workload { Group, Job, Workload }
@@ -32,7 +32,7 @@ fn time_ticks(cores: Int, groups: Int, tasks: Int) {
   Console.print("{load}: {nanos} ns a core tick, {50 * busy / core_ticks}% busy")
 }
 
-fn time_workload(cores: Int, groups: Int, jobs: Int) {
+fn time_workload(cores: Int, groups: Int, jobs: Int, names_cores: Bool) {
   var rng = random.new(2)
   workload = Workload {
     machine: Machine { cores, slice_ticks: 10, flush_ticks: 1 },
@@ -42,13 +42,15 @@ fn time_workload(cores: Int, groups: Int, jobs: Int) {
       group: "{rng.below(groups)}",
       steps: [:run(rng.below(50)), :sleep(rng.below(50)), :run(rng.below(50))],
       arrives: index,
-      core: rng.below(cores),
+      core: if names_cores { rng.below(cores) } else { none },
     }),
   }
 
   start = Clock.monotonic()
   report = workload.run()
-  Console.print("{jobs} scripted jobs, {report.ticks} ticks: {Clock.monotonic() - start}")
+  took = Clock.monotonic() - start
+  moves = report.groups.sum(group => group.account.moves)
+  Console.print("{jobs} scripted jobs, {report.ticks} ticks, {moves} moves: {took}")
 }
 
 fn main() {
@@ -56,5 +58,6 @@ fn main() {
   time_ticks(cores: 64, groups: 10, tasks: 1_000_000)
   time_ticks(cores: 1024, groups: 1, tasks: 1500)
   time_ticks(cores: 256, groups: 100_000, tasks: 1_000_000)
-  time_workload(cores: 64, groups: 1000, jobs: 200_000)
+  time_workload(cores: 64, groups: 1000, jobs: 200_000, names_cores: true)
+  time_workload(cores: 64, groups: 1000, jobs: 200_000, names_cores: false)
 }
