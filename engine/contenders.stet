@@ -170,7 +170,8 @@ pub fn Contenders.crowd(self, slot: TeamSlot?) -> Crowd {
 
 pub fn Contenders.add_team(edit self, tenant: Tenant, waiting: Line, debt: Debt = 0) -> TeamSlot {
   claim max(debt, 0) <= @debt(result, tenant.id) < max(debt, 0) + tenant.weight
-  claim @has_other_debts_of(tenant.id, old self) and (if debt == 0 { @has_debts_of(old self) })
+  claim @has_other_debts_of(tenant.id, old self)
+  claim if debt == 0 { @has_debts_of(old self) and @debt(result, tenant.id) == 0 }
 
   // This rounds up, so that a change of weight never sheds any of a debt.
   pass = @fair_pass + (debt.div_round(tenant.weight, :ceiling) else never)

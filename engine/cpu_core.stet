@@ -30,6 +30,7 @@ type Seat {
 pub data Loan { slot: TaskSlot, home: Int, runner: Runner }
 
 type Turn { team: TeamSlot, flush_left: Int, slice_left: Int }
+  claim @flush_left <= 0 or @slice_left > 0
 
 fn Turn.phase(self) -> Phase {
   if @flush_left > 0 { :flushing } else if @slice_left > 0 { :running } else { :draining }
@@ -68,7 +69,8 @@ pub fn Core.add_team(edit self, tenant: Tenant, debt: Debt = 0) -> TeamSlot {
     and @tenant(result) == tenant
     and @has_other_teams_of(result, old self)
   claim max(debt, 0) <= @debt(result, tenant.id) < max(debt, 0) + tenant.weight
-  claim @has_other_debts_of(tenant.id, old self) and (if debt == 0 { @has_debts_of(old self) })
+  claim @has_other_debts_of(tenant.id, old self)
+  claim if debt == 0 { @has_debts_of(old self) and @debt(result, tenant.id) == 0 }
   claim every roster: Roster {
     if (old self).is_valid(roster) { @agrees_with(roster) }
   }
@@ -113,6 +115,12 @@ pub fn Core.enqueue(edit self, edit roster: Roster, queued: Queued, now: Int) ->
   claim roster.counts_one_more(queued, old roster)
   claim roster.waiting.keeps_places_of(old roster.waiting)
     and roster.waiting.place(result) is not none
+  claim @has_seating_of(old self) and @has_other_ranks_of(queued.team, old self)
+  claim if (old roster).tasks.last_freed() is some(freed) { result == freed }
+  claim every other: TaskSlot {
+    other == result or roster.waiting.place(other) == (old roster).waiting.place(other)
+  }
+
   claim (old roster).find(result) is none and roster.find(result) == queued
   claim every other: TaskSlot {
     other == result or roster.find(other) == (old roster).find(other)
@@ -139,6 +147,15 @@ pub fn Core.dequeue(edit self, edit roster: Roster, slot: TaskSlot, now: Int) {
       none
     }
 
+  claim @has_ranks_of(old self) and roster.tasks.last_freed() == slot
+  claim if (old self).holding_group() is some(group) and roster.count(group, @number) > 0 {
+    (old self).is_seated(slot) or @has_seating_of(old self)
+  }
+
+  claim every other: TaskSlot {
+    other == slot or roster.waiting.place(other) == (old roster).waiting.place(other)
+  }
+
   claim every other: TaskSlot { other == slot or @grip(other) == (old self).grip(other) }
   claim (old roster).find(slot) is some(queued) and (old roster).counts_one_more(queued, roster)
   claim roster.find(slot) is none and roster.waiting.keeps_places_of(old roster.waiting)
@@ -156,6 +173,22 @@ pub fn Core.dequeue(edit self, edit roster: Roster, slot: TaskSlot, now: Int) {
 
   roster.remove(slot)
   @contenders.remove_task(team, now)
+  prove @has_tenants_of(old self) and roster.is_valid()
+  prove every other: TeamSlot {
+    if @contenders.find(other) is some(kept) { roster.waiting.agrees_with(kept.waiting) }
+  } by {
+    cases other == team
+  }
+
+  prove every other: TeamSlot {
+    if @contenders.find(other) is some(kept) {
+      kept.task_count == roster.count(kept.tenant.id, @number)
+    }
+  } by {
+    cases other == team
+  }
+
+  prove @agrees_with(roster)
   if @contenders.team(team).task_count == 0 and @turn?.team == team { @turn = none }
 }
 
@@ -178,12 +211,18 @@ pub fn Core.pick(edit self, edit roster: Roster, machine: Machine) {
   claim roster.changed_only(@number, old roster) and identical(roster.tasks, old roster.tasks)
   claim @has_standings_of(old self) and @took_turn_fairly(old self)
   claim @seated_safely(old self, roster)
+  claim @is_anchored() and @seats_only_when_running(old self)
   claim @seated_fairly(old self, old roster) and roster.waiting.keeps_places_of(old roster.waiting)
 
   if @turn is some(turn) { @wind_down(edit roster, turn) }
   if @turn is none { @begin_turn(machine) }
   if @turn is some(turn) and turn.phase() is :running {
+    prove any slot: TaskSlot { @is_holders_task(slot, roster) } by {
+      prove roster.count(@holding_group(), @number) > 0
+    }
+
     @fill_seat(edit roster, turn.team, 0)
+    prove @seated() > 0
     @fill_seat(edit roster, turn.team, 1)
   }
 }
@@ -295,6 +334,9 @@ pub fn Core.is_vacant(self) -> Bool { @turn is none }
 
 // Whether, after `pick`, a task is on a thread, or is one of the two that a flush is for.
 pub fn Core.needs(self, slot: TaskSlot, roster: Roster) -> Bool {
+  proved require @is_valid(roster)
+  claim result == @depends_on(slot, roster)
+
   if @thread_of(slot) is not none { return true }
   @turn is some(turn)
     and turn.phase() is :flushing

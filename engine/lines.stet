@@ -38,6 +38,14 @@ pub spec fn Links.is_ahead(self, early: u32, late: u32) -> Bool {
   @place(early) is some(a) and @place(late) is some(b) and a.line == b.line and a.ticket < b.ticket
 }
 
+pub spec fn Links.has_at_most_one_ahead(self, member: u32) -> Bool {
+  every a: u32 {
+    every b: u32 {
+      if @is_ahead(a, member) and @is_ahead(b, member) { a == b }
+    }
+  }
+}
+
 // Whether a line's ends are the earliest and the latest of the members that bear its name.
 pub spec fn Links.agrees_with(self, line: Line) -> Bool {
   (if line.first is some(first) { @is_in(line.name, first) })
@@ -104,10 +112,20 @@ pub fn Links.after(self, member: u32) -> u32? {
     @is_ahead(member, next)
   }
 
+  // It skips nobody.
+  claim every later: u32 {
+    if @is_valid() and @is_ahead(member, later) {
+      result is some(next) and (next == later or @is_ahead(next, later))
+    }
+  }
+
   @links[member].next
 }
 
 pub fn Links.is_among_first_two(self, line: Line, member: u32) -> Bool {
+  proved require @is_valid(), @agrees_with(line)
+  claim result == (@is_in(line.name, member) and @has_at_most_one_ahead(member))
+
   line.first is some(first) and (first == member or @after(first) == member)
 }
 

@@ -13,6 +13,9 @@ pub spec fn Pool.get(self, slot: u32) -> T? {
   if slot < @values.size { @values[slot] } else { none }
 }
 
+// The slot that `add` will hand out again, if any is free.
+pub spec fn Pool.last_freed(self) -> u32? { @vacant.last() }
+
 pub spec fn Pool.count(self, matches: fn(T) -> Bool) -> Int {
   @values.count(held => held is some(value) and matches(value))
 }
@@ -25,6 +28,7 @@ pub fn Pool.new() -> Pool<T> {
 
 pub fn Pool.add(edit self, take value: T) -> u32 {
   claim (old self).get(result) is none and identical(@get(result), some(value))
+  claim if (old self).last_freed() is some(slot) { result == slot }
   claim every other: u32 {
     other == result or identical(@get(other), (old self).get(other))
   }
@@ -42,6 +46,7 @@ pub fn Pool.at(self, slot: u32) -> edit T { @values[slot] else panic("the slot i
 
 pub fn Pool.remove(edit self, slot: u32) -> T {
   claim identical((old self).get(slot), some(result)) and @get(slot) is none
+  claim @last_freed() == slot
   claim every other: u32 {
     other == slot or identical(@get(other), (old self).get(other))
   }

@@ -37,12 +37,13 @@ pub fn Roster.add(edit self, queued: Queued) -> TaskSlot {
   claim every other: TaskSlot { other == result or @find(other) == (old self).find(other) }
   claim identical(@waiting, old @waiting)
   claim @counts_one_more(queued, old self)
+  claim if (old @tasks).last_freed() is some(slot) { result == slot }
 
   @tasks.add(queued)
 }
 
 pub fn Roster.remove(edit self, slot: TaskSlot) {
-  claim @find(slot) is none
+  claim @find(slot) is none and @tasks.last_freed() == slot
   claim every other: TaskSlot { other == slot or @find(other) == (old self).find(other) }
   claim identical(@waiting, old @waiting)
   claim (old self).find(slot) is some(queued) and (old self).counts_one_more(queued, self)
@@ -109,4 +110,34 @@ pub spec fn Roster.changed_only(self, core: Int, before: Roster) -> Bool {
         other == core or @count(group, other) == before.count(group, other)
       }
     }
+}
+
+// Whether this is `before`, with one more task at the back of its line.
+pub spec fn Roster.has_added(self, slot: TaskSlot, queued: Queued, before: Roster) -> Bool {
+  before.find(slot) is none
+    and @counts_one_more(queued, before)
+    and @is_at_the_back(slot, before)
+    and @has_other_tasks_of(slot, before)
+}
+
+pub spec fn Roster.has_other_tasks_of(self, slot: TaskSlot, before: Roster) -> Bool {
+  every other: TaskSlot {
+    other == slot
+      or (@find(other) == before.find(other)
+        and @waiting.place(other) == before.waiting.place(other))
+  }
+}
+
+// Whether this is `before`, with one task gone to the back of its line on another core.
+pub spec fn Roster.has_moved(self, slot: TaskSlot, to: Int, before: Roster) -> Bool {
+  @find(slot)?.task == before.find(slot)?.task
+    and @find(slot)?.core == to
+    and @is_at_the_back(slot, before)
+    and @has_other_tasks_of(slot, before)
+}
+
+spec fn Roster.is_at_the_back(self, slot: TaskSlot, before: Roster) -> Bool {
+  @waiting.next_ticket() >= before.waiting.next_ticket()
+    and @waiting.place(slot) is some(place)
+    and place.ticket >= before.waiting.next_ticket()
 }

@@ -41,7 +41,9 @@ fn tick_by_the_rules(edit scheduler: Scheduler) -> List<CoreTick> {
   claim Scheduler.advance.calls.size == 1 and result == scheduler.latest
 
   proof lone_task_deserves_its_core(scheduler)
-  copy scheduler.tick()
+  ticks = copy scheduler.tick()
+  proof holder_pays_for_its_idleness(ticks)
+  ticks
 }
 
 // Whether a task has no partner on its core, the last turn there is over, no task there is slow to

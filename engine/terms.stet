@@ -123,6 +123,75 @@ spec fn Scheduler.is_fair_turn(self, core: Int, next: CoreTick) -> Bool {
     and if state.is_mid_turn() { state.holding_group() == holder } else { @deserves(holder, core) }
 }
 
+// Whether a core had no task in `before`, and has one now.
+spec fn Scheduler.took_work(self, core: Int, before: Scheduler) -> Bool {
+  before.roster.count(none, core) == 0 and @roster.count(none, core) > 0
+}
+
+// Whether all of a core's tasks are in the group that holds it, and run unless it's being flushed.
+spec fn Scheduler.serves_its_tasks(self, core: Int, tick: CoreTick) -> Bool {
+  tick.phase is :flushing | :running and every id: TaskId {
+    if @task(id) is some(task) and @core_of(id) == core {
+      tick.holder == task.group and (tick.phase is :flushing or @grip(id) is not none)
+    }
+  }
+}
+
+// Whether a task named no core, isn't pinned, has no thread of its core in these ticks, and isn't
+// one of the first two in the line that a flush is for.
+spec fn Scheduler.is_movable(self, id: TaskId, ticks: [CoreTick]) -> Bool {
+  task = @task(id) else return false
+  slot = @task_slots.get(id) else return false
+  core = @core_of(id) else return false
+  tick = ticks.get(core) else return false
+  is_flushed_for = tick.phase is :flushing
+    and tick.holder == task.group
+    and @roster.waiting.has_at_most_one_ahead(slot)
+  task.core is none and not task.is_pinned and @grip(id) is none and not is_flushed_for
+}
+
+// Whether a task is one of the first two in line, in a turn that has yet to run anything.
+spec fn Scheduler.is_up_next(self, id: TaskId) -> Bool {
+  @task_slots.get(id) is some(slot)
+    and @core_of(id) is some(core)
+    and @cores.get(core)?.is_up_next(slot, @roster) == true
+}
+
+// Whether a task is on the core that it was on in `before`, or else named no core, isn't pinned,
+// and has gone to a core that had no task.
+spec fn Scheduler.moved_freely(self, id: TaskId, before: Scheduler) -> Bool {
+  task = @task(id) else return true
+  core = @core_of(id) else return true
+  before.core_of(id) == core
+    or (task.core is none and not task.is_pinned and @took_work(core, before))
+}
+
+// A task that moves is then on a thread or up next. One that's up next doesn't move, and stays up
+// next until it's on a thread.
+spec fn Scheduler.keeps_promise_to(self, id: TaskId, before: Scheduler) -> Bool {
+  is_served = @grip(id) is not none or @is_up_next(id)
+  has_moved = @core_of(id) != before.core_of(id)
+  if before.is_up_next(id) { is_served and not has_moved } else { is_served or not has_moved }
+}
+
+// Whether a tick on a core has moved a group back by one stride if it held the core, and otherwise
+// not at all. A group that has just moved in may have started further back, as after an enqueue.
+spec fn Scheduler.has_charged_rank(
+  self,
+  id: GroupId,
+  core: Int,
+  tick: CoreTick,
+  before: Scheduler,
+) -> Bool {
+  was = before.rank(id, core) else return true
+  group = @group(id) else return true
+  now = @rank(id, core) else return false
+  charged = was.pass + if tick.holder == id { stride_for(group.weight) } else { 0 }
+  now.seniority == was.seniority
+    and (now.pass == charged
+      or (now.pass > charged and tick.holder == id and @took_work(core, before)))
+}
+
 // A task's hold on a thread of its own core, or none if it's waiting.
 spec fn Scheduler.grip(self, id: TaskId) -> Grip? {
   (try @cores.get(try @core_of(id))).grip(try @task_slots.get(id))
@@ -163,7 +232,7 @@ spec fn Scheduler.waiting_since(self, id: TaskId) -> Int? {
 spec fn Scheduler.keeps_places_of(self, before: Scheduler) -> Bool {
   every id: TaskId {
     if @waiting_since(id) is some(since) {
-      if before.waiting_since(id) is some(was) {
+      if before.waiting_since(id) is some(was) and before.core_of(id) == @core_of(id) {
         since == was
       } else {
         every other: TaskId {

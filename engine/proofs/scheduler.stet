@@ -77,6 +77,31 @@ spec fn have_adopted_debts(
   }
 }
 
+// Whether the groups are as in `before`, but for a team with no debt, if this one had none there.
+spec fn have_team_on(
+  index: Int,
+  core: Core,
+  slot: GroupSlot,
+  groups: Pool<Group>,
+  before: Pool<Group>,
+) -> Bool {
+  (every other: GroupSlot {
+    other == slot or identical(groups.get(other), before.get(other))
+  })
+    and groups.get(slot) is some(group)
+    and before.get(slot) is some(was)
+    and identical(group, Group { ..was, teams: group.teams })
+    and (every other: Int {
+      other == index or group.teams.get(other) == was.teams.get(other)
+    })
+    and group.teams.get(index) is some(team)
+    and if was.teams.get(index) is some(kept) {
+      team == kept
+    } else {
+      core.debt(team, group.id) == 0
+    }
+}
+
 spec fn finds_tasks(slots: Map<TaskId, TaskSlot>, roster: Roster) -> Bool {
   (every id: TaskId {
     if slots.get(id) is some(slot) { roster.find(slot)?.task.id == id }
@@ -328,5 +353,12 @@ proof fn lone_task_deserves_its_core(scheduler: Scheduler) {
       scheduler.task(queued.task.id) == queued.task
         and scheduler.core_of(queued.task.id) == queued.core
     }
+  }
+}
+
+proof fn holder_pays_for_its_idleness(ticks: [CoreTick]) {
+  claim every id: GroupId {
+    ticks.sum(tick => tick.idles_for(id))
+      == ticks.sum(core => if core.holder == id { core.forced_idle() } else { 0 })
   }
 }

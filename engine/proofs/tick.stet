@@ -1,0 +1,199 @@
+// How the stages of a tick add up to what's claimed of it. None of this is compiled.
+
+part of scheduler
+
+// The cores once they've picked and once they've taken work, and the scheduler at either end.
+spec data Stages {
+  before: Scheduler,
+  picked: List<Core>,
+  picked_roster: Roster,
+  moved: List<Core>,
+  after: Scheduler,
+}
+
+spec fn Stages.are_a_tick(self) -> Bool {
+  are_valid(@picked, @picked_roster)
+    and have_picked(@picked, @picked_roster)
+    and have_same_tenants(@picked, @before.cores)
+    and identical(@picked_roster.tasks, @before.roster.tasks)
+    and are_valid(@moved, @after.roster)
+    and have_picked(@moved, @after.roster)
+    and have_only_taken_work(@moved, @picked, @after.roster)
+    and has_only_moved(@after.roster, @picked_roster, @picked)
+    and identical(@after.task_slots, @before.task_slots)
+    and @after.cores.size == @moved.size
+    and every index, core in @moved {
+      core.is_shown_by(@after.latest[index]) and core.has_led_to(@after.cores[index])
+    }
+}
+
+spec fn Stages.took_turns_fairly(self) -> Bool {
+  every index, core in @picked { core.took_turn_fairly(@before.cores[index]) }
+}
+
+spec fn Stages.seated_fairly(self) -> Bool {
+  every index, core in @picked { core.seated_fairly(@before.cores[index], @before.roster) }
+}
+
+// A core that took work was vacant, and any other shows just what it picked.
+proof fn takers_were_vacant(stages: Stages) {
+  require stages.are_a_tick()
+  claim every index, core in stages.picked {
+    if stages.after.took_work(index, stages.before) {
+      stages.moved[index].has_taken_work(core, stages.after.roster)
+    } else {
+      stages.moved[index].is_undisturbed_since(core)
+        and core.is_shown_by(stages.after.latest[index])
+    }
+  }
+
+  prove every index, core in stages.picked {
+    core.is_vacant() == (stages.before.roster.count(none, index) == 0)
+  } by {
+    vacant_means_empty(stages.picked, stages.picked_roster, index)
+  }
+
+  prove every index, core in stages.moved {
+    core.is_vacant() == (stages.after.roster.count(none, index) == 0)
+  } by {
+    vacant_means_empty(stages.moved, stages.after.roster, index)
+  }
+}
+
+proof fn vacant_means_empty(cores: [Core], roster: Roster, index: Int) {
+  require are_valid(cores, roster), have_picked(cores, roster), 0 <= index < cores.size
+  claim cores[index].is_vacant() == (roster.count(none, index) == 0)
+
+  prove if not cores[index].is_vacant() { roster.count(cores[index].holding_group(), index) > 0 }
+}
+
+proof fn turns_are_fair(stages: Stages) {
+  spec before = stages.before
+  spec after = stages.after
+
+  require stages.are_a_tick(), stages.took_turns_fairly(), stages.seated_fairly()
+
+  claim every index, tick in after.latest {
+    if after.took_work(index, before) {
+      after.serves_its_tasks(index, tick)
+    } else {
+      before.is_fair_turn(index, tick)
+    }
+  }
+
+  claim every index, tick in after.latest { before.is_fair_seating(index, tick) }
+
+  takers_were_vacant(stages)
+  prove every index, tick in after.latest {
+    if not after.took_work(index, before) {
+      before.is_fair_turn(index, tick) and before.is_fair_seating(index, tick)
+    }
+  } by {
+    turn_is_fair(before, index, stages.picked[index], stages.picked_roster, tick)
+    seating_is_fair(before, index, stages.picked[index], stages.picked_roster, tick)
+  }
+}
+
+proof fn tasks_get_time_to_stop(stages: Stages) {
+  require stages.are_a_tick()
+  require every index, core in stages.picked {
+    core.seated_safely(stages.before.cores[index], stages.before.roster)
+  }
+
+  claim every id: TaskId { stages.after.gives_time_to_stop(id, stages.before) }
+}
+
+proof fn ranks_are_charged(stages: Stages) {
+  spec before = stages.before
+  spec after = stages.after
+
+  require stages.are_a_tick()
+  require every index, core in stages.picked { core.has_standings_of(before.cores[index]) }
+
+  claim every index, tick in after.latest {
+    every id: GroupId { after.has_charged_rank(id, index, tick, before) }
+  }
+
+  takers_were_vacant(stages)
+  ranks_are_the_teams(after)
+  prove every index, core in before.cores {
+    every team: TeamSlot {
+      if core.tenant(team) is some(tenant) { after.cores[index].tenant(team) == tenant }
+    }
+  }
+}
+
+proof fn tasks_keep_their_places(stages: Stages) {
+  spec before = stages.before
+  spec after = stages.after
+
+  require stages.are_a_tick(), stages.picked_roster.waiting.keeps_places_of(before.roster.waiting)
+
+  claim after.keeps_places_of(before)
+  claim every id: TaskId {
+    after.task(id) == before.task(id) and after.moved_freely(id, before)
+  }
+
+  takers_were_vacant(stages)
+}
+
+proof fn moved_tasks_run(stages: Stages) {
+  spec before = stages.before
+  spec after = stages.after
+
+  require stages.are_a_tick(), stages.took_turns_fairly(), stages.seated_fairly()
+  require stages.picked_roster.waiting.keeps_places_of(before.roster.waiting)
+  require every index, core in stages.picked { core.seats_only_when_running(before.cores[index]) }
+
+  claim every id: TaskId { after.keeps_promise_to(id, before) }
+
+  prove every index, core in before.cores {
+    core.is_followed_up_by(stages.picked[index], before.roster, stages.picked_roster)
+  } by {
+    next_up_is_served(stages.picked[index], stages.picked_roster, core, before.roster)
+  }
+
+  dependents_stay(stages.moved, after.roster, stages.picked, stages.picked_roster)
+  prove every slot: TaskSlot {
+    if before.roster.find(slot) is some(was) and after.roster.find(slot) is some(now) {
+      if now.core != was.core {
+        not before.cores[was.core].is_up_next(slot, before.roster)
+          and stages.moved[now.core].is_serving(slot, after.roster)
+      } else {
+        not before.cores[was.core].is_up_next(slot, before.roster)
+          or stages.moved[now.core].is_serving(slot, after.roster)
+      }
+    }
+  }
+
+  prove every index, core in stages.moved {
+    every slot: TaskSlot {
+      if core.is_serving(slot, after.roster) {
+        after.cores[index].grip(slot) is not none
+          or after.cores[index].is_up_next(slot, after.roster)
+      }
+    }
+  }
+}
+
+proof fn next_up_is_served(picked: Core, roster: Roster, core: Core, before: Roster) {
+  require picked.is_valid(roster), core.is_valid(before)
+  require picked.has_tenants_of(core), identical(roster.tasks, before.tasks)
+  require picked.took_turn_fairly(core), picked.seated_fairly(core, before)
+  require picked.seats_only_when_running(core), roster.waiting.keeps_places_of(before.waiting)
+  claim core.is_followed_up_by(picked, before, roster)
+}
+
+proof fn no_core_is_wasted(stages: Stages) {
+  spec after = stages.after
+
+  require stages.are_a_tick(), have_taken_all_they_can(stages.moved, after.roster, after.movers)
+
+  claim every core in after.latest {
+    core.holder is not none or every id: TaskId { not after.is_movable(id, after.latest) }
+  }
+
+  prove every index, core in stages.moved {
+    core.is_vacant() == (after.latest[index].holder is none)
+  }
+}
