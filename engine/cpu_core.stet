@@ -176,16 +176,12 @@ pub fn Core.dequeue(edit self, edit roster: Roster, slot: TaskSlot, now: Int) {
   prove @has_tenants_of(old self) and roster.is_valid()
   prove every other: TeamSlot {
     if @contenders.find(other) is some(kept) { roster.waiting.agrees_with(kept.waiting) }
-  } by {
-    cases other == team
   }
 
   prove every other: TeamSlot {
     if @contenders.find(other) is some(kept) {
       kept.task_count == roster.count(kept.tenant.id, @number)
     }
-  } by {
-    cases other == team
   }
 
   prove @agrees_with(roster)

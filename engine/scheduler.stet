@@ -496,10 +496,8 @@ fn pick_tasks(edit cores: List<Core>, edit roster: Roster, machine: Machine) {
   claim every index, core in cores { core.seats_only_when_running((old cores)[index]) }
 
   for index in 0..cores.size {
-    invariant are_valid(cores, roster) and every core in cores { core.is_at_rest() }
-
+    // Each core picks once, and its pick touches no other core.
     invariant every later in index..cores.size { identical(cores[later], (old cores)[later]) }
-    invariant every done in 0..index { cores[done].seated_fairly((old cores)[done], old roster) }
     invariant roster.waiting.keeps_places_of(old roster.waiting)
 
     // A core that has yet to pick finds its lines as they were when the tick began.

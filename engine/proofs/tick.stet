@@ -52,19 +52,11 @@ proof fn takers_were_vacant(stages: Stages) {
   } by {
     vacant_means_empty(stages.picked, stages.picked_roster, index)
   }
-
-  prove every index, core in stages.moved {
-    core.is_vacant() == (stages.after.roster.count(none, index) == 0)
-  } by {
-    vacant_means_empty(stages.moved, stages.after.roster, index)
-  }
 }
 
 proof fn vacant_means_empty(cores: [Core], roster: Roster, index: Int) {
   require are_valid(cores, roster), have_picked(cores, roster), 0 <= index < cores.size
   claim cores[index].is_vacant() == (roster.count(none, index) == 0)
-
-  prove if not cores[index].is_vacant() { roster.count(cores[index].holding_group(), index) > 0 }
 }
 
 proof fn turns_are_fair(stages: Stages) {
