@@ -42,9 +42,11 @@ type Group {
   seniority: Int,
   teams: Map<Int, TeamSlot> = Map(),  // By core.
   task_count: Size = 0,
-  last_core: Int? = none,  // Where one of its tasks was last dequeued.
   lendable: Lendable,
   account: Account = Account {},
+  // Where one of its tasks was last dequeued. It comes after the fields that a tick reads, since
+  // putting it before them slows a machine with very many groups.
+  last_core: Int? = none,
 }
 
 fn Group.tenant(self, slot: GroupSlot) -> Tenant {
