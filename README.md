@@ -43,10 +43,11 @@ fn main() {
 | Call | What it does |
 |-|-|
 | `add_group(id, weight = 1)` | Adds a trust group. If its id was used before, it owes what the old group has yet to pay. |
-| `enqueue(task)` | Makes a task ready, when it starts or wakes. |
+| `enqueue(task)` | Makes a task ready, when it starts or wakes. If it names no core, this chooses one. |
 | `dequeue(id)` | Takes out a task that has finished or gone to sleep. Its thread is free in the next tick. |
 | `tick()` | Says what each core's two threads do next, and charges for it. |
-| `account(id)` | What a group has run and borrowed, and the forced idle that it has paid for. |
+| `core_of(id)` | The core that a task is on now, or none if it isn't queued. |
+| `account(id)` | What a group has run and borrowed, the forced idle that it has paid for, and its tasks' `moves`. |
 | `remove_group(id)` | Forgets a group that has no tasks, and returns its final account. Nobody's turns change. |
 
 A bad id or core fails with a `Refusal`.
@@ -66,9 +67,9 @@ tick. If a tick passes without either, it loses that credit.
 | `Machine.slice_ticks` | 1 | How long a group's turn on a core lasts. |
 | `Machine.flush_ticks` | 0 | How long both threads idle between groups, while you clear the core's state. |
 | `Machine.borrows` | true | Whether partners are borrowed from other cores. |
-| `Task.core` | 0 | The task's own core. **Spreading the load is up to you.** To move a task, dequeue and enqueue it. |
+| `Task.core` | none | The task's own core, from which it's never moved. With none, the scheduler places it, and may move it. |
 | `Task.stop_ticks` | 0 | How long the task keeps its thread after its turn is over. |
-| `Task.is_pinned` | false | Whether to keep other cores from borrowing it. |
+| `Task.is_pinned` | false | Whether to keep other cores from borrowing or taking it. It's still placed if it names no core. |
 
 ## Run a scripted workload
 
@@ -82,9 +83,9 @@ fn main() {
     machine: Machine { cores: 2, slice_ticks: 4, flush_ticks: 1 },
     groups: [Group { name: "ann", weight: 2 }, Group { name: "bo" }],
     jobs: [
-      Job { name: "compile", group: "ann", steps: [:run(16)] },
+      Job { name: "compile", group: "ann", core: 0, steps: [:run(16)] },
       Job { name: "test", group: "ann", core: 1, steps: [:run(7), :sleep(3), :run(6)] },
-      Job { name: "bundle", group: "bo", arrives: 1, steps: [:run(9)], stop_ticks: 1 },
+      Job { name: "bundle", group: "bo", core: 0, arrives: 1, steps: [:run(9)], stop_ticks: 1 },
     ],
   }.run()
 
@@ -109,27 +110,71 @@ A letter is a group's task, in lower case if it's borrowed. `!` is forced idle f
 as data, and when each job finished. [demo/main.stet](demo/main.stet) compares a workload with and
 without borrowing: `stet build demo/main.stet -o tmp/demo && tmp/demo`.
 
+## Leave the cores to the scheduler
+
+```stet
+import friends/coresched { Machine }
+import friends/coresched/display
+import friends/coresched/workload { Group, Job, Workload }
+
+fn main() {
+  report = Workload {
+    machine: Machine { cores: 2, slice_ticks: 4, flush_ticks: 1 },
+    groups: [Group { name: "ann" }, Group { name: "bo" }, Group { name: "cy" }],
+    jobs: [
+      Job { name: "compile", group: "ann", steps: [:run(12)] },
+      Job { name: "lint", group: "bo", steps: [:run(2)] },
+      Job { name: "test", group: "cy", steps: [:run(6), :sleep(2), :run(3)] },
+    ],
+  }.run()
+
+  Console.print(display.chart(report))
+  Console.print("cy's moves: {report.groups[2].account.moves}")
+}
+```
+```text
+core 0  AAAAAAAAAAAA..
+        !!............
+core 1  BB~CCCCCC..CCC
+        ..............
+
+cy's moves: 1
+```
+
+A task goes to the core where it would get the largest part of a thread, and a job is placed afresh
+each time that it arrives or wakes. A core with no task takes one that's waiting elsewhere, and a
+friend of it too if there is one. Here `test` waits on core 0, and moves when `lint` ends.
+[NOTES.md](NOTES.md) has the exact rules.
+
+**Busy cores aren't evened out.** Only a core with no task at all takes work, so one core may keep
+a long line while another has a single task. Shares are fair on each core, not across the machine,
+and a group's debts and credit stay with the core where they arose.
+
 ## How it picks
 
 1. Each core ranks the groups that want it by how long they've held it for their weights. The most
    deserving task is the one that has waited longest in the first of them. A tick counts the same
    whether the group fills one thread or two, so forced idle comes out of that group's share.
 2. The partner is looked up in a second index, which lines up the core's tasks by trust group.
-3. Once every core has picked, a task that's still alone borrows a friend that's waiting elsewhere.
-4. Otherwise its sibling idles. If that keeps one of the core's tasks waiting, the group pays.
+3. Once every core has picked, each that has no task takes the movable task that was enqueued first,
+   and that group's next. This happens even with borrowing off.
+4. A task that's still alone then borrows a friend that's waiting elsewhere.
+5. Otherwise its sibling idles. If that keeps one of the core's tasks waiting, the group pays.
 
-Amortized, a tick takes O(log groups) for each core, and so do `enqueue` and `dequeue`. On one
+Amortized, a tick takes O(log groups) for each core, and so do `enqueue` and `dequeue`. Placing a
+task also looks at each core once. None of them searches through the waiting tasks. On one
 machine, [bench/main.stet](bench/main.stet) took 80 ns for each core's tick with 1,000 tasks, and
 730 ns with a million tasks in 100,000 groups.
 
 ## What's proved, checked and tested
 
-**Proved** for any sequence of calls. The claims are in [engine/scheduler.stet](engine/scheduler.stet),
+**Proved** for any sequence of calls, with or without moves. The claims are in
+[engine/scheduler.stet](engine/scheduler.stet) and [engine/moving.stet](engine/moving.stet),
 in the words of [engine/terms.stet](engine/terms.stet), and [engine/rules.stet](engine/rules.stet)
 has the three main rules.
 - **Isolation.** Whatever runs on a core is a queued task that was enqueued in the group that holds
   the core, in a changeover too. No task runs in two places, and one that's pinned or slow to stop
-  never leaves its own core. Unless it's dequeued, a task keeps its thread for its `stop_ticks`
+  is never borrowed. Unless it's dequeued, a task keeps its thread for its `stop_ticks`
   after its turn is over, and each tick shows it there.
 - **Which group is next.** Each turn goes to the first in rank of the groups with a task on that
   core, with or without a partner. A turn that's under way keeps the core. Only a tick begins one,
@@ -139,12 +184,17 @@ has the three main rules.
   have both threads. If it was waiting already, they have waited longer, or were running and aren't
   yet due to stop. Only a tick gives a task a thread, and no call lets one jump its line.
 - **Rank.** A tick moves its holder back by an amount that depends only on its weight, and moves
-  nobody else. Enqueuing and dequeuing never move a group forward. They don't move it back on a core
-  where it has a task, or has had one since the last tick.
+  nobody else. A group that has just moved to an empty core may also start further back there.
+  Enqueuing and dequeuing never move a group forward. They don't move it back on a core where it has
+  a task, or has had one since the last tick.
 - **Debts.** Only a tick pays what an id owes on a core, even if its group is removed, or added
   again at any weight. Adding it again can round that up, by less than a part in 10^8 of a tick.
   Removing a group moves no group that has a task, and leaves the total weight that shares each core
   as it was.
+- **Moves.** No core is vacant in a tick while a movable task is left waiting. Only a tick moves a
+  task, only if it named no core and isn't pinned, and only to a core that had no task, where its
+  group's turn begins in that tick. A move loses no task, changes no debt, and leaves every other
+  core's turn and threads as they were picked. Once moved, a task runs before it moves again.
 - **Charging.** A core has one forced idle thread for each of its tasks that runs nowhere, as far as
   its empty threads go. Each is added once to the account of the group that holds the core, as is
   each thread that runs a task. Nothing else adds to a group's `ran` or `forced_idle()`.
@@ -166,6 +216,9 @@ and compared with a plain version:
   ids.
 - That all later turns are the same whether a group is removed or kept. That nothing is kept of it
   once it has paid has only examples.
+- Which core a task is placed on, which movable tasks an empty core takes, and that it takes two if
+  it can. That a moved task keeps its place for borrowing and for later moves.
+- That a million waiting tasks don't slow placing or a tick, by [test/crowded.stet](test/crowded.stet).
 - That a partner is borrowed whenever one could be, which one, and that `borrows: false` stops it.
-- An account's `borrowed`, and how its forced idle is split between the two causes.
+- An account's `borrowed` and `moves`, and how its forced idle is split between the two causes.
 - Workloads and their reports. The chart and the summary have only examples.

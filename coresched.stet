@@ -3,6 +3,7 @@
 // idleness that this forces.
 //
 // Make a Scheduler, add groups, enqueue tasks, and call `tick` to learn what each thread should do.
+// A task that names no core is placed by the scheduler, and may be moved to a core that's empty.
 
 pub module
 

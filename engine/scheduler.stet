@@ -374,8 +374,9 @@ pub fn Scheduler.dequeue(edit self, id: TaskId) fails Refusal {
   }
 }
 
-// Decides what every hardware thread does for the next tick, and charges the groups for it. Returns
-// one item for each core, in a buffer that the next tick overwrites.
+// Decides what every hardware thread does for the next tick, and charges the groups for it. A core
+// with no task first takes work from the others, if it can. Returns one item for each core, in a
+// buffer that the next tick overwrites.
 pub fn Scheduler.tick(edit self) -> edit [CoreTick] {
   @advance()
   @latest
