@@ -1,9 +1,21 @@
 # Notes
 
 ## Open questions
-- **Which of two jobs that stop in the same tick was dequeued last?** It can break a tie when their
-  group's next job is placed, and the ticket doesn't say. They're dequeued in the order of the cores
-  and threads that they ran on, as they always were.
+- **Whose is a task that's handed over while it's running and slow to stop?** The ticket has it keep
+  its thread for its stop ticks, and be shown and charged under its new group from the next tick.
+  In three cases that would break a rule below, so there the rule wins, and the handover waits until
+  the task has stopped:
+  - Its old group has another task on that core, which would run beside a stranger (rule 1), or be
+    kept from a thread in its own turn (rule 4).
+  - The machine has a flush. The new group would run amid the old one's state, with no flush
+    between them, which the tests hold to be part of rule 1.
+  - Its new group is in debt on that core. It could hold the core again and again without ever
+    paying, and so take the others' shares (rule 6).
+
+  Should such a handover always wait? That would be easier to foresee.
+- **May a task that was moved, and is handed over before it has run, move again?** It may, since the
+  ticket says that it counts as newly enqueued for moves, and rule 9 now says so. Holding it back
+  would leave a core vacant while it waits (rule 8).
 
 ## Rules that must always hold
 1. My task never runs on a core in the same tick as a stranger's, even during a changeover.
@@ -25,7 +37,9 @@
    - A task is movable if it named no core, isn't pinned, and isn't on a thread of its core. While a
      core is being flushed for a group, the first two in that group's line there aren't movable.
 9. Only a movable task is moved. A move never takes my task off a thread, loses it, or sheds a debt.
-   Once moved, my task runs before it moves again.
+   Once moved, my task runs before it moves again, unless it's enqueued anew or handed over.
+10. A handover never loses my task, or puts it on another core. It changes no group's debt, and
+    nothing that has already been charged.
 
 ## Other rules
 - Shares are fair on each core, and not across the machine: a group has a share of every core that
@@ -35,8 +49,8 @@
   weight over the total weight of the groups with tasks there, times 2/n if its group would have n
   tasks there and n is above 2. Parts are compared exactly, and debts and credit don't count.
 - A tie goes to a core where the group has a task, then to the core from which one of its tasks was
-  last dequeued, then to the lowest number. A move isn't a dequeue, and a group that's added again
-  has no last core.
+  last dequeued, then to the lowest number. Neither a move nor a handover is a dequeue, and a group
+  that's added again has no last core.
 - After every core has picked and before any borrows, the cores with no task take work in the order
   of their numbers, even with borrowing off. Each takes the movable task that was enqueued first,
   and that group's next from any core. The group's turn begins in that tick, with any flush.
@@ -44,7 +58,21 @@
   credit, it has left one core and joined the other just before that tick.
 - A move doesn't change what the old core has picked. If that core was draining for the group that
   moved, it drains for that tick too.
-- Neither placing nor a tick searches through the waiting tasks.
+- A task that's handed over keeps its id, core, pin and stop ticks, and may still be moved if it
+  named no core. It joins the back of its new group's line, and counts as newly enqueued for
+  borrowing and for moves. For debts and credit, it has left one group and joined the other. It
+  isn't counted as a move.
+- Handing a task to the group that it's in changes nothing. An id that isn't queued is refused
+  before an unknown group is.
+- A running task that's handed over is asked to stop, and keeps its thread for the stop ticks that
+  it has left. If the handover doesn't wait, its new group holds the core meanwhile, as in a drain.
+- Whether a handover waits is decided when it's asked for. If so, the task runs, is shown and is
+  charged in its old group, and goes over straight after its last tick on the thread. Tasks that
+  stop in the same tick go over in the order of their cores and threads.
+- While a handover waits, neither group can be removed. A later handover of the task replaces it,
+  and one to the old group calls it off, though the task still stops. If the task is dequeued, that
+  counts for the new group's tie in placing.
+- Neither placing, a handover nor a tick searches through the waiting tasks.
 - Of two groups that are equally deserving, the one that was added first goes first. With a weight
   above 16, rounding may break the tie instead. A debt that passes to a new weight is rounded up.
 - A turn is never cut short for a newcomer. It ends early only when its group has no task left there.
@@ -72,5 +100,7 @@
   would be forced, and take the friend that was enqueued first. A task with `stop_ticks` isn't lent.
 - In a workload, jobs that arrive or wake in the same tick are enqueued in the order that they're
   listed. A step of 0 ticks is skipped, and a job that ends with a sleep finishes when it wakes.
+- Jobs that stop in the same tick are dequeued in the order of the cores and threads that they ran
+  on.
 - A group's share in a report is its part of all that was charged, including forced idle. Capacity
   lost to isolation is forced idle as a part of all the run's thread ticks.
