@@ -275,7 +275,18 @@ pub fn Scheduler.enqueue(edit self, task: Task) fails Refusal {
   if task.core is some(named) and not 0 <= named < @cores.size { fail :unknown_core(named) }
   if @task_slots.has(task.id) { fail :duplicate_task(task.id) }
 
-  home = task.core else @groups.at(group_slot).best_core(@cores)
+  @put_in(task, group_slot, task.core else @groups.at(group_slot).best_core(@cores))
+}
+
+// Puts a task on a core, at the back of each line that it belongs in.
+fn Scheduler.put_in(edit self, task: Task, group_slot: GroupSlot, home: Int) {
+  proved require @groups.get(group_slot)?.id == task.group, 0 <= home < @cores.size
+  proved require not @task_slots.has(task.id)
+  claim @task(task.id) == task and @core_of(task.id) == home
+  claim @waiting_since(task.id) is not none
+  claim every other: TaskId { other == task.id or @task(other) == (old self).task(other) }
+  claim every group: GroupId { @account(group) == (old self).account(group) }
+
   slot = join_core(edit @cores, edit @groups, edit @roster, task, group_slot, home, @ticks)
   @task_slots[task.id] = slot
   edit group = @groups.at(group_slot)
@@ -346,8 +357,21 @@ pub fn Scheduler.dequeue(edit self, id: TaskId) fails Refusal {
   claim every other: TaskId { other == id or @task(other) == (old self).task(other) }
   claim every group: GroupId { @account(group) == (old self).account(group) }
 
-  slot = @task_slots.swap_remove(id) else fail :unknown_task(id)
-  Queued { task, core: home, group: group_slot, .. } = @roster.tasks.at(slot)
+  Queued { core, group, .. } = @take_out(id) else fail :unknown_task(id)
+  @groups.at(group).last_core = core
+}
+
+// Takes a task off its thread and out of every line, and returns it if it was queued.
+fn Scheduler.take_out(edit self, id: TaskId) -> Queued? {
+  claim (result is none) == not (old @task_slots).has(id)
+  claim if result is none { identical(self, old self) }
+  claim @task(id) is none
+  claim every other: TaskId { other == id or @task(other) == (old self).task(other) }
+  claim every group: GroupId { @account(group) == (old self).account(group) }
+
+  slot = try @task_slots.swap_remove(id)
+  queued = @roster.tasks.at(slot)
+  Queued { task, core: home, group: group_slot, .. } = queued
   edit group = @groups.at(group_slot)
   @cores[home].dequeue(edit @roster, slot, @ticks)
   prove @cores[home].keeps_ranks_of((old @cores)[home])
@@ -359,7 +383,6 @@ pub fn Scheduler.dequeue(edit self, id: TaskId) fails Refusal {
 
   proof others_stay_valid(old @cores, old @roster, @roster, home)
   group.task_count -= 1
-  group.last_core = home
   if task.is_lendable() { group.lendable.remove(edit @lending_links, slot) }
   if task.is_mover() { @movers.remove(slot, task.group) }
   prove every other: TaskSlot {
@@ -372,6 +395,8 @@ pub fn Scheduler.dequeue(edit self, id: TaskId) fails Refusal {
   } by {
     cases other == group_slot
   }
+
+  queued
 }
 
 // Decides what every hardware thread does for the next tick, and charges the groups for it. A core
