@@ -112,6 +112,20 @@ test "of jobs that stop in the same tick, the one on the highest core is dequeue
   expect workload(jobs, Machine { cores: 3 }).run().at(2, 1)?.holder == GroupId(0)
 }
 
+test "of two jobs that stop on the same core, the one on the second thread is dequeued last" {
+  // Core 2 borrows its partner from core 1.
+  jobs: List<Job> = [
+    Job { ..job("ann", [:run(1)]), core: 1 },
+    Job { ..job("bo", [:run(1)]), core: 1 },
+    Job { ..job("bo", [:run(1)]), core: 2 },
+    Job { ..loose("bo", [:run(1)]), arrives: 1 },
+  ]
+
+  report = workload(jobs, Machine { cores: 3 }).run()
+  expect report.at(2, 0)?.borrowed() == 1
+  expect report.at(1, 1)?.holder == GroupId(1)
+}
+
 test "a job that's slow to stop keeps a stranger waiting" {
   stop_ticks = each(0..3)
   jobs: List<Job> = [Job { ..job("ann", [:run(9)]), stop_ticks }, job("bo", [:run(1)])]
