@@ -3,7 +3,7 @@
 part proofs/cpu_core
 
 import ./contenders { Contenders, Crowd, Debt, TeamSlot, Tenant, stride_for }
-import ./ledger { CoreTick, GroupId, Phase, Runner }
+import ./ledger { CoreTick, GroupId, Phase, Runner, TaskId }
 import ./lines { Line, LineName }
 import ./ranking { Rank }
 import ./roster { Queued, Roster, TaskSlot, Ticks }
@@ -17,7 +17,7 @@ pub data Machine {
   borrows: Bool = true,       // Whether a task with no partner may borrow one from another core.
 }
 
-type Thread = Int where 0 <= it < 2
+pub type Thread = Int where 0 <= it < 2
 
 type Seat {
   slot: TaskSlot,
@@ -190,6 +190,21 @@ pub fn Core.dequeue(edit self, edit roster: Roster, slot: TaskSlot, now: Int) {
 
 pub fn Core.thread_of(self, slot: TaskSlot) -> Size? {
   @seats.find_where(seat => seat?.slot == slot)
+}
+
+// If a task is on a thread and needs time to leave it, this asks it to stop and returns true.
+pub fn Core.ask_to_stop(edit self, slot: TaskSlot) -> Bool {
+  thread = @thread_of(slot) else return false
+  edit seat = @seats[thread] else never
+  if seat.stop_left == 0 { return false }
+  seat.is_stopping = true
+  true
+}
+
+// The task on a thread, if it needs no more time to leave it.
+pub fn Core.stopped_task(self, thread: Thread) -> TaskId? {
+  seat = try @seats[thread]
+  if seat.stop_left == 0 { seat.runner.task } else { none }
 }
 
 fn Core.line_up(edit self, edit roster: Roster, team: TeamSlot, slot: TaskSlot) {

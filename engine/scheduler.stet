@@ -68,6 +68,8 @@ pub type Scheduler {
   lending_links: Links = Links(),
   movers: Movers = Movers(),
   task_slots: Map<TaskId, TaskSlot> = Map(),
+  // The group that each task will be handed to once it has stopped. These tasks are all on threads.
+  heirs: Map<TaskId, GroupSlot> = Map(),
   groups: Pool<Group> = Pool(),
   group_slots: Map<GroupId, GroupSlot> = Map(),
   orphans: Orphans = Map(),
@@ -191,8 +193,8 @@ fn adopt(
   teams
 }
 
-// Forgets a group that has no tasks queued, and returns its final account. It goes on paying any
-// debts, as if it had been kept, so nobody's turns change.
+// Forgets a group that has no tasks queued, and none waiting to be handed to it, and returns its
+// final account. It goes on paying any debts, as if it had been kept, so nobody's turns change.
 pub fn Scheduler.remove_group(edit self, id: GroupId) -> Account fails Refusal {
   claim succeeds == ((old self).group(id) is not none and (old @roster).count(id, none) == 0)
   claim if fails { identical(self, old self) }
@@ -204,7 +206,9 @@ pub fn Scheduler.remove_group(edit self, id: GroupId) -> Account fails Refusal {
   claim every index, core in @cores { core.shares_like((old @cores)[index]) }
 
   slot = @group_slots.get(id) else fail :unknown_group(id)
-  if @groups.at(slot).task_count > 0 { fail :busy_group(id) }
+  if @groups.at(slot).task_count > 0 or @heirs.any((_, heir) => heir == slot) {
+    fail :busy_group(id)
+  }
 
   group = @groups.remove(slot)
   _ = @group_slots.swap_remove(id)
@@ -357,8 +361,9 @@ pub fn Scheduler.dequeue(edit self, id: TaskId) fails Refusal {
   claim every other: TaskId { other == id or @task(other) == (old self).task(other) }
   claim every group: GroupId { @account(group) == (old self).account(group) }
 
+  heir = @heirs.get(id)
   Queued { core, group, .. } = @take_out(id) else fail :unknown_task(id)
-  @groups.at(group).last_core = core
+  @groups.at(heir else group).last_core = core
 }
 
 // Takes a task off its thread and out of every line, and returns it if it was queued.
@@ -370,6 +375,7 @@ fn Scheduler.take_out(edit self, id: TaskId) -> Queued? {
   claim every group: GroupId { @account(group) == (old self).account(group) }
 
   slot = try @task_slots.swap_remove(id)
+  _ = @heirs.swap_remove(id)
   queued = @roster.tasks.at(slot)
   Queued { task, core: home, group: group_slot, .. } = queued
   edit group = @groups.at(group_slot)
@@ -404,11 +410,12 @@ fn Scheduler.take_out(edit self, id: TaskId) -> Queued? {
 // buffer that the next tick overwrites.
 pub fn Scheduler.tick(edit self) -> edit [CoreTick] {
   @advance()
+  @finish_handovers()
   @latest
 }
 
-// This is all of a tick. It's apart from `tick` because a function that returns a place can't have
-// claims.
+// This is all of a tick, but for the handovers that follow it. It's apart from `tick` because a
+// function that returns a place can't have claims.
 fn Scheduler.advance(edit self) {
   // Strangers never share a core, and no task runs in two places.
   claim every index, core in @latest { @runs_only_friends(index, core) }

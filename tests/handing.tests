@@ -2,10 +2,8 @@
 // old number, so the tasks of a test have different numbers.
 import coresched { Account, GroupId, Machine, Scheduler, Task, TaskId }
 import ./helpers {
-  a, account, b, c, cores_of, d, loose, overstayed, play, start, streaks, task, weighted,
+  a, account, b, c, cores_of, d, id, loose, overstayed, play, start, streaks, task, weighted,
 }
-
-fn id(name: Str) -> TaskId { task(name).id }
 
 test "a task joins the back of its new group's line, and its old group can be removed" {
   var scheduler = start(Machine {}, ["a1", "b1", "b2"].map(loose))

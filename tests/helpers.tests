@@ -11,6 +11,8 @@ pub fn task(name: Str, core: Int = 0) -> Task {
   Task { id: TaskId(10 * group + Int(name[1] - '0')), group: GroupId(group), core }
 }
 
+pub fn id(name: Str) -> TaskId { task(name).id }
+
 // A task that names no core.
 pub fn loose(name: Str) -> Task { Task { ..task(name), core: none } }
 
