@@ -168,6 +168,8 @@ pub fn Contenders.crowd(self, slot: TeamSlot?) -> Crowd {
   Crowd { friends: team.task_count, strangers_weight: @ranked_weight - own_weight }
 }
 
+pub fn Contenders.is_in_debt(self, slot: TeamSlot) -> Bool { @teams.at(slot).pass > @fair_pass }
+
 pub fn Contenders.add_team(edit self, tenant: Tenant, waiting: Line, debt: Debt = 0) -> TeamSlot {
   claim max(debt, 0) <= @debt(result, tenant.id) < max(debt, 0) + tenant.weight
   claim @has_other_debts_of(tenant.id, old self)

@@ -26,6 +26,9 @@ type Seat {
   is_stopping: Bool = false,
 }
 
+// Where a task that has been asked to stop is, and how long it still needs.
+pub data Stop { thread: Thread, ticks_left: Ticks }
+
 // A task that's borrowed for one tick, and the core that it's queued on.
 pub data Loan { slot: TaskSlot, home: Int, runner: Runner }
 
@@ -61,6 +64,8 @@ pub fn Core.new(number: Int) -> Core {
 pub fn Core.holder(self) -> Tenant? { @contenders.team((try @turn).team).tenant }
 
 pub fn Core.crowd(self, team: TeamSlot?) -> Crowd { @contenders.crowd(team) }
+
+pub fn Core.is_in_debt(self, team: TeamSlot) -> Bool { @contenders.is_in_debt(team) }
 
 pub fn Core.add_team(edit self, tenant: Tenant, debt: Debt = 0) -> TeamSlot {
   proved require @is_settled(), every team: TeamSlot { @tenant(team)?.id != tenant.id }
@@ -192,13 +197,25 @@ pub fn Core.thread_of(self, slot: TaskSlot) -> Size? {
   @seats.find_where(seat => seat?.slot == slot)
 }
 
-// If a task is on a thread and needs time to leave it, this asks it to stop and returns true.
-pub fn Core.ask_to_stop(edit self, slot: TaskSlot) -> Bool {
-  thread = @thread_of(slot) else return false
+// If a task is on a thread and needs time to leave it, this asks it to stop, and says where it is.
+pub fn Core.ask_to_stop(edit self, slot: TaskSlot) -> Stop? {
+  thread = try @thread_of(slot)
   edit seat = @seats[thread] else never
-  if seat.stop_left == 0 { return false }
+  if seat.stop_left == 0 { return none }
   seat.is_stopping = true
-  true
+  Stop { thread, ticks_left: seat.stop_left }
+}
+
+// Puts a waiting task on a thread to finish stopping, while its group holds the core as in a drain.
+pub fn Core.resume_stop(edit self, edit roster: Roster, slot: TaskSlot, stop: Stop) {
+  require @is_vacant()
+
+  Queued { task, team, .. } = roster.tasks.at(slot)
+  roster.waiting.remove(edit @contenders.line(team), slot)
+  @waiting -= 1
+  runner = Runner { task: task.id, group: task.group }
+  @seats[stop.thread] = Seat { slot, runner, stop_left: stop.ticks_left, is_stopping: true }
+  @turn = Turn { team, flush_left: 0, slice_left: 0 }
 }
 
 // The task on a thread, if it needs no more time to leave it.

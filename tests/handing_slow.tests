@@ -1,6 +1,6 @@
 // How a task is handed over while it's running and slow to stop.
 import coresched { Account, Machine, Scheduler, Task }
-import ./helpers { a, account, b, c, cores_of, id, loose, play, start, task }
+import ./helpers { a, account, b, c, cores_of, hold, id, loose, play, start, task }
 
 fn slow(name: Str, stop_ticks: Size = 2) -> Task { Task { ..task(name), stop_ticks } }
 
@@ -96,4 +96,57 @@ test "two tasks that stop together line up in the order of their threads" {
   _ = play(edit scheduler, 1)
   for name in ["a2", "a1"] { scheduler.hand_over(id(name), b) }
   expect play(edit scheduler, 3) == ["a1 a2", "a1 a2", "b1 b2"]
+}
+
+test "a task with no friend on its core stops under its new group, which pays for the drain" {
+  var scheduler = start(Machine { slice_ticks: 9 }, [slow("a1"), task("c2")])
+  _ = play(edit scheduler, 1)
+  scheduler.hand_over(id("a1"), b)
+  expect scheduler.remove_group(a) == Account { ran: 1, unpaired_idle: 1 }
+  expect play(edit scheduler, 3) == ["b1 !b", "b1 !b", "c2 !c"]
+  expect account(scheduler, b) == Account { ran: 2, changeover_idle: 2 }
+}
+
+test "it keeps the same thread, and no task of its old group starts beside it" {
+  var scheduler = start(Machine { slice_ticks: 9 }, [task("a1"), slow("a2"), task("c4")])
+  _ = play(edit scheduler, 1)
+  scheduler.dequeue(id("a1"))
+  scheduler.hand_over(id("a2"), b)
+  scheduler.enqueue(task("a3"))
+  expect play(edit scheduler, 3) == ["!b b2", "!b b2", "c4 !c"]
+}
+
+test "if its new group has the next turn, it stops beside that group's tasks" {
+  var scheduler = start(Machine { slice_ticks: 9 }, [slow("a1"), task("b2"), task("b3")])
+  _ = play(edit scheduler, 1)
+  scheduler.hand_over(id("a1"), b)
+  expect play(edit scheduler, 3) == ["b1 b2", "b1 b2", "b3 b2"]
+}
+
+test "a task doesn't stop under a group that's in debt" {
+  var scheduler = start(Machine {}, [slow("b2", 9), task("c3")])
+  _ = play(edit scheduler, 10)
+  scheduler.dequeue(id("b2"))
+  scheduler.dequeue(id("c3"))
+  scheduler.enqueue(slow("a1"))
+  _ = play(edit scheduler, 1)
+  scheduler.hand_over(id("a1"), b)
+  expect play(edit scheduler, 2) == ["a1 --", "a1 --"]
+}
+
+// If b could always hold the core for these stops, it would never have to pay for one.
+test "two groups can't take a third's share by passing slow tasks on as they start" {
+  var scheduler = start(Machine {}, [slow("a1", 50), task("c9")]), held = 0
+  var (next, spare) = (slow("a1", 50), slow("a2", 50))
+  for _ in 0..3000 {
+    holder = hold(edit scheduler)
+    if holder == c { held += 1 }
+    if holder != a { continue }
+    scheduler.hand_over(next.id, b)
+    if scheduler.core_of(spare.id) is not none { scheduler.dequeue(spare.id) }
+    scheduler.enqueue(spare)
+    swap(edit next, edit spare)
+  }
+
+  expect held + 2 * 51 >= 3000 / 3
 }
