@@ -11,6 +11,7 @@ data PlainTask {
   waiting_since: Int,
   thread: Int? = none,
   stops_at: Int? = none,
+  heir: GroupId? = none,  // The group that it will be handed to once it has stopped.
 }
 
 data PlainGroup {
@@ -54,15 +55,56 @@ fn Model.apply(edit self, call: Call) {
       @tasks.push(PlainTask { task, core, waiting_since: @stamp })
     }
     :dequeue(id) => {
-      leaver = @tasks.first_where(entry => entry.task.id == id) else panic("no such task")
-      @group(leaver.task.group).last_core = leaver.core
-      @tasks.retain(entry => entry.task.id != id)
-      for core in 0..@cores.size {
-        if @cores[core].turn is some(turn) and not @wants(turn.group, core) {
-          @cores[core].turn = none
-        }
-      }
+      leaver = @leave(id)
+      @group(leaver.heir else leaver.task.group).last_core = leaver.core
     }
+    :hand_over(id, group) => @hand_over(id, group)
+  }
+}
+
+fn Model.entry(self, id: TaskId) -> edit PlainTask {
+  @tasks.first_where(entry => entry.task.id == id) else panic("no such task")
+}
+
+fn Model.leave(edit self, id: TaskId) -> PlainTask {
+  leaver = @entry(id)
+  @tasks.retain(entry => entry.task.id != id)
+  for core in 0..@cores.size {
+    if @cores[core].turn is some(turn) and not @wants(turn.group, core) { @cores[core].turn = none }
+  }
+
+  leaver
+}
+
+fn Model.hand_over(edit self, id: TaskId, group: GroupId) {
+  PlainTask { task, core, thread, stops_at, heir, .. } = @entry(id)
+  if group == (heir else task.group) { return }
+  @entry(id).heir = none
+  if group == task.group { return }
+
+  due = stops_at else @now + task.stop_ticks
+  is_slow = thread is not none and due > @now
+  friends = @tasks.count(entry => entry.core == core and entry.task.group == task.group)
+  if is_slow and (friends > 1 or @machine.flush_ticks > 0 or @debt(group, core) > 0) {
+    @entry(id) = PlainTask { ..@entry(id), stops_at: due, heir: group }
+    return
+  }
+
+  _ = @leave(id)
+  @join(group, core)
+  @tasks.push(PlainTask { task: Task { ..task, group }, core, waiting_since: @stamp })
+  if is_slow {
+    @entry(id) = PlainTask { ..@entry(id), thread, stops_at: due }
+    @cores[core].turn = PlainTurn { group, runs_from: @now, runs_until: @now }
+  }
+}
+
+// Each handover that waited is made as if it had only just been asked for.
+fn Model.finish_handovers(edit self) {
+  stopped = @tasks.filter(entry => entry.stops_at == @now)
+  for entry in stopped.sorted_by(entry => (entry.core, entry.thread else never)) {
+    heir = @entry(entry.task.id).heir.take() else continue
+    @apply(:hand_over(entry.task.id, heir))
   }
 }
 
@@ -267,11 +309,12 @@ fn Model.tick(edit self) -> List<(Phase, [Activity; 2])> {
   }
 
   @now += 1
+  @finish_handovers()
   plan
 }
 
 test "the scheduler agrees with the plain version in every tick" (seed: u32) {
-  script = random_script(seed, each(Naming.all))
+  script = random_script(seed, each(Naming.all), hands_over: each(false, true))
   var scheduler = Scheduler(script.machine)
   var model = Model {
     machine: script.machine,
@@ -284,7 +327,15 @@ test "the scheduler agrees with the plain version in every tick" (seed: u32) {
     expect scheduler.tick().map(core => (core.phase, core.threads)) == model.tick()
     for entry in model.tasks { expect scheduler.core_of(entry.task.id) == entry.core }
     for group in model.groups {
-      if scheduler.account(group.id) is some(account) { expect account.moves == group.moves }
+      account = scheduler.account(group.id) else continue
+      expect account.moves == group.moves
+      expect can_remove(scheduler, group.id)
+        == model.tasks.all(entry => entry.task.group != group.id and entry.heir != group.id)
     }
   }
+}
+
+fn can_remove(take scheduler: Scheduler, group: GroupId) -> Bool {
+  _ = scheduler.remove_group(group) catch _ { return false }
+  true
 }

@@ -437,6 +437,7 @@ test "7: removing a group changes nothing that keeping it wouldn't" (seed: u32) 
         :remove_group(id) => :remove_group(ids[id])
         :enqueue(task) => :enqueue(Task { ..task, group: ids[task.group] })
         :dequeue(_) => call
+        :hand_over(id, group) => :hand_over(id, ids[group])
       }
 
       make_calls(edit tidy, [renamed])

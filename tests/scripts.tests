@@ -4,9 +4,15 @@ import random { Rng }
 
 pub const group_count = 4
 
-pub type Call = add_group(GroupId, Weight) | remove_group(GroupId) | enqueue(Task) | dequeue(TaskId)
+pub type Call =
+  | add_group(GroupId, Weight)
+  | remove_group(GroupId)
+  | enqueue(Task)
+  | dequeue(TaskId)
+  | hand_over(TaskId, GroupId)
 
-// The calls that come before one tick, and the tasks that they leave queued.
+// The calls that come before one tick, and the tasks that they leave queued. Each task is in the
+// group that it was last handed to, even if that handover is waiting.
 pub data Round { calls: List<Call>, queued: List<Task> }
 
 pub data Script { machine: Machine, rounds: List<Round> }
@@ -14,7 +20,7 @@ pub data Script { machine: Machine, rounds: List<Round> }
 // Which tasks name their cores.
 pub type Naming = always | sometimes
 
-pub fn random_script(seed: u32, naming: Naming = :always) -> Script {
+pub fn random_script(seed: u32, naming: Naming = :always, hands_over: Bool = false) -> Script {
   var rng = random.new(seed), queued = List<Task>(), rounds = List<Round>()
   machine = Machine {
     cores: 1 + rng.below(4),
@@ -27,6 +33,9 @@ pub fn random_script(seed: u32, naming: Naming = :always) -> Script {
   unnamed_in_4 = if naming is :always { 0 } else { 1 + rng.below(4) }
 
   var calls = List<Call>(), groups = Set<GroupId>()
+
+  // Slow tasks as they were before a handover. Their old groups may still be busy.
+  var former = List<Task>()
   for group in 0..group_count {
     calls.push(toggle_group(edit rng, edit groups, GroupId(group)))
   }
@@ -43,7 +52,21 @@ pub fn random_script(seed: u32, naming: Naming = :always) -> Script {
       }
 
       if unnamed_in_4 > 0 and rng.below(4) < unnamed_in_4 { task.core = none }
-      calls.append(toggle_task(edit rng, edit queued, edit groups, task))
+      if hands_over
+          and edit queued.first_where(other => other.id == task.id) is some(handed)
+          and rng.below(2) == 0 {
+        if not groups.has(task.group) {
+          calls.push(toggle_group(edit rng, edit groups, task.group))
+        }
+
+        calls.push(:hand_over(task.id, task.group))
+        if handed.stop_ticks > 0 { former.push(handed) }
+        handed.group = task.group
+        continue
+      }
+
+      former.retain(other => other.id != task.id)
+      calls.append(toggle_task(edit rng, edit queued, edit groups, former, task))
     }
 
     rounds.push(Round { calls: replace(edit calls, []), queued })
@@ -68,6 +91,7 @@ fn toggle_task(
   edit rng: Rng,
   edit queued: List<Task>,
   edit groups: Set<GroupId>,
+  former: [Task],
   task: Task,
 ) -> List<Call> {
   at = queued.find_where(other => other.id == task.id) else {
@@ -79,7 +103,7 @@ fn toggle_task(
   // A group with no tasks may be removed, and added again at once or later.
   var calls: List<Call> = [:dequeue(task.id)]
   for group in [queued.remove(at).group, task.group] {
-    if queued.any(other => other.group == group) { continue }
+    if (queued + former).any(other => other.group == group) { continue }
     for _ in 0..rng.below(4) { calls.push(toggle_group(edit rng, edit groups, group)) }
   }
 
@@ -93,6 +117,7 @@ pub fn make_calls(edit scheduler: Scheduler, calls: [Call]) {
       :remove_group(id) => _ = scheduler.remove_group(id)
       :enqueue(task) => scheduler.enqueue(task)
       :dequeue(id) => scheduler.dequeue(id)
+      :hand_over(id, group) => scheduler.hand_over(id, group)
     }
   }
 }
