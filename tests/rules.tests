@@ -1,5 +1,5 @@
 // The rules of NOTES.md, judged only from what a caller passes in and gets back.
-import coresched { CoreTick, GroupId, Machine, Phase, Runner, Scheduler, Task, TaskId }
+import coresched { Account, CoreTick, GroupId, Machine, Phase, Runner, Scheduler, Task, TaskId }
 import random { Rng }
 import ./scripts { Call, Naming, group_count, make_calls, random_script }
 
@@ -16,13 +16,31 @@ fn located(queued: [Task], scheduler: Scheduler) -> List<Task> {
 }
 
 test "1: strangers never share a core's tick, and a whole flush comes between them" (seed: u32) {
-  script = random_script(seed, each(Naming.all))
+  script = random_script(seed, each(Naming.all), hands_over: each(false, true))
   var scheduler = Scheduler(script.machine), last_use = Map<Int, (GroupId, Int)>()
+  var shown = Map<TaskId, (GroupId, Int)>()  // Each task's last tick, and its group then.
+  var handed_at = Map<TaskId, Int>()         // When each was last handed over.
   for now, round in script.rounds {
     make_calls(edit scheduler, round.calls)
+    for call in round.calls {
+      if call is :hand_over(id, _) { handed_at[id] = now }
+      if call is :dequeue(id) { _ = handed_at.swap_remove(id) }
+    }
+
     for index, core in scheduler.tick() {
       for runner in runners(core) {
-        expect round.queued.any(task => task.id == runner.task and task.group == runner.group)
+        task = round.queued.first_where(task => task.id == runner.task) else panic("not queued")
+
+        // A task is only shown under another group while it's stopping there after a handover.
+        // Of two handovers before one tick, the first may go through and the second wait.
+        if task.group != runner.group {
+          (was, last_tick) = shown[task.id]
+          expect last_tick == now - 1
+          expect was == runner.group or round.calls.has(:hand_over(task.id, runner.group))
+          expect handed_at.get(task.id) is some(tick) and now < tick + task.stop_ticks
+        }
+
+        shown[task.id] = (runner.group, now)
         if last_use.get(index) is some((group, tick)) and group != runner.group {
           expect now > tick + script.machine.flush_ticks
         }
@@ -160,7 +178,7 @@ test "2: each turn goes to the group that has held the core least for its weight
 fn range_of(size: Size) -> List<Int> { List.filled_by(size, index => index) }
 
 test "3: each thread that a waiting task could have used is charged once" (seed: u32) {
-  script = random_script(seed, each(Naming.all))
+  script = random_script(seed, each(Naming.all), hands_over: each(false, true))
   var scheduler = Scheduler(script.machine)
   for round in script.rounds {
     make_calls(edit scheduler, round.calls)
@@ -182,7 +200,7 @@ fn idle_charges(scheduler: Scheduler) -> List<Int> {
 }
 
 test "4: no task runs alone while a friend that could join it waits" (seed: u32) {
-  script = random_script(seed, each(Naming.all))
+  script = random_script(seed, each(Naming.all), hands_over: each(false, true))
   var scheduler = Scheduler(script.machine)
   for round in script.rounds {
     make_calls(edit scheduler, round.calls)
@@ -199,7 +217,7 @@ test "4: no task runs alone while a friend that could join it waits" (seed: u32)
 }
 
 test "5: borrowing only fills empty threads, and never runs a task twice" (seed: u32) {
-  script = random_script(seed, each(Naming.all))
+  script = random_script(seed, each(Naming.all), hands_over: each(false, true))
   var borrower = Scheduler(script.machine)
   var plain = Scheduler(Machine { ..script.machine, borrows: false })
   for round in script.rounds {
@@ -237,6 +255,37 @@ test "6: a lone task keeps its share, however the others come and go" (seed: u32
     if scheduler.tick()[0].holder == resident { held += 1 }
     longest_turn = machine.flush_ticks + machine.slice_ticks + stop_ticks
     expect held + longest_turn >= ticks / (rivals + 1)
+  }
+}
+
+test "6: a lone task keeps its share, however the others hand tasks to each other" (seed: u32) {
+  var rng = random.new(seed)
+  machine = Machine { slice_ticks: 1 + rng.below(4), flush_ticks: rng.below(2) }
+  rivals = 2 + rng.below(3)
+  task_ids = 1 + rng.below(2 * rivals)
+  stop_ticks = rng.below(12)
+  resident = GroupId(rivals)
+
+  var scheduler = Scheduler(machine), held = 0
+  for group in 0..=rivals { scheduler.add_group(GroupId(group)) }
+  scheduler.enqueue(Task { id: TaskId(-1), group: resident })
+  for id in 0..task_ids {
+    scheduler.enqueue(Task { id: TaskId(id), group: GroupId(id % rivals), stop_ticks })
+  }
+
+  for ticks in 1..=600 {
+    core = scheduler.tick()[0]
+    if core.holder == resident { held += 1 }
+    longest_turn = machine.flush_ticks + machine.slice_ticks + stop_ticks
+    expect held + longest_turn >= ticks / (rivals + 1)
+
+    // A running task is passed on, and its group is usually given another at once.
+    runner = runners(core).first() else continue
+    if runner.group == resident { continue }
+    scheduler.hand_over(runner.task, GroupId(rng.below(rivals)))
+    if rng.below(4) > 0 {
+      scheduler.hand_over(TaskId(rng.below(task_ids)), runner.group)
+    }
   }
 }
 
@@ -420,7 +469,7 @@ test "6: a group gets its share from the tick that it arrives or wakes, whoever 
 }
 
 test "7: removing a group changes nothing that keeping it wouldn't" (seed: u32) {
-  script = random_script(seed, each(Naming.all))
+  script = random_script(seed, each(Naming.all), hands_over: each(false, true))
   var tidy = Scheduler(script.machine), hoarder = Scheduler(script.machine)
 
   // Each group is given an id that has never been used, in place of the script's.
@@ -449,7 +498,7 @@ test "7: removing a group changes nothing that keeping it wouldn't" (seed: u32) 
 }
 
 test "8: no core is vacant while a movable task is left waiting" (seed: u32) {
-  script = random_script(seed, :sometimes)
+  script = random_script(seed, :sometimes, hands_over: each(false, true))
   var scheduler = Scheduler(Machine { ..script.machine, borrows: each(true, false) })
   for round in script.rounds {
     make_calls(edit scheduler, round.calls)
@@ -469,12 +518,18 @@ test "8: no core is vacant while a movable task is left waiting" (seed: u32) {
 }
 
 test "9: only free tasks move, each is counted, and each runs before it moves again" (seed: u32) {
-  script = random_script(seed, :sometimes)
+  script = random_script(seed, :sometimes, hands_over: each(false, true))
   var scheduler = Scheduler(script.machine), yet_to_run = Set<TaskId>()
+  var groups = Map<TaskId, GroupId>()
   for round in script.rounds {
     make_calls(edit scheduler, round.calls)
     for call in round.calls {
       if call is :dequeue(id) { _ = yet_to_run.swap_remove(id) }
+      if call is :enqueue(task) { groups[task.id] = task.group }
+      if call is :hand_over(id, group) and groups[id] != group {
+        groups[id] = group
+        _ = yet_to_run.swap_remove(id)
+      }
     }
 
     before = located(round.queued, scheduler)
@@ -529,4 +584,25 @@ test "9: a move gives every core the turns that leaving and joining before the t
 
     expect by_hand.tick().map(core => (core.phase, core.holder)) == turns
   }
+}
+
+test "10: a handover leaves every task on its core, and every account as it was" (seed: u32) {
+  script = random_script(seed, each(Naming.all), hands_over: true)
+  var scheduler = Scheduler(script.machine)
+  for round in script.rounds {
+    for call in round.calls {
+      before = (located(round.queued, scheduler), accounts(scheduler))
+      make_calls(edit scheduler, [call])
+      if call is :hand_over(..) {
+        expect (located(round.queued, scheduler), accounts(scheduler)) == before
+      }
+    }
+
+    _ = scheduler.tick()
+    expect located(round.queued, scheduler).all(task => task.core is not none)
+  }
+}
+
+fn accounts(scheduler: Scheduler) -> List<Account?> {
+  List.filled_by(group_count, group => scheduler.account(GroupId(group)))
 }
