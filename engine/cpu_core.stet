@@ -199,6 +199,19 @@ pub fn Core.thread_of(self, slot: TaskSlot) -> Size? {
 
 // If a task is on a thread and needs time to leave it, this asks it to stop, and says where it is.
 pub fn Core.ask_to_stop(edit self, slot: TaskSlot) -> Stop? {
+  claim identical(self, Core { ..old self, seats: @seats })
+  claim @is_settled() == (old self).is_settled() and @seated() == (old self).seated()
+  claim every roster: Roster {
+    if (old self).agrees_with(roster) { @agrees_with(roster) }
+  }
+
+  claim every other: TaskSlot { other == slot or @grip(other) == (old self).grip(other) }
+  claim if (old self).grip(slot) is some(was) and was.stop_left > 0 {
+    result?.ticks_left == was.stop_left and @grip(slot) == Grip { ..was, is_stopping: true }
+  } else {
+    result is none and identical(self, old self)
+  }
+
   thread = try @thread_of(slot)
   edit seat = @seats[thread] else never
   if seat.stop_left == 0 { return none }
@@ -209,6 +222,22 @@ pub fn Core.ask_to_stop(edit self, slot: TaskSlot) -> Stop? {
 // Puts a waiting task on a thread to finish stopping, while its group holds the core as in a drain.
 pub fn Core.resume_stop(edit self, edit roster: Roster, slot: TaskSlot, stop: Stop) {
   require @is_vacant()
+  proved require @is_valid(roster), @is_at_rest()
+  proved require roster.find(slot) is some(queued)
+    and queued.core == @number
+    and stop.ticks_left <= queued.task.stop_ticks
+  claim (old self).is_vacant() and @turn_holder() is none
+  claim @is_valid(roster) and @is_at_rest() and @has_tenants_of(old self)
+  claim roster.changed_only(@number, old roster) and identical(roster.tasks, old roster.tasks)
+  claim @has_standings_of(old self) and @has_debts_of(old self)
+  claim every now: Int { @keeps_credits_of(old self, now) }
+  claim roster.waiting.keeps_places_of(old roster.waiting)
+  claim every other: TaskSlot {
+    other == slot or roster.waiting.place(other) == (old roster).waiting.place(other)
+  }
+
+  claim every other: TaskSlot { other == slot or @grip(other) == (old self).grip(other) }
+  claim @grip(slot) == Grip { is_stopping: true, stop_left: stop.ticks_left }
 
   Queued { task, team, .. } = roster.tasks.at(slot)
   roster.waiting.remove(edit @contenders.line(team), slot)
@@ -220,6 +249,15 @@ pub fn Core.resume_stop(edit self, edit roster: Roster, slot: TaskSlot, stop: St
 
 // The task on a thread, if it needs no more time to leave it.
 pub fn Core.stopped_task(self, thread: Thread) -> TaskId? {
+  claim every roster: Roster {
+    if @agrees_with(roster) and result is some(id) {
+      @slot_on(thread) is some(slot)
+        and roster.find(slot) is some(queued)
+        and (queued.task.id, queued.core) == (id, @number)
+        and @grip(slot)?.stop_left == 0
+    }
+  }
+
   seat = try @seats[thread]
   if seat.stop_left == 0 { seat.runner.task } else { none }
 }

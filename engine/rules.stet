@@ -8,7 +8,7 @@ fn tick_by_the_rules(edit scheduler: Scheduler) -> List<CoreTick> {
 
   claim result.size == before.machine.cores
 
-  // The task beside mine was enqueued in my group.
+  // The task beside mine is in my group.
   claim every core in result {
     if core.threads[0] is :runs(a) and core.threads[1] is :runs(b) {
       before.task(a.task) is some(mine) and before.task(b.task)?.group == mine.group
@@ -37,11 +37,11 @@ fn tick_by_the_rules(edit scheduler: Scheduler) -> List<CoreTick> {
     }
   }
 
-  // All else that's claimed of `advance` is true of `tick` too.
+  // All else that's claimed of `advance` is true of `tick` too, up to the handovers that follow it.
   claim Scheduler.advance.calls.size == 1 and result == scheduler.latest
 
-  proof lone_task_deserves_its_core(scheduler)
   ticks = copy scheduler.tick()
+  proof lone_task_runs(before, ticks)
   proof holder_pays_for_its_idleness(ticks)
   ticks
 }

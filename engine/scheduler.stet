@@ -1,10 +1,10 @@
 // The whole machine. It checks what callers pass in, turns their ids into slots, and runs each tick
 // across the cores.
 
-part handing, moving, terms, rules, proofs/moving, proofs/scheduler, proofs/tick
+part handing, moving, terms, rules, proofs/handing, proofs/moving, proofs/scheduler, proofs/tick
 
 import ./contenders { GroupSlot, TeamSlot, Tenant, Weight, stride_for }
-import ./cpu_core { Core, Grip, Loan, Machine }
+import ./cpu_core { Core, Grip, Loan, Machine, Stop }
 import ./ledger { Account, Activity, CoreTick, GroupId, Runner, TaskId }
 import ./lending { Lendable }
 import ./lines { LineName, Links }
@@ -86,22 +86,31 @@ pub type Scheduler {
   claim have_tasks_of(@groups, @roster)
   claim can_lend(@groups, @roster, @lending_links, @ticks)
   claim are_the_movers(@movers, @roster)
+  claim every id: TaskId {
+    if @heirs.has(id) {
+      @task(id) is some(task) and @heir(id) is some(heir) and heir != task.group
+    }
+  }
   claim every slot: GroupSlot {
     if @groups.get(slot) is some(group) { group.lendable.is_unsearched(@ticks) }
   }
   // No call lets a task jump the line.
   claim every method except [tick] { @keeps_places_of(old self) }
   // Only a tick begins a turn, and no other call cuts one short while its group has a task there.
-  claim every method except [tick, advance] { @keeps_turns_of(old self) }
-  // Nor does one give a task a thread, or take it from a task that's still queued.
-  claim every method except [tick, advance] {
+  claim every method except [tick, advance, finish_handovers] { @keeps_turns_of(old self) }
+  // Nor does one give a task a thread, or take it from a task that's still queued. The handovers
+  // say what they do to the task that's handed over.
+  claim every method except [tick, advance, hand_over, resume_stop, transfer, finish_handovers] {
     every id: TaskId { @task(id) is none or @grip(id) == (old self).grip(id) }
   }
-  // Nor does one move a task, or hold back one that's up next.
+  // Nor does one move a task, or hold back one that's up next and stays in its group.
   claim every method except [tick, advance] {
     every id: TaskId {
       if @task(id) is not none and (old self).core_of(id) is some(core) {
-        @core_of(id) == core and (if (old self).is_up_next(id) { @is_up_next(id) })
+        @core_of(id) == core
+          and (if (old self).is_up_next(id) and @task(id) == (old self).task(id) {
+            @is_up_next(id)
+          })
       }
     }
   }
@@ -196,7 +205,10 @@ fn adopt(
 // Forgets a group that has no tasks queued, and none waiting to be handed to it, and returns its
 // final account. It goes on paying any debts, as if it had been kept, so nobody's turns change.
 pub fn Scheduler.remove_group(edit self, id: GroupId) -> Account fails Refusal {
-  claim succeeds == ((old self).group(id) is not none and (old @roster).count(id, none) == 0)
+  claim succeeds
+    == ((old self).group(id) is not none
+      and (old @roster).count(id, none) == 0
+      and every task: TaskId { (old self).heir(task) != id })
   claim if fails { identical(self, old self) }
   claim every task: TaskId { @task(task) == (old self).task(task) }
   claim if succeeds { (old self).account(id) == result and @account(id) is none }
@@ -287,7 +299,15 @@ fn Scheduler.put_in(edit self, task: Task, group_slot: GroupSlot, home: Int) {
   proved require @groups.get(group_slot)?.id == task.group, 0 <= home < @cores.size
   proved require not @task_slots.has(task.id)
   claim @task(task.id) == task and @core_of(task.id) == home
-  claim @waiting_since(task.id) is not none
+  claim @waiting_since(task.id) is not none and @has_groups_of(old self) and @has_lines_of(old self)
+  claim identical(@heirs, old @heirs) and identical(@latest, old @latest)
+  claim every group: GroupId {
+    every core: Int {
+      @roster.count(group, core)
+        == (old @roster).count(group, core) + Int(group == task.group and core == home)
+    }
+  }
+
   claim every other: TaskId { other == task.id or @task(other) == (old self).task(other) }
   claim every group: GroupId { @account(group) == (old self).account(group) }
 
@@ -370,6 +390,17 @@ pub fn Scheduler.dequeue(edit self, id: TaskId) fails Refusal {
 fn Scheduler.take_out(edit self, id: TaskId) -> Queued? {
   claim (result is none) == not (old @task_slots).has(id)
   claim if result is none { identical(self, old self) }
+  claim if result is some(queued) {
+    (old @task_slots).get(id) is some(slot)
+      and (old @roster).find(slot) == queued
+      and (old @roster).counts_one_more(queued, @roster)
+  }
+
+  claim @has_groups_of(old self) and @has_lines_of(old self) and identical(@latest, old @latest)
+  claim every other: TaskId {
+    @heirs.get(other) == if other == id { none } else { (old @heirs).get(other) }
+  }
+
   claim @task(id) is none
   claim every other: TaskId { other == id or @task(other) == (old self).task(other) }
   claim every group: GroupId { @account(group) == (old self).account(group) }

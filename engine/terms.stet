@@ -2,10 +2,54 @@
 
 part of scheduler
 
-// A queued task, just as it was enqueued.
+// A queued task, just as it was enqueued, but for any handover.
 spec fn Scheduler.task(self, id: TaskId) -> Task? { @roster.find(try @task_slots.get(id))?.task }
 
 spec fn Scheduler.group(self, id: GroupId) -> Group? { @groups.get(try @group_slots.get(id)) }
+
+// The group that a task will be handed to once it has stopped, if a handover is waiting.
+spec fn Scheduler.heir(self, id: TaskId) -> GroupId? { @groups.get(try @heirs.get(id))?.id }
+
+// Whether a task is as it was in `before`, but in this group.
+spec fn Scheduler.has_handed(self, id: TaskId, group: GroupId?, before: Scheduler) -> Bool {
+  before.task(id) is some(was)
+    and @task(id) is some(now)
+    and group == now.group
+    and now == Task { ..was, group: now.group }
+}
+
+// Whether a task is on a thread, and needs more time to leave it.
+spec fn Scheduler.needs_time(self, id: TaskId) -> Bool { (@grip(id)?.stop_left else 0) > 0 }
+
+// Whether a task is as it was in `before`, with the same hold on a thread and the same heir.
+spec fn Scheduler.has_left_alone(self, id: TaskId, before: Scheduler) -> Bool {
+  @task(id) == before.task(id) and @grip(id) == before.grip(id) and @heir(id) == before.heir(id)
+}
+
+// Whether each task has been left alone since `before`, or had stopped and has gone to its heir. No
+// account has changed, and a turn has only ended if all of its tasks have gone.
+spec fn Scheduler.has_only_finished_handovers(self, before: Scheduler) -> Bool {
+  (every id: TaskId {
+    @core_of(id) == before.core_of(id)
+      and (@has_left_alone(id, before)
+        or (@has_handed(id, before.heir(id), before)
+          and before.grip(id)?.stop_left == 0
+          and @grip(id) is none
+          and @heir(id) is none))
+  })
+    and (every id: GroupId { @account(id) == before.account(id) })
+    and (every core: Int {
+      @turn_holder(core) is none or @turn_holder(core) == before.turn_holder(core)
+    })
+    and every id: TaskId {
+      if @task(id) is some(task)
+          and before.task(id) == task
+          and @core_of(id) is some(core)
+          and before.turn_holder(core) == task.group {
+        @turn_holder(core) == task.group
+      }
+    }
+}
 
 // Where a group stands on a core, or none if it has never had a task or a debt there.
 spec fn Scheduler.rank(self, group: GroupId, core: Int) -> Rank? {
@@ -65,8 +109,8 @@ spec fn Scheduler.deserves(self, group: GroupId, core: Int) -> Bool {
   }
 }
 
-// Whether all that runs on a core is queued, and was enqueued in the group that holds the core. A
-// task only runs away from its own core if it may be lent.
+// Whether all that runs on a core is queued, and is in the group that holds the core. A task
+// only runs away from its own core if it may be lent.
 spec fn Scheduler.runs_only_friends(self, core: Int, next: CoreTick) -> Bool {
   every thread in next.threads {
     if thread is :runs(runner) {
@@ -228,11 +272,14 @@ spec fn Scheduler.waiting_since(self, id: TaskId) -> Int? {
   @roster.waiting.place(try @task_slots.get(id))?.ticket
 }
 
-// Whether each waiting task has kept the place that it had in `before`, or has joined at the back.
+// Whether each waiting task has kept the place that it had in `before`, or has joined a line at the
+// back.
 spec fn Scheduler.keeps_places_of(self, before: Scheduler) -> Bool {
   every id: TaskId {
     if @waiting_since(id) is some(since) {
-      if before.waiting_since(id) is some(was) and before.core_of(id) == @core_of(id) {
+      if before.waiting_since(id) is some(was)
+          and before.core_of(id) == @core_of(id)
+          and before.task(id) == @task(id) {
         since == was
       } else {
         every other: TaskId {
