@@ -1,5 +1,5 @@
-// Places and moves tasks while a million others wait. Each run takes well under a second, and would
-// take many minutes if placing or a tick searched through the waiting tasks.
+// Places, moves and hands over tasks while a million others wait. Each run takes well under a
+// second, and would take many minutes if a call searched through the waiting tasks.
 import coresched { GroupId, Machine, Scheduler, Task, TaskId }
 
 const crowd = 1_000_000
@@ -42,6 +42,22 @@ fn play_round(edit scheduler: Scheduler, id: TaskId) {
   }
 }
 
+// Hands each task of the crowd to the visitor, from the back of the line, with a tick after each.
+fn hand_over_all(kind: Crowd) {
+  var scheduler = crowded(kind)
+  start = Clock.monotonic()
+  for id in reverse 0..crowd {
+    scheduler.hand_over(TaskId(id), visitor)
+    _ = scheduler.tick()
+    if Clock.monotonic() - start > time_limit {
+      fail Fault { what: "a {kind.name} crowd still had {id} tasks to hand over" }
+    }
+  }
+
+  _ = scheduler.remove_group(resident)
+  Console.print("{kind.name}: {crowd} handovers in {Clock.monotonic() - start}")
+}
+
 fn main() {
   for kind in Crowd.all {
     var scheduler = crowded(kind)
@@ -59,5 +75,6 @@ fn main() {
     }
 
     Console.print("{kind.name}: {moves} moves in {Clock.monotonic() - start}")
+    hand_over_all(kind)
   }
 }
