@@ -200,6 +200,7 @@ pub fn Core.thread_of(self, slot: TaskSlot) -> Size? {
 // If a task is on a thread and needs time to leave it, this asks it to stop, and says where it is.
 pub fn Core.ask_to_stop(edit self, slot: TaskSlot) -> Stop? {
   claim identical(self, Core { ..old self, seats: @seats })
+  claim @turn_holder() == (old self).turn_holder()
   claim @is_settled() == (old self).is_settled() and @seated() == (old self).seated()
   claim every roster: Roster {
     if (old self).agrees_with(roster) { @agrees_with(roster) }

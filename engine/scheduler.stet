@@ -124,6 +124,13 @@ pub type Scheduler {
       every core: Int { @debt(id, core) == (old self).debt(id, core) }
     }
   }
+  // Only `hand_over` leaves a handover waiting, and no other call drops one but to make it or to
+  // dequeue the task.
+  claim every method except [tick, hand_over] {
+    every id: TaskId {
+      @task(id) != (old self).task(id) or @heir(id) == (old self).heir(id)
+    }
+  }
   // No call changes a weight or a setting.
   claim every method except [tick] { @machine == old @machine }
   claim every method except [tick] {
