@@ -45,6 +45,7 @@ fn main() {
 | `add_group(id, weight = 1)` | Adds a trust group. If its id was used before, it owes what the old group has yet to pay. |
 | `enqueue(task)` | Makes a task ready, when it starts or wakes. If it names no core, this chooses one. |
 | `dequeue(id)` | Takes out a task that has finished or gone to sleep. Its thread is free in the next tick. |
+| `hand_over(id, group)` | Hands a waiting or running task over to another group. It stays on its core, at the back of that group's line. |
 | `tick()` | Says what each core's two threads do next, and charges for it. |
 | `core_of(id)` | The core that a task is on now, or none if it isn't queued. |
 | `account(id)` | What a group has run and borrowed, the forced idle that it has paid for, and its tasks' `moves`. |
@@ -60,6 +61,15 @@ core under one id, and 12.5% under a new id each time.
 
 A group keeps what it's owed on a core between two tasks, if you enqueue the second before the next
 tick. If a tick passes without either, it loses that credit.
+
+**A task that's handed over keeps** its id, core, pin and `stop_ticks`, and may still be moved if it
+named no core. From the next tick it's shown under its new group, and charged to it. If it's
+running, it gives up its thread as when a turn is over.
+
+**A handover may wait for a running task to stop.** Such a task keeps its thread for the
+`stop_ticks` that it has left. It spends them in its old group if that has another task on the core,
+the machine has a flush, or the new group is in debt there. Meanwhile neither group can be removed.
+So don't let a task start on its new group's work while `tick` still shows it under the old one.
 
 | Setting | Default | Meaning |
 |-|-|-|
@@ -161,32 +171,33 @@ and a group's debts and credit stay with the core where they arose.
 4. A task that's still alone then borrows a friend that's waiting elsewhere.
 5. Otherwise its sibling idles. If that keeps one of the core's tasks waiting, the group pays.
 
-Amortized, a tick takes O(log groups) for each core, and so do `enqueue` and `dequeue`. Placing a
-task also looks at each core once. None of them searches through the waiting tasks. On one
-machine, [bench/main.stet](bench/main.stet) took 80 ns for each core's tick with 1,000 tasks, and
-730 ns with a million tasks in 100,000 groups.
+Amortized, a tick takes O(log groups) for each core, and so do `enqueue`, `dequeue` and `hand_over`.
+Placing a task also looks at each core once, and `remove_group` at each handover that's waiting.
+None of them searches through the waiting tasks. On one machine, [bench/main.stet](bench/main.stet)
+took 80 ns for each core's tick with 1,000 tasks, and 730 ns with a million tasks in 100,000 groups.
 
 ## What's proved, checked and tested
 
-**Proved** for any sequence of calls, with or without moves. The claims are in
-[engine/scheduler.stet](engine/scheduler.stet) and [engine/moving.stet](engine/moving.stet),
-in the words of [engine/terms.stet](engine/terms.stet), and [engine/rules.stet](engine/rules.stet)
-has the three main rules.
-- **Isolation.** Whatever runs on a core is a queued task that was enqueued in the group that holds
-  the core, in a changeover too. No task runs in two places, and one that's pinned or slow to stop
-  is never borrowed. Unless it's dequeued, a task keeps its thread for its `stop_ticks`
-  after its turn is over, and each tick shows it there.
+**Proved** for any sequence of calls, with or without moves and handovers. The claims are in
+[engine/scheduler.stet](engine/scheduler.stet), [engine/moving.stet](engine/moving.stet) and
+[engine/handing.stet](engine/handing.stet), in the words of [engine/terms.stet](engine/terms.stet),
+and [engine/rules.stet](engine/rules.stet) has the three main rules. A handover that has waited is
+made as `tick` returns, and counts here as a call of its own.
+- **Isolation.** Whatever runs on a core is a queued task of the group that holds the core, in a
+  changeover too. Only a handover changes a task's group. No task runs in two places, and one that's
+  pinned or slow to stop is never borrowed. Unless it's dequeued, a task keeps its thread for its
+  `stop_ticks` after its turn is over, and each tick shows it there.
 - **Which group is next.** Each turn goes to the first in rank of the groups with a task on that
   core, with or without a partner. A turn that's under way keeps the core. Only a tick begins one,
   and no other call ends one while its group has a task there. A core only drains while a task
   that's slow to stop is on it. A core that has a task is never vacant.
 - **Which task is next.** While its group is running, a task only waits if friends from that core
   have both threads. If it was waiting already, they have waited longer, or were running and aren't
-  yet due to stop. Only a tick gives a task a thread, and no call lets one jump its line.
+  yet due to stop. Only a tick gives a waiting task a thread, and no call lets one jump its line.
 - **Rank.** A tick moves its holder back by an amount that depends only on its weight, and moves
   nobody else. A group that has just moved to an empty core may also start further back there.
-  Enqueuing and dequeuing never move a group forward. They don't move it back on a core where it has
-  a task, or has had one since the last tick.
+  Enqueuing, dequeuing and handing over never move a group forward. They don't move it back on a
+  core where it has a task, or has had one since the last tick.
 - **Debts.** Only a tick pays what an id owes on a core, even if its group is removed, or added
   again at any weight. Adding it again can round that up, by less than a part in 10^8 of a tick.
   Removing a group moves no group that has a task, and leaves the total weight that shares each core
@@ -194,12 +205,18 @@ has the three main rules.
 - **Moves.** No core is vacant in a tick while a movable task is left waiting. Only a tick moves a
   task, only if it named no core and isn't pinned, and only to a core that had no task, where its
   group's turn begins in that tick. A move loses no task, changes no debt, and leaves every other
-  core's turn and threads as they were picked. Once moved, a task runs before it moves again.
+  core's turn and threads as they were picked. Once moved, a task runs before it moves again,
+  unless it's handed over.
+- **Handovers.** A handover loses no task, puts none on another core, and changes no debt and no
+  account. The task keeps all but its group, and joins the back of its new line. If it was running,
+  it keeps its thread for just the `stop_ticks` that it has left, and no other task loses one. A
+  handover only waits for a running task that has some left. Handing a task to its own group
+  changes nothing, except to call off a handover that's waiting.
 - **Charging.** A core has one forced idle thread for each of its tasks that runs nowhere, as far as
   its empty threads go. Each is added once to the account of the group that holds the core, as is
   each thread that runs a task. Nothing else adds to a group's `ran` or `forced_idle()`.
-- **Refusals.** A call is refused just when its id or core is bad, or the group to remove has tasks,
-  and then it changes nothing.
+- **Refusals.** A call is refused just when its id or core is bad, or the group to remove has tasks
+  or a handover waiting for it, and then it changes nothing.
 
 These are about calls that return. It isn't proved that a call never panics, or that it ends. In a
 program that adds this package, `stet prove` proves some of them again, which takes about a minute
@@ -218,7 +235,11 @@ and compared with a plain version:
   once it has paid has only examples.
 - Which core a task is placed on, which movable tasks an empty core takes, and that it takes two if
   it can. That a moved task keeps its place for borrowing and for later moves.
-- That a million waiting tasks don't slow placing or a tick, by [test/crowded.stet](test/crowded.stet).
+- Which handovers of slow tasks wait, and that each is made once its task has stopped. That a task
+  that's handed over counts as newly enqueued for borrowing and moves, and not as dequeued for a
+  tie. Which of two refusals a call gets has only examples.
+- That a million waiting tasks don't slow placing, a handover or a tick, by
+  [test/crowded.stet](test/crowded.stet).
 - That a partner is borrowed whenever one could be, which one, and that `borrows: false` stops it.
 - An account's `borrowed` and `moves`, and how its forced idle is split between the two causes.
 - Workloads and their reports. The chart and the summary have only examples.
