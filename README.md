@@ -181,37 +181,44 @@ took 80 ns for each core's tick with 1,000 tasks, and 730 ns with a million task
 **Proved** for any sequence of calls, with or without moves and handovers. The claims are in
 [engine/scheduler.stet](engine/scheduler.stet), [engine/moving.stet](engine/moving.stet) and
 [engine/handing.stet](engine/handing.stet), in the words of [engine/terms.stet](engine/terms.stet),
-and [engine/rules.stet](engine/rules.stet) has the three main rules. A handover that has waited is
-made as `tick` returns, and counts here as a call of its own.
+and [engine/rules.stet](engine/rules.stet) has the three main rules. While a handover waits, the
+task counts here as in its old group. It goes over as `tick` returns, which counts as a call of its
+own.
 - **Isolation.** Whatever runs on a core is a queued task of the group that holds the core, in a
   changeover too. Only a handover changes a task's group. No task runs in two places, and one that's
-  pinned or slow to stop is never borrowed. Unless it's dequeued, a task keeps its thread for its
-  `stop_ticks` after its turn is over, and each tick shows it there.
+  pinned or slow to stop is never borrowed.
+- **Time to stop.** Unless it's dequeued, a task keeps its thread for its `stop_ticks` after its
+  turn is over, and each tick shows it there. But they count from the end of the turn in which it
+  took the thread, even if its group has the next turn too, and `tick` doesn't show that it's
+  stopping then. **So it may have none left when a stranger's turn or a handover comes.**
 - **Which group is next.** Each turn goes to the first in rank of the groups with a task on that
   core, with or without a partner. A turn that's under way keeps the core. Only a tick begins one,
-  and no other call ends one while its group has a task there. A core only drains while a task
-  that's slow to stop is on it. A core that has a task is never vacant.
+  and no other call ends one while its group has a task there. A core that has a task is never
+  vacant. Between turns, a core only drains while a task that's slow to stop is on it. If that task
+  has been handed over, its new group may hold the core for the drain, whatever its rank.
 - **Which task is next.** While its group is running, a task only waits if friends from that core
-  have both threads. If it was waiting already, they have waited longer, or were running and aren't
-  yet due to stop. Only a tick gives a waiting task a thread, and no call lets one jump its line.
-- **Rank.** A tick moves its holder back by an amount that depends only on its weight, and moves
-  nobody else. A group that has just moved to an empty core may also start further back there.
-  Enqueuing, dequeuing and handing over never move a group forward. They don't move it back on a
-  core where it has a task, or has had one since the last tick.
-- **Debts.** Only a tick pays what an id owes on a core, even if its group is removed, or added
+  have both threads. A friend only goes ahead of a waiting task if it has waited longer, or was
+  running and isn't yet due to stop. Only a tick gives a waiting task a thread, and no call lets one
+  jump its line.
+- **Rank.** A tick sets back the rank of the group that holds the core, by an amount that depends
+  only on its weight, and changes no other. A group whose task has just moved to an empty core may
+  also start further back there. Enqueuing, dequeuing and handing over never improve a group's rank.
+  Nor do they worsen it on a core where the group has a task, or has had one since the last tick.
+- **Debts.** Only a tick lowers what an id owes on a core, even if its group is removed, or added
   again at any weight. Adding it again can round that up, by less than a part in 10^8 of a tick.
-  Removing a group moves no group that has a task, and leaves the total weight that shares each core
-  as it was.
+  Removing a group changes the rank of no group that has a task, and leaves the total weight that
+  shares each core as it was. It isn't proved that a debt is ever paid: a tick writes it off if the
+  group begins a turn there first, as when it has the core to itself.
 - **Moves.** No core is vacant in a tick while a movable task is left waiting. Only a tick moves a
   task, only if it named no core and isn't pinned, and only to a core that had no task, where its
-  group's turn begins in that tick. A move loses no task, changes no debt, and leaves every other
-  core's turn and threads as they were picked. Once moved, a task runs before it moves again,
-  unless it's handed over.
+  group's turn begins in that tick. A move loses no task, and leaves every other core's turn and
+  threads as they were picked. It changes no debt, though the turn that it begins can write one
+  off. Once moved, a task runs before it moves again, unless it's handed over.
 - **Handovers.** A handover loses no task, puts none on another core, and changes no debt and no
-  account. The task keeps all but its group, and joins the back of its new line. If it was running,
-  it keeps its thread for just the `stop_ticks` that it has left, and no other task loses one. A
-  handover only waits for a running task that has some left. Handing a task to its own group
-  changes nothing, except to call off a handover that's waiting.
+  account. When it's made, the task keeps all but its group, and joins the back of its new line. If
+  it was running, it first keeps its thread for just the `stop_ticks` that it has left, and no other
+  task loses one. A handover only waits for a running task that has some left. Handing a task to its
+  own group changes nothing, except to call off a handover that's waiting.
 - **Charging.** A core has one forced idle thread for each of its tasks that runs nowhere, as far as
   its empty threads go. Each is added once to the account of the group that holds the core, as is
   each thread that runs a task. Nothing else adds to a group's `ran` or `forced_idle()`.
