@@ -1,21 +1,7 @@
 # Notes
 
 ## Open questions
-- **Whose is a task that's handed over while it's running and slow to stop?** The ticket has it keep
-  its thread for its stop ticks, and be shown and charged under its new group from the next tick.
-  In three cases that would break a rule below, so there the rule wins, and the handover waits until
-  the task has stopped:
-  - Its old group has another task on that core, which would run beside a stranger (rule 1), or be
-    kept from a thread in its own turn (rule 4).
-  - The machine has a flush. The new group would run amid the old one's state, with no flush
-    between them, which the tests hold to be part of rule 1.
-  - Its new group is in debt on that core. It could hold the core again and again without ever
-    paying, and so take the others' shares (rule 6).
-
-  Should such a handover always wait? That would be easier to foresee.
-- **May a task that was moved, and is handed over before it has run, move again?** It may, since the
-  ticket says that it counts as newly enqueued for moves, and rule 9 now says so. Holding it back
-  would leave a core vacant while it waits (rule 8).
+None.
 
 ## Rules that must always hold
 1. My task never runs on a core in the same tick as a stranger's, even during a changeover.
@@ -62,10 +48,13 @@
   named no core. It joins the back of its new group's line, and counts as newly enqueued for
   borrowing and for moves. For debts and credit, it has left one group and joined the other. It
   isn't counted as a move.
+- A task that was moved, and is handed over before it has run, may move again.
 - Handing a task to the group that it's in changes nothing. An id that isn't queued is refused
   before an unknown group is.
 - A running task that's handed over is asked to stop, and keeps its thread for the stop ticks that
   it has left. If the handover doesn't wait, its new group holds the core meanwhile, as in a drain.
+- The handover of a running task with stop ticks left waits in just three cases: its old group has
+  another task on that core, the machine has a flush, or its new group is in debt on that core.
 - Whether a handover waits is decided when it's asked for. If so, the task runs, is shown and is
   charged in its old group, and goes over straight after its last tick on the thread. Tasks that
   stop in the same tick go over in the order of their cores and threads.
@@ -82,6 +71,8 @@
 - A group earns no credit while it has no task on a core, and still owes for its last turn if it
   comes straight back. Until it has paid, it keeps its share of the core and spends that on the
   debt, so the others are repaid while it sleeps. Nothing is paid while the core is vacant.
+- A group's debt on a core is written off when it begins a turn there with nobody left to repay,
+  even after a move.
 - A removed group's id is unknown to every call at once, but it goes on paying its debts like a
   sleeper. Once they're paid, nothing of it is kept.
 - Draining and flushing count as holding the core. A flush doesn't use up the slice.

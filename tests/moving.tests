@@ -111,3 +111,19 @@ test "a move isn't a dequeue for breaking a tie" {
   scheduler.enqueue(loose("d5"))
   expect cores_of(scheduler, ["d5"]) == [0]
 }
+
+test "a debt is written off by a turn with nobody left to repay, even after a move" {
+  slow = Task { ..task("b1", 1), stop_ticks: 100 }
+  var scheduler = start(Machine { cores: 2 }, [slow, task("c1", 1)])
+  _ = play(edit scheduler, 101)
+  has_moved = each(false, true)
+  for queued in [task("a1"), task("d1", 1), if has_moved { loose("b2") } else { task("b2", 1) }] {
+    scheduler.enqueue(queued)
+  }
+
+  dequeue(edit scheduler, ["b1", "c1", "d1"])
+  expect play(edit scheduler, 1) == ["a1 -- | b2 --"]
+  expect account(scheduler, b).moves == Int(has_moved)
+  scheduler.enqueue(task("c1", 1))
+  expect play(edit scheduler, 2) == ["a1 -- | b2 !b", "a1 -- | c1 !c"]
+}
