@@ -1,5 +1,5 @@
 // How a task is handed over while it's running and slow to stop.
-import coresched { Account, Machine, Scheduler, Task }
+import coresched { Account, GroupId, Machine, Scheduler, Task }
 import ./helpers { a, account, b, c, cores_of, hold, id, loose, play, start, task }
 
 fn slow(name: Str, stop_ticks: Size = 2) -> Task { Task { ..task(name), stop_ticks } }
@@ -50,6 +50,19 @@ test "neither group can be removed until the task has stopped" {
   }
 
   expect scheduler.remove_group(a) == Account { ran: 4 }
+}
+
+test "a refusal to remove a group says whether it has tasks or a handover waiting" {
+  var scheduler = start(Machine { slice_ticks: 4 }, [slow("a1"), task("a2")])
+  _ = play(edit scheduler, 1)
+  scheduler.hand_over(id("a1"), b)
+  expect why_kept(edit scheduler, b) == "a handover is waiting for group 2"
+  expect why_kept(edit scheduler, a) == "group 1 still has tasks queued"
+}
+
+fn why_kept(edit scheduler: Scheduler, group: GroupId) -> Text {
+  _ = scheduler.remove_group(group) catch refusal { return "{refusal}" }
+  panic("the group was removed")
 }
 
 test "a later handover replaces one that's waiting, and adds no stop ticks" {
