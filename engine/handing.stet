@@ -13,6 +13,7 @@ pub fn Scheduler.hand_over(edit self, id: TaskId, group: GroupId) fails Refusal 
   spec is_new = before.task(id)?.group != group
 
   claim succeeds == (before.task(id) is not none and before.group(group) is not none)
+  claim if fails Refusal(reason) { @bears_out(reason) }
   claim if fails or (not is_new and before.heir(id) is none) { identical(self, old self) }
 
   // No task is lost or put on another core, and no account changes. Nor does a debt, as Scheduler

@@ -156,6 +156,7 @@ pub fn Scheduler.new(machine: Machine) -> Scheduler {
 // the old one has yet to pay there, and is otherwise a stranger to it.
 pub fn Scheduler.add_group(edit self, id: GroupId, weight: Weight = 1) fails Refusal {
   claim fails == (old @group_slots).has(id)
+  claim if fails Refusal(reason) { @bears_out(reason) }
   claim if fails { identical(self, old self) }
   claim every task: TaskId { @task(task) == (old self).task(task) }
   claim if succeeds { @account(id) == Account {} and @group(id)?.weight == weight }
@@ -216,6 +217,7 @@ pub fn Scheduler.remove_group(edit self, id: GroupId) -> Account fails Refusal {
     == ((old self).group(id) is not none
       and (old @roster).count(id, none) == 0
       and every task: TaskId { (old self).heir(task) != id })
+  claim if fails Refusal(reason) { @bears_out(reason) }
   claim if fails { identical(self, old self) }
   claim every task: TaskId { @task(task) == (old self).task(task) }
   claim if succeeds { (old self).account(id) == result and @account(id) is none }
@@ -284,6 +286,7 @@ pub fn Scheduler.enqueue(edit self, task: Task) fails Refusal {
     == (old @group_slots.has(task.group)
       and (if task.core is some(named) { 0 <= named < @machine.cores })
       and (old self).task(task.id) is none)
+  claim if fails Refusal(reason) { @bears_out(reason) }
   claim if fails { identical(self, old self) }
   claim if succeeds {
     @task(task.id) == task
@@ -383,6 +386,7 @@ fn join_core(
 // keeps what it's owed there only if another is enqueued before that tick.
 pub fn Scheduler.dequeue(edit self, id: TaskId) fails Refusal {
   claim fails == not (old @task_slots).has(id)
+  claim if fails Refusal(reason) { @bears_out(reason) }
   claim if fails { identical(self, old self) }
   claim @task(id) is none
   claim every other: TaskId { other == id or @task(other) == (old self).task(other) }

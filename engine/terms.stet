@@ -10,6 +10,18 @@ spec fn Scheduler.group(self, id: GroupId) -> Group? { @groups.get(try @group_sl
 // The group that a task will be handed to once it has stopped, if a handover is waiting.
 spec fn Scheduler.heir(self, id: TaskId) -> GroupId? { @groups.get(try @heirs.get(id))?.id }
 
+// Whether what a refusal says is true.
+spec fn Scheduler.bears_out(self, reason: Refusal) -> Bool {
+  match reason {
+    :duplicate_group(id) => @group(id) is not none
+    :unknown_group(id) => @group(id) is none
+    :busy_group(id) => @roster.count(id, none) > 0
+    :duplicate_task(id) => @task(id) is not none
+    :unknown_task(id) => @task(id) is none
+    :unknown_core(core) => not 0 <= core < @machine.cores
+  }
+}
+
 // Whether a task is as it was in `before`, but in this group.
 spec fn Scheduler.has_handed(self, id: TaskId, group: GroupId?, before: Scheduler) -> Bool {
   before.task(id) is some(was)
