@@ -58,9 +58,11 @@ None.
 - Whether a handover waits is decided when it's asked for. If so, the task runs, is shown and is
   charged in its old group, and goes over straight after its last tick on the thread. Tasks that
   stop in the same tick go over in the order of their cores and threads.
-- While a handover waits, neither group can be removed. A later handover of the task replaces it,
-  and one to the old group calls it off, though the task still stops. If the task is dequeued, that
-  counts for the new group's tie in placing.
+- While a handover waits, neither group can be removed. The refusal says that the group has tasks if
+  it has any, and otherwise that a handover is waiting for it.
+- A later handover of a task replaces one that's waiting, and one to the old group calls it off,
+  though the task still stops. If the task is dequeued, that counts for the new group's tie in
+  placing.
 - Neither placing, a handover nor a tick searches through the waiting tasks.
 - Of two groups that are equally deserving, the one that was added first goes first. With a weight
   above 16, rounding may break the tie instead. A debt that passes to a new weight is rounded up.

@@ -51,7 +51,8 @@ fn main() {
 | `account(id)` | What a group has run and borrowed, the forced idle that it has paid for, and its tasks' `moves`. |
 | `remove_group(id)` | Forgets a group that has no tasks, and returns its final account. Nobody's turns change. |
 
-A bad id or core fails with a `Refusal`.
+A bad id or core fails with a `Refusal`. So does removing a group that has tasks (`busy_group`), or
+that has none while a handover is waiting for it (`awaited_group`).
 
 **Give a customer the same id each time that you add its group.** A group that has held a core for
 more than its share owes the others that time, and the debt follows its id, even if the group is
@@ -223,7 +224,7 @@ own.
   its empty threads go. Each is added once to the account of the group that holds the core, as is
   each thread that runs a task. Nothing else adds to a group's `ran` or `forced_idle()`.
 - **Refusals.** A call is refused just when its id or core is bad, or the group to remove has tasks
-  or a handover waiting for it, and then it changes nothing.
+  or a handover waiting for it, and then it changes nothing. The reason that it gives is true.
 
 These are about calls that return. It isn't proved that a call never panics, or that it ends. In a
 program that adds this package, `stet prove` proves some of them again, which takes about a minute

@@ -19,6 +19,7 @@ pub type Refusal =
   | duplicate_group(GroupId)
   | unknown_group(GroupId)
   | busy_group(GroupId)
+  | awaited_group(GroupId)
   | duplicate_task(TaskId)
   | unknown_task(TaskId)
   | unknown_core(Int)
@@ -29,6 +30,7 @@ Refusal is Shown {
       :duplicate_group(id) => "group {Int(id)} has already been added"
       :unknown_group(id) => "there's no group {Int(id)}"
       :busy_group(id) => "group {Int(id)} still has tasks queued"
+      :awaited_group(id) => "a handover is waiting for group {Int(id)}"
       :duplicate_task(id) => "task {Int(id)} is already queued"
       :unknown_task(id) => "task {Int(id)} isn't queued"
       :unknown_core(core) => "there's no core {core}"
@@ -227,9 +229,8 @@ pub fn Scheduler.remove_group(edit self, id: GroupId) -> Account fails Refusal {
   claim every index, core in @cores { core.shares_like((old @cores)[index]) }
 
   slot = @group_slots.get(id) else fail :unknown_group(id)
-  if @groups.at(slot).task_count > 0 or @heirs.any((_, heir) => heir == slot) {
-    fail :busy_group(id)
-  }
+  if @groups.at(slot).task_count > 0 { fail :busy_group(id) }
+  if @heirs.any((_, heir) => heir == slot) { fail :awaited_group(id) }
 
   group = @groups.remove(slot)
   _ = @group_slots.swap_remove(id)

@@ -16,6 +16,7 @@ spec fn Scheduler.bears_out(self, reason: Refusal) -> Bool {
     :duplicate_group(id) => @group(id) is not none
     :unknown_group(id) => @group(id) is none
     :busy_group(id) => @roster.count(id, none) > 0
+    :awaited_group(id) => @roster.count(id, none) == 0 and any task: TaskId { @heir(task) == id }
     :duplicate_task(id) => @task(id) is not none
     :unknown_task(id) => @task(id) is none
     :unknown_core(core) => not 0 <= core < @machine.cores

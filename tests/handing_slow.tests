@@ -45,7 +45,8 @@ test "neither group can be removed until the task has stopped" {
   var scheduler = stopping_beside_a_friend()
   scheduler.dequeue(id("a1"))
   for _ in 0..2 {
-    for group in [a, b] { expect scheduler.remove_group(group) fails :busy_group(_) }
+    expect scheduler.remove_group(a) fails :busy_group(_)
+    expect scheduler.remove_group(b) fails :awaited_group(_)
     _ = scheduler.tick()
   }
 
