@@ -5,8 +5,13 @@
 pub type TaskId = distinct Int
 pub type GroupId = distinct Int
 
-// A task on a hardware thread. It's borrowed if it's queued on some other core.
-pub data Runner { task: TaskId, group: GroupId, is_borrowed: Bool = false }
+// A task on a hardware thread.
+pub data Runner {
+  task: TaskId,
+  group: GroupId,
+  is_borrowed: Bool = false,  // Whether it's queued on some other core.
+  is_stopping: Bool = false,  // Whether this is one of its stop ticks, whatever the core's phase.
+}
 
 // What a hardware thread does for a tick. A forced idle tick names the group that pays for it.
 pub type Activity = runs(Runner) | forced_idle(GroupId) | idle

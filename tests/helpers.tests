@@ -70,6 +70,17 @@ pub fn play(edit scheduler: Scheduler, ticks: Size) -> List<Text> {
   lines
 }
 
+// Runs some ticks, and returns the first core's tasks in each, such as "(a1) a2" if a1 is stopping.
+pub fn play_stops(edit scheduler: Scheduler, ticks: Size) -> List<Text> {
+  List.filled_by(ticks, _ => {
+    scheduler.tick()[0].threads
+      .filter_map(thread => {
+        if (try thread.runner()).is_stopping { "({label(thread)})" } else { label(thread) }
+      })
+      .join(" ")
+  })
+}
+
 fn label(activity: Activity) -> Text {
   match activity {
     :runs(runner) => {
