@@ -469,6 +469,9 @@ fn Scheduler.advance(edit self) {
   claim every id: TaskId { @gives_time_to_stop(id, old self) }
   claim every index, core in @latest { @shows_its_grips(index, core) }
 
+  // A task is shown as stopping in just the ticks that it spends of its stop ticks.
+  claim every core in @latest { @shows_its_stops(core, old self) }
+
   // An empty thread is forced idle just when one of its core's tasks is left waiting for it.
   claim every index, core in @latest {
     core.forced_idle() == min(2 - core.busy(), @left_waiting(index, @latest))

@@ -279,6 +279,18 @@ spec fn Scheduler.shows_its_grips(self, core: Int, tick: CoreTick) -> Bool {
   }
 }
 
+// Whether a core's tick shows as stopping just the tasks that have a stop tick less than in
+// `before`.
+spec fn Scheduler.shows_its_stops(self, tick: CoreTick, before: Scheduler) -> Bool {
+  every thread in tick.threads {
+    if thread is :runs(runner) {
+      runner.is_stopping
+        == (before.grip(runner.task) is some(was)
+          and @grip(runner.task)?.stop_left == was.stop_left - 1)
+    }
+  }
+}
+
 // When a task last joined its line, as a ticket's number, or none if it has a thread of its own
 // core.
 spec fn Scheduler.waiting_since(self, id: TaskId) -> Int? {

@@ -244,7 +244,11 @@ fn Model.take_work(edit self, core: Int) {
 
 // Returns who runs on a thread. A borrowed task is taken out of `spare`.
 fn Model.runner(self, core: Int, thread: Int, edit spare: List<PlainTask>) -> Runner? {
-  if @on_thread(core, thread) is some(task) { return Runner { task: task.id, group: task.group } }
+  if @on_thread(core, thread) is some(task) {
+    is_stopping = @entry(task.id).stops_at is not none
+    return Runner { task: task.id, group: task.group, is_stopping }
+  }
+
   if @phase(core) is not :running { return none }
   holder = @cores[core].turn?.group
   at = try spare.find_where(

@@ -606,3 +606,37 @@ test "10: a handover leaves every task on its core, and every account as it was"
 fn accounts(scheduler: Scheduler) -> List<Account?> {
   List.filled_by(group_count, group => scheduler.account(GroupId(group)))
 }
+
+// A slow task's place on the machine, and how many more ticks have to show it as stopping there.
+data Notice { core: Int, thread: Int, ticks_left: Int }
+
+test "11: a task is shown as stopping for all of its stop ticks before it loses its thread" (
+  seed: u32,
+) {
+  script = random_script(seed, each(Naming.all), hands_over: each(false, true))
+  var scheduler = Scheduler(script.machine), notices = Map<TaskId, Notice>()
+  for round in script.rounds {
+    make_calls(edit scheduler, round.calls)
+    for call in round.calls {
+      if call is :dequeue(id) { _ = notices.swap_remove(id) }
+    }
+
+    cores = copy scheduler.tick()
+    for id, notice in notices {
+      expect cores[notice.core].threads[notice.thread].runner()?.task == id
+    }
+
+    for core, tick in cores {
+      for thread, activity in tick.threads {
+        runner = activity.runner() else continue
+        task = round.queued.first_where(task => task.id == runner.task) else panic("not queued")
+
+        // It isn't stopping in its first tick on the thread, and once it is, it goes on.
+        left = notices.swap_remove(task.id)?.ticks_left
+        if left != task.stop_ticks { expect runner.is_stopping == (left is not none) }
+        ticks_left = (left else task.stop_ticks) - Int(runner.is_stopping)
+        if ticks_left > 0 { notices[task.id] = Notice { core, thread, ticks_left } }
+      }
+    }
+  }
+}
