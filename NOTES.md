@@ -26,6 +26,8 @@ None.
    Once moved, my task runs before it moves again, unless it's enqueued anew or handed over.
 10. A handover never loses my task, or puts it on another core. It changes no group's debt, and
     nothing that has already been charged.
+11. Unless it's dequeued, my task is shown as stopping for all of its stop ticks before it loses its
+    thread.
 
 ## Other rules
 - Shares are fair on each core, and not across the machine: a group has a share of every core that
@@ -77,6 +79,8 @@ None.
   even after a move.
 - A removed group's id is unknown to every call at once, but it goes on paying its debts like a
   sleeper. Once they're paid, nothing of it is kept.
+- A task's stop ticks count from the end of the turn in which it took its thread, or from a
+  handover. It's shown as stopping in just those ticks, whatever the core's phase.
 - Draining and flushing count as holding the core. A flush doesn't use up the slice.
 - No task starts on a core that's draining for a stranger. If the same group has the next turn, its
   other tasks take each thread as it comes free.

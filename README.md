@@ -54,6 +54,12 @@ fn main() {
 A bad id or core fails with a `Refusal`. So does removing a group that has tasks (`busy_group`), or
 that has none while a handover is waiting for it (`awaited_group`).
 
+**Stop a task when its runner's `is_stopping` is true, and don't wait for `draining`.** A task is
+shown so in just the ticks that it spends of its `stop_ticks`, whether its turn ended or it was
+handed over. If its group has the next turn too, the core is `running` meanwhile, and a stranger may
+have the thread straight after. If the task is shown again and isn't stopping, it has started afresh,
+with all of its `stop_ticks`. A task that has none is never shown as stopping.
+
 **Give a customer the same id each time that you add its group.** A group that has held a core for
 more than its share owes the others that time, and the debt follows its id, even if the group is
 removed. A different id is a different customer, which owes nothing and has a share of its own. So
@@ -189,9 +195,9 @@ own.
   changeover too. Only a handover changes a task's group. No task runs in two places, and one that's
   pinned or slow to stop is never borrowed.
 - **Time to stop.** Unless it's dequeued, a task keeps its thread for its `stop_ticks` after its
-  turn is over, and each tick shows it there. But they count from the end of the turn in which it
-  took the thread, even if its group has the next turn too, and `tick` doesn't show that it's
-  stopping then. **So it may have none left when a stranger's turn or a handover comes.**
+  turn is over, and each tick shows it there. It's shown as stopping in just those ticks. They
+  count from the end of the turn in which it took the thread, even if its group has the next turn
+  too, so it may have spent them all before a stranger's turn or a handover comes.
 - **Which group is next.** Each turn goes to the first in rank of the groups with a task on that
   core, with or without a partner. A turn that's under way keeps the core. Only a tick begins one,
   and no other call ends one while its group has a task there. A core that has a task is never

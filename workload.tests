@@ -35,6 +35,13 @@ test "a job keeps its turn across a sleep of no ticks" {
   expect report.jobs.map(done => done.finished_at) == [2, 3]
 }
 
+test "a timeline shows when a job is stopping" {
+  jobs: List<Job> = [Job { ..job("ann", [:run(10)]), stop_ticks: 4 }]
+  spans = workload(jobs, Machine { slice_ticks: 4 }).run().timelines[0]
+  expect spans.map(span => (span.ticks, span.each_tick.threads[0].runner()?.is_stopping))
+    == [(4, false), (4, true), (2, false)]
+}
+
 test "an empty run loses nothing" {
   report = workload([job("ann", [])]).run()
   expect report.ticks == 0 and report.jobs[0].finished_at == 0

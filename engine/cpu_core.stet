@@ -22,8 +22,7 @@ pub type Thread = Int where 0 <= it < 2
 type Seat {
   slot: TaskSlot,
   runner: Runner,
-  stop_left: Ticks,  // Counts down once the task has been asked to stop.
-  is_stopping: Bool = false,
+  stop_left: Ticks,  // Counts down in each tick that shows the runner as stopping.
 }
 
 // Where a task that has been asked to stop is, and how long it still needs.
@@ -216,7 +215,7 @@ pub fn Core.ask_to_stop(edit self, slot: TaskSlot) -> Stop? {
   thread = try @thread_of(slot)
   edit seat = @seats[thread] else never
   if seat.stop_left == 0 { return none }
-  seat.is_stopping = true
+  seat.runner.is_stopping = true
   Stop { thread, ticks_left: seat.stop_left }
 }
 
@@ -243,8 +242,8 @@ pub fn Core.resume_stop(edit self, edit roster: Roster, slot: TaskSlot, stop: St
   Queued { task, team, .. } = roster.tasks.at(slot)
   roster.waiting.remove(edit @contenders.line(team), slot)
   @waiting -= 1
-  runner = Runner { task: task.id, group: task.group }
-  @seats[stop.thread] = Seat { slot, runner, stop_left: stop.ticks_left, is_stopping: true }
+  runner = Runner { task: task.id, group: task.group, is_stopping: true }
+  @seats[stop.thread] = Seat { slot, runner, stop_left: stop.ticks_left }
   @turn = Turn { team, flush_left: 0, slice_left: 0 }
 }
 
@@ -341,12 +340,12 @@ fn Core.release_seat(
   claim if @seats[thread] is some(seat) {
     (old @seats)[thread] is some(was)
       and (was.slot, was.stop_left) == (seat.slot, seat.stop_left)
-      and (was.stop_left > 0 or not (is_over or was.is_stopping))
+      and (was.stop_left > 0 or not (is_over or was.runner.is_stopping))
   }
 
   edit seat = @seats[thread] else return
-  if is_over { seat.is_stopping = true }
-  if seat.is_stopping and seat.stop_left == 0 {
+  if is_over { seat.runner.is_stopping = true }
+  if seat.runner.is_stopping and seat.stop_left == 0 {
     slot = seat.slot
     prove roster.find(slot)?.team == team
     @seats[thread] = none
@@ -464,7 +463,7 @@ pub fn Core.finish_tick(edit self, edit paid_off: List<GroupId>) -> CoreTick {
   }
 
   for edit seat in @seats {
-    if edit seat is some(taken) and taken.is_stopping { taken.stop_left -= 1 }
+    if edit seat is some(taken) and taken.runner.is_stopping { taken.stop_left -= 1 }
   }
 
   var guest = @guest.take()?.runner

@@ -5,9 +5,10 @@ part of scheduler
 // Hands a waiting or running task over to another group. It stays on its core, gives up any thread,
 // and joins the back of its new group's line.
 //
-// A running task keeps its thread for the stop ticks that it has left. It stays in its old group
-// until then if that has another task on the core, the machine has a flush, or the new group is in
-// debt there. Don't let it start on its new group's work while `tick` shows it under the old one.
+// A running task keeps its thread for the stop ticks that it has left, and is shown as stopping. It
+// stays in its old group until then if that has another task on the core, the machine has a flush,
+// or the new group is in debt there. Don't let it start on its new group's work while `tick` shows
+// it under the old one.
 pub fn Scheduler.hand_over(edit self, id: TaskId, group: GroupId) fails Refusal {
   spec before = old self
   spec is_new = before.task(id)?.group != group

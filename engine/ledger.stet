@@ -17,7 +17,8 @@ pub data Runner {
 pub type Activity = runs(Runner) | forced_idle(GroupId) | idle
 
 // A core is `vacant` when it has no tasks. A changeover has two phases: `draining` while a task of
-// the outgoing group has yet to stop, and `flushing` while the state that it left is cleared.
+// the outgoing group has yet to stop, and `flushing` while the state that it left is cleared. A
+// task may stop with no drain, so go by its `is_stopping`.
 pub type Phase = vacant | running | draining | flushing
 
 pub type CoreTick {
