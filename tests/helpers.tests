@@ -92,7 +92,7 @@ fn label(activity: Activity) -> Text {
   }
 }
 
-fn letter(group: GroupId) -> Char { Char("abcd"[Int(group) - 1]) }
+fn letter(group: GroupId) -> Char { Char("abcdefghijklmnopqrstuvwxyz"[Int(group) - 1]) }
 
 pub fn account(scheduler: Scheduler, group: GroupId) -> Account {
   scheduler.account(group) else panic("the group wasn't added")
