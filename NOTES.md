@@ -66,8 +66,9 @@ None.
   though the task still stops. If the task is dequeued, that counts for the new group's tie in
   placing.
 - Neither placing, a handover nor a tick searches through the waiting tasks.
-- Of two groups that are equally deserving, the one that was added first goes first. With a weight
-  above 16, rounding may break the tie instead. A debt that passes to a new weight is rounded up.
+- Of two groups that are equally deserving, the one that was added first goes first. README.md
+  says where rounding may break the tie instead. A debt that passes to a new weight is never rounded
+  down.
 - A turn is never cut short for a newcomer. It ends early only when its group has no task left there.
 - When a group's last task leaves a core, it keeps what it's owed there if another is enqueued
   before the next tick. If a tick passes first, even with the core vacant, it loses that. In a

@@ -178,6 +178,10 @@ and a group's debts and credit stay with the core where they arose.
 4. A task that's still alone then borrows a friend that's waiting elsewhere.
 5. Otherwise its sibling idles. If that keeps one of the core's tasks waiting, the group pays.
 
+Of two groups that are equally deserving, the one that was added first goes first. **For weights up
+to 1,000, ties and debts are exact** while the same groups have shared a core since its first tick,
+and at the moment when the first newcomer joins them. Elsewhere rounding may break a tie.
+
 Amortized, a tick takes O(log groups) for each core, and so do `enqueue`, `dequeue` and `hand_over`.
 Placing a task also looks at each core once, and `remove_group` at each handover that's waiting.
 None of them searches through the waiting tasks. On one machine, [bench/main.stet](bench/main.stet)
@@ -208,7 +212,7 @@ own.
   running and isn't yet due to stop. Only a tick gives a waiting task a thread, and no call lets one
   jump its line.
 - **Rank.** A tick sets back the rank of the group that holds the core, by an amount that depends
-  only on its weight, and changes no other. A group whose task has just moved to an empty core may
+  only on its weight, but for rounding, and changes no other. A group whose task has just moved to an empty core may
   also start further back there. Enqueuing, dequeuing and handing over never improve a group's rank.
   Nor do they worsen it on a core where the group has a task, or has had one since the last tick.
 - **Debts.** Only a tick lowers what an id owes on a core, even if its group is removed, or added

@@ -2,6 +2,8 @@
 //
 // This is stride scheduling. A group's pass grows by its stride for each tick that it holds the
 // core, whether or not it fills both threads, which is what makes forced idle cost it future turns.
+// What a division leaves over is carried to the next tick, so a pass is its exact value rounded
+// down once. Passes that should be equal are then equal, however they got there.
 
 import ./ledger { GroupId }
 import ./lines { Line }
@@ -13,12 +15,15 @@ type TotalWeight = Int where it >= 0
 pub type GroupSlot = u32
 pub type TeamSlot = u32
 
-// The stride for a weight of 1. Every weight up to 16 divides it, and the stride of even the
-// heaviest is rounded by less than one part in 10^8. An i128 holds over 10^20 such strides.
+// The stride for a weight of 1. Even the heaviest weight's is over 10^8, and an i128 holds over
+// 10^20 such strides.
 const unit_stride = 720_720_000_000_000_000
 
-// What a tick on a core adds to the pass of a group with this weight.
-pub spec fn stride_for(weight: Weight) -> Int { unit_stride / Int(weight) }
+// Whether this is what a tick on a core adds to the pass of a group with this weight. It may be
+// rounded either way.
+pub spec fn is_stride(step: Int, weight: Weight) -> Bool {
+  0 <= step - unit_stride / Int(weight) <= 1
+}
 
 // Time on a core that a group has to pay back, with `unit_stride` to a tick whatever its weight.
 pub type Debt = i128
@@ -32,14 +37,23 @@ pub type Team {
   pub readonly tenant: Tenant,
   pub readonly task_count: Size = 0,
   pub readonly waiting: Line,  // The second index, in which a partner is looked up.
-  stride: Int,
   pass: i128,
+  remainder: Int = 0,    // What rounding has left out of the pass, times the weight.
   left_at: Int? = none,  // How many ticks had passed when its last task left.
   is_orphan: Bool = false,
 }
-  claim @stride == stride_for(@tenant.weight)
+  claim 0 <= @remainder < @tenant.weight
 
 pub fn Team.rank(self) -> Rank { Rank { pass: @pass, seniority: @tenant.seniority } }
+
+// How much longer it has held the core than a team of its weight that's at `pass`.
+fn Team.lead_over(self, pass: i128) -> Debt { (@pass - pass) * @tenant.weight + @remainder }
+
+fn Team.hold_for_a_tick(edit self) {
+  gain = unit_stride + @remainder
+  @pass += gain / Int(@tenant.weight)
+  @remainder = gain % Int(@tenant.weight)
+}
 
 // Who has tasks on a core, as one group sees it: how many are its own, and what the other groups
 // weigh together.
@@ -56,6 +70,7 @@ pub type Contenders {
   // The pass of a team that always got exactly its share. No team that has missed a tick joins
   // behind it, so sleeping earns no credit, and a stream of newcomers can't starve one that waits.
   fair_pass: i128 = 0,
+  unshared: Size = 0,  // What rounding has left out of the fair pass, times the total weight.
 }
   claim @ranking.is_valid() and @debtors.is_valid()
   claim every slot: TeamSlot { (@ranking.rank_of(slot) is not none) == @is_contending(slot) }
@@ -132,7 +147,11 @@ pub spec fn Contenders.debt(self, slot: TeamSlot, id: GroupId) -> Int {
   opaque
 
   team = @teams.get(slot) else return 0
-  if team.tenant.id == id { max(team.pass - @fair_pass, 0) * team.tenant.weight } else { 0 }
+  if team.tenant.id == id and team.pass > @fair_pass {
+    (team.pass - @fair_pass) * team.tenant.weight + team.remainder
+  } else {
+    0
+  }
 }
 
 pub spec fn Contenders.has_debts_of(self, before: Contenders) -> Bool {
@@ -175,9 +194,11 @@ pub fn Contenders.add_team(edit self, tenant: Tenant, waiting: Line, debt: Debt 
   claim @has_other_debts_of(tenant.id, old self)
   claim if debt == 0 { @has_debts_of(old self) and @debt(result, tenant.id) == 0 }
 
-  // This rounds up, so that a change of weight never sheds any of a debt.
-  pass = @fair_pass + (debt.div_round(tenant.weight, :ceiling) else never)
-  slot = @teams.add(Team { tenant, waiting, stride: unit_stride / Int(tenant.weight), pass })
+  // A debt that's too small to show in the pass is rounded up, so that a change of weight sheds
+  // none.
+  lead = if debt > 0 { max(debt, i128(tenant.weight)) } else { 0 }
+  pass = @fair_pass + lead / tenant.weight
+  slot = @teams.add(Team { tenant, waiting, pass, remainder: Int(lead % tenant.weight) })
   if debt > 0 {
     @debtors.add(slot, @teams.at(slot).rank())
     @total_weight += tenant.weight
@@ -206,7 +227,7 @@ pub fn Contenders.remove_orphan(edit self, slot: TeamSlot, id: GroupId) -> Debt 
 
   orphan = @teams.remove(slot)
   @drop_debtor(slot, orphan.tenant.weight)
-  (orphan.pass - @fair_pass) * orphan.tenant.weight
+  if orphan.pass > @fair_pass { orphan.lead_over(@fair_pass) } else { 0 }
 }
 
 pub fn Contenders.add_task(edit self, slot: TeamSlot, now: Int) {
@@ -219,7 +240,11 @@ pub fn Contenders.add_task(edit self, slot: TeamSlot, now: Int) {
   edit team = @teams.at(slot)
   team.task_count += 1
   if team.task_count == 1 {
-    if team.left_at != now { team.pass = max(team.pass, @fair_pass) }
+    if team.left_at != now and team.pass <= @fair_pass {
+      team.pass = @fair_pass
+      team.remainder = 0
+    }
+
     @total_weight += team.tenant.weight
     @ranked_weight += team.tenant.weight
     @ranking.add(slot, team.rank())
@@ -280,8 +305,7 @@ pub fn Contenders.begin_turn(edit self, slot: TeamSlot) {
 pub fn Contenders.charge(edit self, slot: TeamSlot, edit paid_off: List<GroupId>) {
   proved require @is_contending(slot)
 
-  edit team = @teams.at(slot)
-  team.pass += team.stride
+  @teams.at(slot).hold_for_a_tick()
   @share_out_tick(edit paid_off)
 }
 
@@ -290,7 +314,7 @@ pub fn Contenders.charge(edit self, slot: TeamSlot, edit paid_off: List<GroupId>
 fn Contenders.share_out_tick(edit self, edit paid_off: List<GroupId>) {
   claim @has_teams_of(old self)
 
-  var left = unit_stride
+  var left = unit_stride + @unshared
   while @debtors.first() is some(slot) {
     invariant @has_teams_of(old self) and left >= 0
 
@@ -304,6 +328,7 @@ fn Contenders.share_out_tick(edit self, edit paid_off: List<GroupId>) {
   }
 
   @fair_pass += left / @total_weight
+  @unshared = left % @total_weight
 }
 
 pub fn Contenders.rerank(edit self, slot: TeamSlot) {

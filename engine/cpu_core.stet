@@ -2,7 +2,7 @@
 
 part proofs/cpu_core
 
-import ./contenders { Contenders, Crowd, Debt, TeamSlot, Tenant, stride_for }
+import ./contenders { Contenders, Crowd, Debt, TeamSlot, Tenant, is_stride }
 import ./ledger { CoreTick, GroupId, Phase, Runner, TaskId }
 import ./lines { Line, LineName }
 import ./ranking { Rank }

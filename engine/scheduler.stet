@@ -3,7 +3,7 @@
 
 part handing, moving, terms, rules, proofs/handing, proofs/moving, proofs/scheduler, proofs/tick
 
-import ./contenders { GroupSlot, TeamSlot, Tenant, Weight, stride_for }
+import ./contenders { GroupSlot, TeamSlot, Tenant, Weight, is_stride }
 import ./cpu_core { Core, Grip, Loan, Machine, Stop }
 import ./ledger { Account, Activity, CoreTick, GroupId, Runner, TaskId }
 import ./lending { Lendable }

@@ -18,14 +18,22 @@ data PlainGroup {
   id: GroupId,
   weight: Int,
   added: Int,
-  passes: List<i128>,
+  held: List<i128>,        // Its pass on each core, times its weight.
   has_wanted: List<Bool>,  // Whether it has had a task on each core in the last tick, or since.
   last_core: Int? = none,
   moves: Int = 0,
 }
 
+fn PlainGroup.pass(self, core: Int) -> i128 { @held[core] / @weight }
+
 data PlainTurn { group: GroupId, runs_from: Int, runs_until: Int }
-data PlainCore { turn: PlainTurn? = none, fair_pass: i128 = 0, last_used_by: Int? = none }
+
+data PlainCore {
+  turn: PlainTurn? = none,
+  fair_pass: i128 = 0,
+  unshared: i128 = 0,
+  last_used_by: Int? = none,
+}
 
 data Model {
   machine: Machine,
@@ -40,13 +48,14 @@ fn Model.apply(edit self, call: Call) {
   @stamp += 1
   match call {
     :add_group(id, weight) => {
-      passes = List.filled_by(@cores.size, core => {
-        @cores[core].fair_pass + (@debt(id, core) + weight - 1) / weight
+      held = List.filled_by(@cores.size, core => {
+        debt = @debt(id, core)
+        @cores[core].fair_pass * weight + if debt > 0 { max(debt, i128(weight)) } else { 0 }
       })
 
       has_wanted = List.filled(@cores.size, false)
       @groups.retain(group => group.id != id)
-      @groups.push(PlainGroup { id, weight, added: @stamp, passes, has_wanted })
+      @groups.push(PlainGroup { id, weight, added: @stamp, held, has_wanted })
     }
     :remove_group(id) => {}  // It's as if the group had been kept with no tasks.
     :enqueue(task) => {
@@ -111,7 +120,10 @@ fn Model.finish_handovers(edit self) {
 fn Model.join(edit self, id: GroupId, core: Int) {
   fair_pass = @cores[core].fair_pass
   edit group = @group(id)
-  if not group.has_wanted[core] { group.passes[core] = max(group.passes[core], fair_pass) }
+  if not group.has_wanted[core] and group.pass(core) <= fair_pass {
+    group.held[core] = fair_pass * group.weight
+  }
+
   group.has_wanted[core] = true
 }
 
@@ -141,7 +153,8 @@ fn Model.group(self, id: GroupId) -> edit PlainGroup {
 // What the last group with this id has yet to pay on a core, with `one_tick` to a tick.
 fn Model.debt(self, id: GroupId, core: Int) -> i128 {
   group = @groups.first_where(other => other.id == id) else return 0
-  max(group.passes[core] - @cores[core].fair_pass, 0) * group.weight
+  fair_pass = @cores[core].fair_pass
+  if group.pass(core) > fair_pass { group.held[core] - fair_pass * group.weight } else { 0 }
 }
 
 fn Model.wants(self, group: GroupId, core: Int) -> Bool {
@@ -180,7 +193,7 @@ fn Model.stop_tasks(edit self, core: Int) {
 fn Model.choose_group(edit self, core: Int) {
   if @phase(core) is :running | :flushing { return }
   rivals = @groups.filter(group => @wants(group.id, core))
-  best = rivals.min_by(group => (group.passes[core], group.added)) else return
+  best = rivals.min_by(group => (group.pass(core), group.added)) else return
   if [0, 1].any(thread => @on_thread(core, thread) is some(task) and task.group != best.id) {
     return
   }
@@ -189,7 +202,7 @@ fn Model.choose_group(edit self, core: Int) {
   is_clean = state.last_used_by is none or state.last_used_by == best.added
   runs_from = if is_clean { @now } else { @now + @machine.flush_ticks }
   state.turn = PlainTurn { group: best.id, runs_from, runs_until: runs_from + @machine.slice_ticks }
-  state.fair_pass = max(state.fair_pass, best.passes[core])
+  state.fair_pass = max(state.fair_pass, best.pass(core))
 }
 
 fn Model.start_tasks(edit self, core: Int) {
@@ -260,17 +273,18 @@ fn Model.runner(self, core: Int, thread: Int, edit spare: List<PlainTask>) -> Ru
 
 // A tick is shared by the groups that want the core, and by each sleeper until it owes nothing.
 fn Model.share_out_tick(edit self, core: Int) {
-  var left: i128 = one_tick
+  var left = one_tick + @cores[core].unshared
   loop {
     from = @cores[core].fair_pass
-    sharers = @groups.filter(group => @wants(group.id, core) or group.passes[core] > from)
+    sharers = @groups.filter(group => @wants(group.id, core) or group.pass(core) > from)
     total_weight = sharers.sum(group => group.weight)
     end = from + left / total_weight
     sleepers = sharers.filter(group => not @wants(group.id, core))
-    to = min(sleepers.map(group => group.passes[core]).min() else end, end)
+    to = min(sleepers.map(group => group.pass(core)).min() else end, end)
     @cores[core].fair_pass = to
     left -= (to - from) * total_weight
-    if not sleepers.any(group => group.passes[core] == to) { return }
+    @cores[core].unshared = left
+    if not sleepers.any(group => group.pass(core) == to) { return }
   }
 }
 
@@ -280,8 +294,7 @@ fn Model.charge(edit self, core: Int) {
   if @now + 1 == turn.runs_from { @cores[core].last_used_by = none }
   if @now >= turn.runs_from { @cores[core].last_used_by = @group(turn.group).added }
 
-  edit holder = @group(turn.group)
-  holder.passes[core] += one_tick / holder.weight
+  @group(turn.group).held[core] += one_tick
 }
 
 fn Model.tick(edit self) -> List<(Phase, [Activity; 2])> {

@@ -31,8 +31,8 @@ test "a handover doesn't wait for a group that has had exactly its share" {
   join(edit scheduler, 17, stop_ticks: 3)
   _ = streaks(edit scheduler, 17)
   scheduler.hand_over(TaskId(17), a)
-  expect play_stops(edit scheduler, 4) == ["(a7)", "(a7)", "(a7)", "b2"]
-  expect (scheduler.account(a)?.ran, scheduler.account(GroupId(17))?.ran) == (4, 1)
+  expect play_stops(edit scheduler, 4) == ["(a7) a1", "(a7)", "(a7)", "b2"]
+  expect (scheduler.account(a)?.ran, scheduler.account(GroupId(17))?.ran) == (5, 1)
 }
 
 test "a tie between weights of 1 and 17 goes to the group that was added first" {
