@@ -1,6 +1,6 @@
 // A resident's share of a core, while other groups come and go.
 import coresched { GroupId, Machine, Scheduler, Task, TaskId, Weight }
-import random
+import random { Rng }
 import ./helpers { hold }
 
 const resident = GroupId(-1)
@@ -51,11 +51,30 @@ test "a visitor that waits and leaves doesn't starve a resident" {
 
 data Build { number: Int, work_left: Int }
 
-table Stream  | longest: Int | cancels_in_1000: Int | ids: Int {
-  canceled    | 10           | 5                    | 1_000_000_000
-  in_rotation | 10           | 5                    | 1000
-  uncanceled  | 10           | 0                    | 1_000_000_000
-  one_tick    | 1            | 0                    | 1_000_000_000
+// Runs a tick, and ends each build that's done or is canceled. Returns whether the resident held
+// the core.
+fn play_builds(
+  edit scheduler: Scheduler,
+  edit builds: List<Build>,
+  edit rng: Rng,
+  cancels_one_in: Int?,
+) -> Bool {
+  holder = hold(edit scheduler)
+  for edit build in builds {
+    if holder == GroupId(build.number) { build.work_left -= 1 }
+    if cancels_one_in is some(odds) and rng.below(odds) == 0 { build.work_left = 0 }
+    if build.work_left == 0 { end_build(edit scheduler, build.number) }
+  }
+
+  builds.retain(build => build.work_left > 0)
+  holder == resident
+}
+
+table Stream  | longest: Int | cancels_one_in: Int? | ids: Int {
+  canceled    | 10           | 200                  | 1_000_000_000
+  in_rotation | 10           | 200                  | 1000
+  uncanceled  | 10           | none                 | 1_000_000_000
+  one_tick    | 1            | none                 | 1_000_000_000
 }
 
 test "a resident holds a seventh of a core beside three short builds at a time" {
@@ -73,17 +92,39 @@ test "a resident holds a seventh of a core beside three short builds at a time" 
         started += 1
       }
 
-      holder = hold(edit scheduler)
-      if holder == resident { held += 1 }
-      for edit build in builds {
-        if holder == GroupId(build.number) { build.work_left -= 1 }
-        if rng.below(1000) < stream.cancels_in_1000 { build.work_left = 0 }
-        if build.work_left == 0 { end_build(edit scheduler, build.number) }
-      }
-
-      builds.retain(build => build.work_left > 0)
+      if play_builds(edit scheduler, edit builds, edit rng, stream.cancels_one_in) { held += 1 }
     }
 
     expect 7 * held >= 10_000
+  }
+}
+
+// Each of a stream of new ids has a share until it has paid, so the rivals may count about twice.
+test "12: a resident keeps a steady share, however the others come and go" (seed: u32) {
+  var rng = random.new(seed)
+  machine = Machine { slice_ticks: 1 + rng.below(6), flush_ticks: rng.below(2) }
+  rivals = 1 + rng.below(4)
+  weight = u32([1, 3, 1000][rng.below(3)])
+  stop_ticks = rng.below(3)
+  longest = 1 + rng.below([1, 4, 20][rng.below(3)])
+  ids = [rivals, 100, 1_000_000][rng.below(3)]
+  (cancels_one_in, comes_one_in) = ([2, 20, 1000][rng.below(3)], 1 + rng.below(3))
+  window = 50 * (rivals + 1) * (machine.flush_ticks + machine.slice_ticks + stop_ticks)
+
+  var scheduler = with_resident(machine, weight), builds = List<Build>()
+  for _ in 0..5 {
+    var held = 0
+    for _ in 0..window {
+      for _ in builds.size..rivals {
+        number = rng.below(ids)
+        if rng.below(comes_one_in) > 0 or builds.any(build => build.number == number) { continue }
+        start_build(edit scheduler, number, weight, stop_ticks)
+        builds.push(Build { number, work_left: 1 + rng.below(longest) })
+      }
+
+      if play_builds(edit scheduler, edit builds, edit rng, cancels_one_in) { held += 1 }
+    }
+
+    expect held * 2 * (rivals + 1) >= window
   }
 }
