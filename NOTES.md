@@ -28,6 +28,8 @@ None.
     nothing that has already been charged.
 11. Unless it's dequeued, my task is shown as stopping for all of its stop ticks before it loses its
     thread.
+12. A group that always has a task on a core keeps a steady share of it, however the others come and
+    go.
 
 ## Other rules
 - Shares are fair on each core, and not across the machine: a group has a share of every core that
@@ -76,6 +78,9 @@ None.
 - A group earns no credit while it has no task on a core, and still owes for its last turn if it
   comes straight back. Until it has paid, it keeps its share of the core and spends that on the
   debt, so the others are repaid while it sleeps. Nothing is paid while the core is vacant.
+- What's owed on a core to groups that have left it is forgiven as ticks pass there. Until it has
+  been, sleepers' debts run down at nobody's cost: the groups with tasks share each whole tick. What
+  a leaver was owed doesn't pass to another group as credit.
 - A group's debt on a core is written off when it begins a turn there with nobody left to repay,
   even after a move.
 - A removed group's id is unknown to every call at once, but it goes on paying its debts like a

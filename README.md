@@ -67,7 +67,11 @@ beside a group of weight 99, a customer of weight 1 that's added again after eac
 core under one id, and 12.5% under a new id each time.
 
 A group keeps what it's owed on a core between two tasks, if you enqueue the second before the next
-tick. If a tick passes without either, it loses that credit.
+tick. If a tick passes without either, it loses that credit, and the debts that matched it are then
+forgiven as ticks pass. So a group that always has a task keeps a steady share, however the others
+come and go. It may be less than its weight suggests, since a group that has left in debt keeps a
+share until it has paid. Beside three short builds at a time, one of equal weight holds about a fifth
+of a core, or a sixth if slices are 1 tick too.
 
 **A task that's handed over keeps** its id, core, pin and `stop_ticks`, and may still be moved if it
 named no core. From the next tick it's shown under its new group, and charged to it. If it's

@@ -70,7 +70,9 @@ pub type Contenders {
   // The pass of a team that always got exactly its share. No team that has missed a tick joins
   // behind it, so sleeping earns no credit, and a stream of newcomers can't starve one that waits.
   fair_pass: i128 = 0,
-  unshared: Size = 0,  // What rounding has left out of the fair pass, times the total weight.
+  // What the teams in both rankings owe, less what they're owed. Apart from rounding, it's the debt
+  // to those who have left. Ticks forgive it, or debtors would pile up and stall the fair pass.
+  net_debt: Debt = 0,
 }
   claim @ranking.is_valid() and @debtors.is_valid()
   claim every slot: TeamSlot { (@ranking.rank_of(slot) is not none) == @is_contending(slot) }
@@ -201,7 +203,7 @@ pub fn Contenders.add_team(edit self, tenant: Tenant, waiting: Line, debt: Debt 
   slot = @teams.add(Team { tenant, waiting, pass, remainder: Int(lead % tenant.weight) })
   if debt > 0 {
     @debtors.add(slot, @teams.at(slot).rank())
-    @total_weight += tenant.weight
+    @count_in(slot)
   }
 
   slot
@@ -225,8 +227,9 @@ pub fn Contenders.remove_orphan(edit self, slot: TeamSlot, id: GroupId) -> Debt 
   claim @has_teams_of(old self)
   claim max(result, 0) == (old self).debt(slot, id) and @has_other_debts_of(id, old self)
 
+  @debtors.remove(slot)
+  @count_out(slot)
   orphan = @teams.remove(slot)
-  @drop_debtor(slot, orphan.tenant.weight)
   if orphan.pass > @fair_pass { orphan.lead_over(@fair_pass) } else { 0 }
 }
 
@@ -245,10 +248,9 @@ pub fn Contenders.add_task(edit self, slot: TeamSlot, now: Int) {
       team.remainder = 0
     }
 
-    @total_weight += team.tenant.weight
     @ranked_weight += team.tenant.weight
     @ranking.add(slot, team.rank())
-    if @debtors.has(slot) { @drop_debtor(slot, team.tenant.weight) }
+    if @debtors.has(slot) { @debtors.remove(slot) } else { @count_in(slot) }
   }
 }
 
@@ -265,21 +267,18 @@ pub fn Contenders.remove_task(edit self, slot: TeamSlot, now: Int) {
     team.left_at = now
     @ranked_weight -= team.tenant.weight
     @ranking.remove(slot)
-    if team.pass > @fair_pass {
-      @debtors.add(slot, team.rank())
-    } else {
-      @total_weight -= team.tenant.weight
-    }
+    if team.pass > @fair_pass { @debtors.add(slot, team.rank()) } else { @count_out(slot) }
   }
 }
 
-fn Contenders.drop_debtor(edit self, slot: TeamSlot, weight: Weight) {
-  proved require if @teams.get(slot) is some(team) {
-    team.task_count > 0 or team.pass <= @fair_pass
-  }
+fn Contenders.count_in(edit self, slot: TeamSlot) {
+  @total_weight += @teams.at(slot).tenant.weight
+  @net_debt += @teams.at(slot).lead_over(@fair_pass)
+}
 
-  @debtors.remove(slot)
-  @total_weight -= weight
+fn Contenders.count_out(edit self, slot: TeamSlot) {
+  @total_weight -= @teams.at(slot).tenant.weight
+  @net_debt -= @teams.at(slot).lead_over(@fair_pass)
 }
 
 // How many tasks a team has plays no part in this, so a lone task is never passed over.
@@ -297,7 +296,7 @@ pub fn Contenders.most_deserving(self) -> TeamSlot? {
 
 // If even the most deserving team is ahead of the fair pass, those that it owed have left.
 pub fn Contenders.begin_turn(edit self, slot: TeamSlot) {
-  @fair_pass = max(@fair_pass, @teams.at(slot).pass)
+  if @is_in_debt(slot) { @raise_fair_pass(@teams.at(slot).pass - @fair_pass) }
 }
 
 // Charges a team for holding the core for a tick. It keeps its place until `rerank`. Any orphan
@@ -306,29 +305,31 @@ pub fn Contenders.charge(edit self, slot: TeamSlot, edit paid_off: List<GroupId>
   proved require @is_contending(slot)
 
   @teams.at(slot).hold_for_a_tick()
-  @share_out_tick(edit paid_off)
+  @net_debt += unit_stride
+
+  // Forgiving any faster would give the teams that have tasks a credit that they never waited for.
+  limit = @fair_pass + unit_stride.ceil_div(@ranked_weight)
+  @share_out(limit)
+
+  // A debtor only takes what it owes, or it would earn credit in its sleep.
+  while @debtors.first() is some(debtor) and not @is_in_debt(debtor) {
+    @debtors.remove(debtor)
+    @count_out(debtor)
+    if @teams.at(debtor).is_orphan { paid_off.push(@teams.remove(debtor).tenant.id) }
+    @share_out(limit)
+  }
 }
 
-// Moves the fair pass on by a tick that's shared by weight. A debtor only takes what it owes, or it
-// would earn credit in its sleep.
-fn Contenders.share_out_tick(edit self, edit paid_off: List<GroupId>) {
-  claim @has_teams_of(old self)
-
-  var left = unit_stride + @unshared
-  while @debtors.first() is some(slot) {
-    invariant @has_teams_of(old self) and left >= 0
-
-    // `begin_turn` may have moved the fair pass beyond it already.
-    gap = max(@teams.at(slot).pass - @fair_pass, 0)
-    if gap > left / @total_weight { break }
-    @fair_pass += gap
-    left -= Int(gap) * @total_weight
-    @drop_debtor(slot, @teams.at(slot).tenant.weight)
-    if @teams.at(slot).is_orphan { paid_off.push(@teams.remove(slot).tenant.id) }
+// Moves the fair pass on until the teams owe no more than they're owed, or it reaches `limit`.
+fn Contenders.share_out(edit self, limit: i128) {
+  if @net_debt > 0 {
+    @raise_fair_pass(min(@net_debt / @total_weight, limit - @fair_pass))
   }
+}
 
-  @fair_pass += left / @total_weight
-  @unshared = left % @total_weight
+fn Contenders.raise_fair_pass(edit self, step: i128) {
+  @fair_pass += step
+  @net_debt -= step * @total_weight
 }
 
 pub fn Contenders.rerank(edit self, slot: TeamSlot) {

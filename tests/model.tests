@@ -28,12 +28,7 @@ fn PlainGroup.pass(self, core: Int) -> i128 { @held[core] / @weight }
 
 data PlainTurn { group: GroupId, runs_from: Int, runs_until: Int }
 
-data PlainCore {
-  turn: PlainTurn? = none,
-  fair_pass: i128 = 0,
-  unshared: i128 = 0,
-  last_used_by: Int? = none,
-}
+data PlainCore { turn: PlainTurn? = none, fair_pass: i128 = 0, last_used_by: Int? = none }
 
 data Model {
   machine: Machine,
@@ -271,30 +266,31 @@ fn Model.runner(self, core: Int, thread: Int, edit spare: List<PlainTask>) -> Ru
   Runner { task: guest.id, group: guest.group, is_borrowed: true }
 }
 
-// A tick is shared by the groups that want the core, and by each sleeper until it owes nothing.
+// The fair pass rises to the mean pass of the groups that want the core, and of each sleeper until
+// it owes nothing. That forgives what's owed to those who have left, but no faster than if only the
+// groups that want the core were sharing it.
 fn Model.share_out_tick(edit self, core: Int) {
-  var left = one_tick + @cores[core].unshared
+  from = @cores[core].fair_pass
+  wanted_by = @groups.filter(group => @wants(group.id, core)).sum(group => group.weight)
+  limit = from + (one_tick + wanted_by - 1) / wanted_by
+  var sharers = @groups.filter(group => @wants(group.id, core) or group.pass(core) > from)
   loop {
-    from = @cores[core].fair_pass
-    sharers = @groups.filter(group => @wants(group.id, core) or group.pass(core) > from)
-    total_weight = sharers.sum(group => group.weight)
-    end = from + left / total_weight
+    mean = sharers.sum(group => group.held[core]) / sharers.sum(group => group.weight)
+    @cores[core].fair_pass = mean.clamp(@cores[core].fair_pass, limit)
     sleepers = sharers.filter(group => not @wants(group.id, core))
-    to = min(sleepers.map(group => group.pass(core)).min() else end, end)
-    @cores[core].fair_pass = to
-    left -= (to - from) * total_weight
-    @cores[core].unshared = left
-    if not sleepers.any(group => group.pass(core) == to) { return }
+    first = sleepers.min_by(group => (group.pass(core), group.added)) else return
+    if first.pass(core) > @cores[core].fair_pass { return }
+    sharers.retain(group => group.id != first.id)
   }
 }
 
 fn Model.charge(edit self, core: Int) {
   turn = @cores[core].turn else return
-  @share_out_tick(core)
   if @now + 1 == turn.runs_from { @cores[core].last_used_by = none }
   if @now >= turn.runs_from { @cores[core].last_used_by = @group(turn.group).added }
 
   @group(turn.group).held[core] += one_tick
+  @share_out_tick(core)
 }
 
 fn Model.tick(edit self) -> List<(Phase, [Activity; 2])> {
