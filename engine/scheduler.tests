@@ -1,3 +1,5 @@
+import ../tests/scripts { Naming, make_calls, random_script }
+
 // A team that's left behind changes no tick, so this looks at the slots that the cores hand out.
 test "groups that come and go leave no teams on the cores" {
   var scheduler = Scheduler(Machine { cores: 3 })
@@ -49,4 +51,23 @@ test "nothing is kept of a removed group on a core where it has paid its debt" {
 
   expect scheduler.group_slots[visitor] == 0
   expect scheduler.groups.at(0).teams.values() == [0, 0, 0]
+}
+
+test "after a tick, a group is only kept on the cores where it has a task or a debt" (seed: u32) {
+  script = random_script(seed, each(Naming.all))
+  var scheduler = Scheduler(script.machine)
+  for round in script.rounds {
+    make_calls(edit scheduler, round.calls)
+    _ = scheduler.tick()
+    for _, slot in scheduler.group_slots {
+      for index, team in scheduler.groups.at(slot).teams {
+        core = scheduler.cores[index]
+        expect core.crowd(team).friends > 0 or core.is_in_debt(team)
+      }
+    }
+
+    for _, teams in scheduler.orphans {
+      for index, team in teams { expect scheduler.cores[index].is_in_debt(team) }
+    }
+  }
 }

@@ -38,6 +38,19 @@ fn run_builds(are_kept: Bool) {
   }
 }
 
+// Each group in turn has a task on every core at once.
+fn run_wide_builds() {
+  var scheduler = with_groups()
+  for group in 0..groups {
+    for core in 0..cores {
+      scheduler.enqueue(Task { id: TaskId(core), group: GroupId(group), core })
+    }
+
+    _ = scheduler.tick()
+    for core in 0..cores { scheduler.dequeue(TaskId(core)) }
+  }
+}
+
 fn peak_bytes() -> Int {
   :ok(_, _, bytes) = Process.resource_usage() else fail Fault { what: "memory can't be measured" }
   bytes
@@ -49,6 +62,8 @@ fn main() {
   removed = peak_bytes()
   run_builds(are_kept: true)
   check("kept groups", removed)
+  run_wide_builds()
+  check("kept groups with wide builds", removed)
 }
 
 fn check(run: Str, removed: Int) {
