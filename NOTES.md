@@ -83,6 +83,7 @@ None.
   a leaver was owed doesn't pass to another group as credit.
 - A group's debt on a core is written off when it begins a turn there with nobody left to repay,
   even after a move.
+- Nothing is kept of a group on a core once a tick has found it with no task and no debt there.
 - A removed group's id is unknown to every call at once, but it goes on paying its debts like a
   sleeper. Once they're paid, nothing of it is kept.
 - A task's stop ticks count from the end of the turn in which it took its thread, or from a

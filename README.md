@@ -73,6 +73,9 @@ come and go. It may be less than its weight suggests, since a group that has lef
 share until it has paid. Beside three short builds at a time, one of equal weight holds about a fifth
 of a core, or a sixth if slices are 1 tick too.
 
+You needn't remove a group between its builds. It only takes memory for the cores where it has a
+task or a debt, or has had a task since the last tick.
+
 **A task that's handed over keeps** its id, core, pin and `stop_ticks`, and may still be moved if it
 named no core. From the next tick it's shown under its new group, and charged to it. If it's
 running, it gives up its thread as when a turn is over.

@@ -31,16 +31,16 @@ pub type Debt = i128
 // What a core knows of a group. Seniority counts the groups that were added before it.
 pub data Tenant { id: GroupId, slot: GroupSlot, weight: Weight, seniority: Int }
 
-// A group's tasks on one core. It outlives them, so that a group can't shed its pass by leaving. If
-// the group is removed in debt, it outlives that too, as an orphan, until it has paid.
+// A group's tasks on one core. It outlives them until a tick finds that it owes nothing, so a group
+// keeps its credit between two tasks, and can't shed a debt by leaving. If the group is removed in
+// debt, it outlives that too, as an orphan.
 pub type Team {
   pub readonly tenant: Tenant,
   pub readonly task_count: Size = 0,
   pub readonly waiting: Line,  // The second index, in which a partner is looked up.
   pass: i128,
-  remainder: Int = 0,    // What rounding has left out of the pass, times the weight.
-  left_at: Int? = none,  // How many ticks had passed when its last task left.
-  is_orphan: Bool = false,
+  remainder: Int = 0,  // What rounding has left out of the pass, times the weight.
+  pub readonly is_orphan: Bool = false,
 }
   claim 0 <= @remainder < @tenant.weight
 
@@ -62,24 +62,27 @@ pub data Crowd { friends: Size, strangers_weight: Int }
 pub type Contenders {
   teams: Pool<Team> = Pool(),
   ranking: Ranking = Ranking(),  // The teams that have tasks.
-  // The teams that have no task, but have yet to be reached by the fair pass. Each keeps its share
-  // until then, so that the others catch up while it sleeps, and not at a newcomer's expense.
-  debtors: Ranking = Ranking(),
-  total_weight: TotalWeight = 0,   // Of the teams in both rankings.
+  // The teams that have none. Each keeps its share until the fair pass has reached it, so that the
+  // others catch up while it sleeps, and not at a newcomer's expense.
+  sleepers: Ranking = Ranking(),
+  total_weight: TotalWeight = 0,   // Of all the teams.
   ranked_weight: TotalWeight = 0,  // Of just the teams that have tasks.
-  // The pass of a team that always got exactly its share. No team that has missed a tick joins
-  // behind it, so sleeping earns no credit, and a stream of newcomers can't starve one that waits.
+  // The pass of a team that always got exactly its share. A new team starts here, so sleeping earns
+  // no credit, and a stream of newcomers can't starve one that waits.
   fair_pass: i128 = 0,
-  // What the teams in both rankings owe, less what they're owed. Apart from rounding, it's the debt
+  // What the teams owe, less what they're owed. Apart from rounding, it's the debt
   // to those who have left. Ticks forgive it, or debtors would pile up and stall the fair pass.
   net_debt: Debt = 0,
 }
-  claim @ranking.is_valid() and @debtors.is_valid()
+  claim @ranking.is_valid() and @sleepers.is_valid()
   claim every slot: TeamSlot { (@ranking.rank_of(slot) is not none) == @is_contending(slot) }
   claim every slot: TeamSlot {
-    if @teams.get(slot) is some(team) and team.task_count == 0 and team.pass > @fair_pass {
-      @debtors.rank_of(slot) is not none
-    }
+    @sleepers.rank_of(slot)
+      == if @teams.get(slot) is some(team) and team.task_count == 0 {
+        some(team.rank())
+      } else {
+        none
+      }
   }
 
 // A team whose group hasn't been removed.
@@ -106,25 +109,6 @@ pub spec fn Contenders.is_most_deserving(self, slot: TeamSlot) -> Bool {
       not rival.rank().is_ahead_of(best.rank())
     }
   }
-}
-
-// Whether a team has a task, or has had one since the latest tick.
-pub spec fn Contenders.is_awake(self, slot: TeamSlot, now: Int) -> Bool {
-  @find(slot) is some(team) and (team.task_count > 0 or team.left_at == now)
-}
-
-// Whether each team that was awake in `before` still is, and has the same rank.
-pub spec fn Contenders.keeps_credits_of(self, before: Contenders, now: Int) -> Bool {
-  every slot: TeamSlot {
-    if before.is_awake(slot, now) { @is_awake(slot, now) and @rank(slot) == before.rank(slot) }
-  }
-}
-
-// Whether a team ranks as it did in `before`. If it had no task then, it may rank further back.
-pub spec fn Contenders.keeps_rank_of(self, slot: TeamSlot, before: Contenders) -> Bool {
-  was = before.rank(slot) else return true
-  @rank(slot) is some(now)
-    and (now == was or (was.is_ahead_of(now) and not before.is_contending(slot)))
 }
 
 // Whether every other team is as it was in `before`, and this one has the same tenant and line.
@@ -171,8 +155,23 @@ pub spec fn Contenders.has_other_debts_of(self, id: GroupId, before: Contenders)
 }
 
 // Whether the next tick is shared by the same teams, in the same order, as it would be in `before`.
+// A sleeper that owes nothing has no part in it.
 pub spec fn Contenders.shares_like(self, before: Contenders) -> Bool {
-  identical(self, Contenders { ..before, teams: @teams }) and @has_debts_of(before)
+  identical(@ranking, before.ranking)
+    and (@fair_pass, @ranked_weight) == (before.fair_pass, before.ranked_weight)
+    and @has_debts_of(before)
+    and every slot: TeamSlot {
+      if @teams.get(slot) is some(team) {
+        before.teams.get(slot) is some(was) and team == Team { ..was, is_orphan: team.is_orphan }
+      } else {
+        before.is_spent(slot)
+      }
+    }
+}
+
+// Whether a slot has no team that has a task or a debt.
+spec fn Contenders.is_spent(self, slot: TeamSlot) -> Bool {
+  if @teams.get(slot) is some(team) { team.task_count == 0 and team.pass <= @fair_pass }
 }
 
 pub fn Contenders.new() -> Contenders { Contenders {} }
@@ -201,11 +200,9 @@ pub fn Contenders.add_team(edit self, tenant: Tenant, waiting: Line, debt: Debt 
   lead = if debt > 0 { max(debt, i128(tenant.weight)) } else { 0 }
   pass = @fair_pass + lead / tenant.weight
   slot = @teams.add(Team { tenant, waiting, pass, remainder: Int(lead % tenant.weight) })
-  if debt > 0 {
-    @debtors.add(slot, @teams.at(slot).rank())
-    @count_in(slot)
-  }
-
+  @sleepers.add(slot, @teams.at(slot).rank())
+  @total_weight += tenant.weight
+  @net_debt += lead
   slot
 }
 
@@ -216,8 +213,8 @@ pub fn Contenders.remove_team(edit self, slot: TeamSlot) -> Bool {
   claim @shares_like(old self)
   claim result or every id: GroupId { @debt(slot, id) == 0 }
 
-  is_in_debt = @debtors.has(slot)
-  if is_in_debt { @teams.at(slot).is_orphan = true } else { _ = @teams.remove(slot) }
+  is_in_debt = @is_in_debt(slot)
+  if is_in_debt { @teams.at(slot).is_orphan = true } else { _ = @forget(slot) }
   is_in_debt
 }
 
@@ -227,58 +224,46 @@ pub fn Contenders.remove_orphan(edit self, slot: TeamSlot, id: GroupId) -> Debt 
   claim @has_teams_of(old self)
   claim max(result, 0) == (old self).debt(slot, id) and @has_other_debts_of(id, old self)
 
-  @debtors.remove(slot)
-  @count_out(slot)
-  orphan = @teams.remove(slot)
+  orphan = @forget(slot)
   if orphan.pass > @fair_pass { orphan.lead_over(@fair_pass) } else { 0 }
 }
 
-pub fn Contenders.add_task(edit self, slot: TeamSlot, now: Int) {
+fn Contenders.forget(edit self, sleeper: TeamSlot) -> Team {
+  @sleepers.remove(sleeper)
+  team = @teams.remove(sleeper)
+  @total_weight -= team.tenant.weight
+  @net_debt -= team.lead_over(@fair_pass)
+  team
+}
+
+pub fn Contenders.add_task(edit self, slot: TeamSlot) {
   proved require @find(slot) is not none
   claim @changed_only(slot, old self) and @is_stale(slot) == (old self).is_stale(slot)
   claim @task_count(slot) == (old self).task_count(slot) + 1
-  claim @keeps_rank_of(slot, old self) and @keeps_credits_of(old self, now)
-  claim @has_debts_of(old self)
+  claim @rank(slot) == (old self).rank(slot) and @has_debts_of(old self)
 
   edit team = @teams.at(slot)
   team.task_count += 1
   if team.task_count == 1 {
-    if team.left_at != now and team.pass <= @fair_pass {
-      team.pass = @fair_pass
-      team.remainder = 0
-    }
-
     @ranked_weight += team.tenant.weight
+    @sleepers.remove(slot)
     @ranking.add(slot, team.rank())
-    if @debtors.has(slot) { @debtors.remove(slot) } else { @count_in(slot) }
   }
 }
 
-pub fn Contenders.remove_task(edit self, slot: TeamSlot, now: Int) {
+pub fn Contenders.remove_task(edit self, slot: TeamSlot) {
   proved require @find(slot) is not none
   claim @changed_only(slot, old self) and (if @is_stale(slot) { (old self).is_stale(slot) })
   claim @task_count(slot) == (old self).task_count(slot) - 1
-  claim @rank(slot) == (old self).rank(slot) and @keeps_credits_of(old self, now)
-  claim @has_debts_of(old self)
+  claim @rank(slot) == (old self).rank(slot) and @has_debts_of(old self)
 
   edit team = @teams.at(slot)
   team.task_count -= 1
   if team.task_count == 0 {
-    team.left_at = now
     @ranked_weight -= team.tenant.weight
     @ranking.remove(slot)
-    if team.pass > @fair_pass { @debtors.add(slot, team.rank()) } else { @count_out(slot) }
+    @sleepers.add(slot, team.rank())
   }
-}
-
-fn Contenders.count_in(edit self, slot: TeamSlot) {
-  @total_weight += @teams.at(slot).tenant.weight
-  @net_debt += @teams.at(slot).lead_over(@fair_pass)
-}
-
-fn Contenders.count_out(edit self, slot: TeamSlot) {
-  @total_weight -= @teams.at(slot).tenant.weight
-  @net_debt -= @teams.at(slot).lead_over(@fair_pass)
 }
 
 // How many tasks a team has plays no part in this, so a lone task is never passed over.
@@ -299,9 +284,9 @@ pub fn Contenders.begin_turn(edit self, slot: TeamSlot) {
   if @is_in_debt(slot) { @raise_fair_pass(@teams.at(slot).pass - @fair_pass) }
 }
 
-// Charges a team for holding the core for a tick. It keeps its place until `rerank`. Any orphan
-// that finishes paying in this tick is removed, and its group's id is added to `paid_off`.
-pub fn Contenders.charge(edit self, slot: TeamSlot, edit paid_off: List<GroupId>) {
+// Charges a team for holding the core for a tick. It keeps its place until `rerank`. Each sleeper
+// that then owes nothing is moved to `forgotten`.
+pub fn Contenders.charge(edit self, slot: TeamSlot, edit forgotten: List<Team>) {
   proved require @is_contending(slot)
 
   @teams.at(slot).hold_for_a_tick()
@@ -312,12 +297,21 @@ pub fn Contenders.charge(edit self, slot: TeamSlot, edit paid_off: List<GroupId>
   @share_out(limit)
 
   // A debtor only takes what it owes, or it would earn credit in its sleep.
-  while @debtors.first() is some(debtor) and not @is_in_debt(debtor) {
-    @debtors.remove(debtor)
-    @count_out(debtor)
-    if @teams.at(debtor).is_orphan { paid_off.push(@teams.remove(debtor).tenant.id) }
+  while @spent_sleeper() is some(sleeper) {
+    forgotten.push(@forget(sleeper))
     @share_out(limit)
   }
+}
+
+// Nothing is paid while the core is vacant, but each sleeper that owes nothing is forgotten.
+pub fn Contenders.pass_vacant_tick(edit self, edit forgotten: List<Team>) {
+  while @spent_sleeper() is some(sleeper) { forgotten.push(@forget(sleeper)) }
+}
+
+// A sleeper that owes nothing, if there's one.
+fn Contenders.spent_sleeper(self) -> TeamSlot? {
+  first = try @sleepers.first()
+  if @is_in_debt(first) { none } else { first }
 }
 
 // Moves the fair pass on until the teams owe no more than they're owed, or it reaches `limit`.

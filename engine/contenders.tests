@@ -1,19 +1,19 @@
 import ./lines { LineName }
 
-fn Contenders.join(edit self, seniority: u32, weight: Weight, now: Int = 0) -> TeamSlot {
+fn Contenders.join(edit self, seniority: u32, weight: Weight) -> TeamSlot {
   tenant = Tenant { id: GroupId(Int(seniority)), slot: seniority, weight, seniority }
   slot = @add_team(tenant, Line(proof_only(LineName { group: tenant.id })))
-  @add_task(slot, now)
+  @add_task(slot)
   slot
 }
 
 // Gives out turns of one tick, and returns who got them.
 fn Contenders.turns(edit self, count: Size) -> List<TeamSlot> {
-  var winners = List<TeamSlot>(), paid_off = List<GroupId>()
+  var winners = List<TeamSlot>(), forgotten = List<Team>()
   for _ in 0..count {
     winner = @most_deserving() else panic("nobody wants the core")
     @begin_turn(winner)
-    @charge(winner, edit paid_off)
+    @charge(winner, edit forgotten)
     @rerank(winner)
     winners.push(winner)
   }
@@ -33,20 +33,20 @@ test "sleeping earns no credit" {
   var contenders = Contenders()
   worker = contenders.join(0, 1)
   sleeper = contenders.join(1, 1)
-  contenders.remove_task(sleeper, now: 0)
+  contenders.remove_task(sleeper)
   _ = contenders.turns(100)
-  contenders.add_task(sleeper, now: 100)
-  expect contenders.turns(4) == [worker, sleeper, worker, sleeper]
+  woken = contenders.join(1, 1)  // A tick has forgotten its old team.
+  expect contenders.turns(4) == [worker, woken, worker, woken]
 }
 
 test "leaving and coming back sheds no debt" {
   var contenders = Contenders(), won = 0
   cheat = contenders.join(0, 1)
   _ = contenders.join(1, 9)
-  for now in 1..=100 {
+  for _ in 0..100 {
     if contenders.turns(1) == [cheat] { won += 1 }
-    contenders.remove_task(cheat, now)
-    contenders.add_task(cheat, now)
+    contenders.remove_task(cheat)
+    contenders.add_task(cheat)
   }
 
   expect won == 10
@@ -61,8 +61,8 @@ test "a stream of newcomers doesn't starve a resident" {
     if winner == resident {
       won += 1
     } else {
-      _ = contenders.join(u32(1 + now), 1, now)
-      contenders.remove_task(winner, now)
+      _ = contenders.join(u32(1 + now), 1)
+      contenders.remove_task(winner)
     }
   }
 

@@ -2,7 +2,7 @@
 
 part proofs/cpu_core
 
-import ./contenders { Contenders, Crowd, Debt, TeamSlot, Tenant, is_stride }
+import ./contenders { Contenders, Crowd, Debt, Team, TeamSlot, Tenant, is_stride }
 import ./ledger { CoreTick, GroupId, Phase, Runner, TaskId }
 import ./lines { Line, LineName }
 import ./ranking { Rank }
@@ -109,17 +109,17 @@ pub fn Core.remove_orphan(edit self, team: TeamSlot, id: GroupId) -> Debt {
   @contenders.remove_orphan(team, id)
 }
 
-pub fn Core.enqueue(edit self, edit roster: Roster, queued: Queued, now: Int) -> TaskSlot {
+pub fn Core.enqueue(edit self, edit roster: Roster, queued: Queued) -> TaskSlot {
   proved require @is_valid(roster), @is_at_rest()
   proved require queued.core == @number, @tenant(queued.team)?.id == queued.task.group
   claim @is_valid(roster) and @is_at_rest() and @has_tenants_of(old self)
   claim roster.changed_only(@number, old roster)
-  claim @keeps_ranks_of(old self) and @turn_holder() == (old self).turn_holder()
-  claim @keeps_credits_of(old self, now) and @has_debts_of(old self)
+  claim @has_ranks_of(old self) and @has_debts_of(old self)
+  claim @turn_holder() == (old self).turn_holder()
   claim roster.counts_one_more(queued, old roster)
   claim roster.waiting.keeps_places_of(old roster.waiting)
     and roster.waiting.place(result) is not none
-  claim @has_seating_of(old self) and @has_other_ranks_of(queued.team, old self)
+  claim @has_seating_of(old self)
   claim if (old roster).tasks.last_freed() is some(freed) { result == freed }
   claim every other: TaskSlot {
     other == result or roster.waiting.place(other) == (old roster).waiting.place(other)
@@ -131,7 +131,7 @@ pub fn Core.enqueue(edit self, edit roster: Roster, queued: Queued, now: Int) ->
   }
 
   slot = roster.add(queued)
-  @contenders.add_task(queued.team, now)
+  @contenders.add_task(queued.team)
   @line_up(edit roster, queued.team, slot)
   prove @has_tenants_of(old self) and @is_settled()
   prove roster.is_valid()
@@ -139,11 +139,11 @@ pub fn Core.enqueue(edit self, edit roster: Roster, queued: Queued, now: Int) ->
 }
 
 // A turn ends early if its group has no task left here.
-pub fn Core.dequeue(edit self, edit roster: Roster, slot: TaskSlot, now: Int) {
+pub fn Core.dequeue(edit self, edit roster: Roster, slot: TaskSlot) {
   proved require @is_valid(roster), @is_at_rest(), roster.find(slot)?.core == @number
   claim @is_valid(roster) and @is_at_rest() and @has_tenants_of(old self)
   claim roster.changed_only(@number, old roster)
-  claim @keeps_ranks_of(old self) and @keeps_credits_of(old self, now) and @has_debts_of(old self)
+  claim @has_ranks_of(old self) and @has_debts_of(old self)
   claim @turn_holder()
     == if (old self).turn_holder() is some(group) and roster.count(group, @number) > 0 {
       some(group)
@@ -151,7 +151,7 @@ pub fn Core.dequeue(edit self, edit roster: Roster, slot: TaskSlot, now: Int) {
       none
     }
 
-  claim @has_ranks_of(old self) and roster.tasks.last_freed() == slot
+  claim roster.tasks.last_freed() == slot
   claim if (old self).holding_group() is some(group) and roster.count(group, @number) > 0 {
     (old self).is_seated(slot) or @has_seating_of(old self)
   }
@@ -176,7 +176,7 @@ pub fn Core.dequeue(edit self, edit roster: Roster, slot: TaskSlot, now: Int) {
   }
 
   roster.remove(slot)
-  @contenders.remove_task(team, now)
+  @contenders.remove_task(team)
   prove @has_tenants_of(old self) and roster.is_valid()
   prove every other: TeamSlot {
     if @contenders.find(other) is some(kept) { roster.waiting.agrees_with(kept.waiting) }
@@ -230,7 +230,6 @@ pub fn Core.resume_stop(edit self, edit roster: Roster, slot: TaskSlot, stop: St
   claim @is_valid(roster) and @is_at_rest() and @has_tenants_of(old self)
   claim roster.changed_only(@number, old roster) and identical(roster.tasks, old roster.tasks)
   claim @has_standings_of(old self) and @has_debts_of(old self)
-  claim every now: Int { @keeps_credits_of(old self, now) }
   claim roster.waiting.keeps_places_of(old roster.waiting)
   claim every other: TaskSlot {
     other == slot or roster.waiting.place(other) == (old roster).waiting.place(other)
@@ -444,14 +443,18 @@ pub fn Core.lend(edit self) {
 }
 
 // Counts the tick against the group that holds the core, and says what each thread does in it.
-// Each removed group that finishes paying its debt here is added to `paid_off`.
-pub fn Core.finish_tick(edit self, edit paid_off: List<GroupId>) -> CoreTick {
+// Each team that's left with no task and no debt is moved to `forgotten`.
+pub fn Core.finish_tick(edit self, edit forgotten: List<Team>) -> CoreTick {
   proved require @is_settled()
   claim @has_tenants_of(old self) and @has_finished(old self, result)
 
   left_waiting: Size = @waiting - replace(edit @lent, 0)
-  edit turn = @turn else return CoreTick.vacant()
-  @contenders.charge(turn.team, edit paid_off)
+  edit turn = @turn else {
+    @contenders.pass_vacant_tick(edit forgotten)
+    return CoreTick.vacant()
+  }
+
+  @contenders.charge(turn.team, edit forgotten)
   holder = @contenders.team(turn.team).tenant
   phase = turn.phase()
   if phase is :flushing {

@@ -10,7 +10,6 @@ fn move_tasks(
   edit roster: Roster,
   movers: Movers,
   machine: Machine,
-  now: Int,
 ) {
   proved require are_consistent(cores, groups, roster), have_picked(cores, roster)
   proved require are_the_movers(movers, roster)
@@ -39,7 +38,7 @@ fn move_tasks(
     first = next else return
     spec cores_before = cores
     spec before = roster
-    take_work(edit cores, edit groups, edit roster, movers, machine, first, index, now)
+    take_work(edit cores, edit groups, edit roster, movers, machine, first, index)
     proof dependents_stay(cores, roster, cores_before, before)
     proof moves_add_up(cores, roster, cores_before, before, old cores, old roster)
   }
@@ -54,7 +53,6 @@ fn take_work(
   machine: Machine,
   first: TaskSlot,
   to: Int,
-  now: Int,
 ) {
   spec group = movers.group(first)
 
@@ -65,7 +63,7 @@ fn take_work(
   claim have_only_taken_work(cores, old cores, roster) and differ_only_by_moves(groups, old groups)
   claim has_only_moved(roster, old roster, old cores) and not cores[to].is_vacant()
 
-  move_task(edit cores, edit groups, edit roster, first, to, now)
+  move_task(edit cores, edit groups, edit roster, first, to)
   prove has_only_moved(roster, old roster, old cores)
   proof dependents_stay(cores, roster, old cores, old roster)
   var next = movers.friend_after(first)
@@ -76,11 +74,9 @@ fn take_work(
   }
 
   prove if next is some(second) { second != first and movers.group(second) == group }
-  if next is some(second) {
-    move_task(edit cores, edit groups, edit roster, second, to, now)
-  }
+  if next is some(second) { move_task(edit cores, edit groups, edit roster, second, to) }
 
-  prove have_only_lost_tasks(cores, old cores, to, group)
+  prove have_only_lost_tasks(cores, old cores, to)
   prove has_only_moved(roster, old roster, old cores)
   prove has_just_a_pair(to, roster, first, next, group)
   prove differ_only_by_moves(groups, old groups)
@@ -107,7 +103,6 @@ fn move_task(
   edit roster: Roster,
   slot: TaskSlot,
   to: Int,
-  now: Int,
 ) {
   proved require are_consistent(cores, groups, roster), 0 <= to < cores.size
   proved require roster.find(slot) is some(queued)
@@ -119,18 +114,16 @@ fn move_task(
   claim roster.has_moved(slot, to, old roster)
 
   // No turn ends, no task leaves a thread, and no group loses a debt or a credit.
-  claim have_only_lost_tasks(cores, old cores, to, (old roster).find(slot)?.task.group)
-  claim every index, core in cores {
-    core.has_debts_of((old cores)[index]) and core.keeps_credits_of((old cores)[index], now)
-  }
+  claim have_only_lost_tasks(cores, old cores, to)
+  claim every index, core in cores { core.has_debts_of((old cores)[index]) }
 
   Queued { task, core: from, group, .. } = roster.tasks.at(slot)
   proof holder_has_another_task(cores[from], roster, slot)
-  cores[from].dequeue(edit roster, slot, now)
+  cores[from].dequeue(edit roster, slot)
   proof others_stay_valid(old cores, old roster, roster, from)
   prove cores[from].is_undisturbed_since((old cores)[from])
   prove are_valid(cores, roster) and have_teams_of(cores, groups)
-  _ = join_core(edit cores, edit groups, edit roster, task, group, to, now)
+  _ = join_core(edit cores, edit groups, edit roster, task, group, to)
   groups.at(group).account.moves += 1
   prove every id: GroupId { roster.count(id, none) == (old roster).count(id, none) }
   prove differ_only_by_moves(groups, old groups) and roster.has_moved(slot, to, old roster)

@@ -37,7 +37,7 @@ test "nothing is kept of a removed group on a core where it has paid its debt" {
   scheduler.enqueue(Task { id: TaskId(11), group: resident, core: 1 })
   scheduler.dequeue(TaskId(2))
   _ = scheduler.remove_group(guest)
-  expect scheduler.orphans[guest].keys() == [1, 2]
+  expect scheduler.orphans[guest].keys().sorted() == [1, 2]
   _ = scheduler.tick()
   expect scheduler.orphans[guest].keys() == [2]
   _ = scheduler.tick()

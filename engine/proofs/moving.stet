@@ -76,11 +76,11 @@ spec fn have_only_taken_work(cores: [Core], before: [Core], roster: Roster) -> B
   }
 }
 
-// Whether each core has kept all that it picked, though tasks of `joiner` may have come to `to`.
-spec fn have_only_lost_tasks(cores: [Core], before: [Core], to: Int, joiner: GroupId?) -> Bool {
+// Whether each core has kept all that it picked, though tasks may have come to `to`.
+spec fn have_only_lost_tasks(cores: [Core], before: [Core], to: Int) -> Bool {
   cores.size == before.size and every index, core in cores {
     if index == to {
-      core.has_seating_of(before[index]) and core.keeps_teams_of(before[index], joiner)
+      core.has_seating_of(before[index]) and core.keeps_teams_of(before[index])
     } else {
       core.is_undisturbed_since(before[index])
     }
