@@ -51,7 +51,8 @@ fn Team.lead_over(self, pass: i128) -> Debt { (@pass - pass) * @tenant.weight + 
 
 fn Team.hold_for_a_tick(edit self) {
   gain = unit_stride + @remainder
-  @pass += gain / Int(@tenant.weight)
+  stride = gain / Int(@tenant.weight)  // Named, so that it isn't a slower division of i128s.
+  @pass += stride
   @remainder = gain % Int(@tenant.weight)
 }
 
