@@ -46,10 +46,16 @@ pub type Team {
 
 pub fn Team.rank(self) -> Rank { Rank { pass: @pass, seniority: @tenant.seniority } }
 
+// Its exact pass, times its weight.
+spec fn Team.held(self) -> Int { @pass * @tenant.weight + @remainder }
+
 // How much longer it has held the core than a team of its weight that's at `pass`.
 fn Team.lead_over(self, pass: i128) -> Debt { (@pass - pass) * @tenant.weight + @remainder }
 
 fn Team.hold_for_a_tick(edit self) {
+  claim self == Team { ..old self, pass: @pass, remainder: @remainder }
+  claim @held() == (old self).held() + unit_stride and is_stride(@pass - old @pass, @tenant.weight)
+
   gain = unit_stride + @remainder
   stride = gain / Int(@tenant.weight)  // Named, so that it isn't a slower division of i128s.
   @pass += stride
@@ -170,6 +176,41 @@ pub spec fn Contenders.shares_like(self, before: Contenders) -> Bool {
     }
 }
 
+// Whether each team is as it was in `before`, or had no task, owed nothing and is gone. Any holder
+// has been charged for a tick.
+spec fn Contenders.has_only_lost_sleepers(self, before: Contenders, holder: TeamSlot?) -> Bool {
+  identical(@ranking, before.ranking) and every slot: TeamSlot {
+    if @teams.get(slot) is none and before.teams.get(slot) is some(was) {
+      was.task_count == 0 and was.pass <= @fair_pass
+    } else if holder == slot {
+      @teams.get(slot) is some(now)
+        and before.teams.get(slot) is some(was)
+        and now == Team { ..was, pass: now.pass, remainder: now.remainder }
+        and now.held() == was.held() + unit_stride
+        and is_stride(now.pass - was.pass, was.tenant.weight)
+    } else {
+      @teams.get(slot) == before.teams.get(slot)
+    }
+  }
+}
+
+// Whether the teams that have gone since `before` are just these, apart from any orphans.
+pub spec fn Contenders.lacks_just(self, forgotten: [Team], before: Contenders) -> Bool {
+  (every slot: TeamSlot {
+    if @find(slot) is none and before.find(slot) is some(was) { forgotten.has(was) }
+  })
+    and every team in forgotten {
+      team.is_orphan or any slot: TeamSlot { before.find(slot) == team and @find(slot) is none }
+    }
+}
+
+// Whether each team has a task or a debt.
+pub spec fn Contenders.is_tidy(self) -> Bool {
+  every slot: TeamSlot {
+    if @teams.get(slot) is some(team) { team.task_count > 0 or team.pass > @fair_pass }
+  }
+}
+
 // Whether a slot has no team that has a task or a debt.
 spec fn Contenders.is_spent(self, slot: TeamSlot) -> Bool {
   if @teams.get(slot) is some(team) { team.task_count == 0 and team.pass <= @fair_pass }
@@ -288,37 +329,48 @@ pub fn Contenders.begin_turn(edit self, slot: TeamSlot) {
 // Charges a team for holding the core for a tick. It keeps its place until `rerank`. Each sleeper
 // that then owes nothing is moved to `forgotten`.
 pub fn Contenders.charge(edit self, slot: TeamSlot, edit forgotten: List<Team>) {
-  proved require @is_contending(slot)
+  proved require @is_contending(slot), forgotten.is_empty()
+  claim @has_only_lost_sleepers(old self, holder: slot) and @lacks_just(forgotten, old self)
+  claim @is_tidy()
 
   @teams.at(slot).hold_for_a_tick()
   @net_debt += unit_stride
 
   // Forgiving any faster would give the teams that have tasks a credit that they never waited for.
   limit = @fair_pass + unit_stride.ceil_div(@ranked_weight)
-  @share_out(limit)
-
-  // A debtor only takes what it owes, or it would earn credit in its sleep.
-  while @spent_sleeper() is some(sleeper) {
-    forgotten.push(@forget(sleeper))
-    @share_out(limit)
+  spec charged = self
+  @share_out(limit, edit forgotten)
+  prove every other: TeamSlot {
+    other == slot or charged.find(other) == (old self).find(other)
   }
 }
 
 // Nothing is paid while the core is vacant, but each sleeper that owes nothing is forgotten.
 pub fn Contenders.pass_vacant_tick(edit self, edit forgotten: List<Team>) {
-  while @spent_sleeper() is some(sleeper) { forgotten.push(@forget(sleeper)) }
+  proved require forgotten.is_empty()
+
+  @share_out(@fair_pass, edit forgotten)
 }
 
-// A sleeper that owes nothing, if there's one.
-fn Contenders.spent_sleeper(self) -> TeamSlot? {
-  first = try @sleepers.first()
-  if @is_in_debt(first) { none } else { first }
-}
+// Moves the fair pass on until the teams owe no more than they're owed, or it reaches `limit`. A
+// sleeper is forgotten once it has been reached, or it would earn credit in its sleep.
+fn Contenders.share_out(edit self, limit: i128, edit forgotten: List<Team>) {
+  proved require limit >= @fair_pass, forgotten.is_empty()
+  claim @has_only_lost_sleepers(old self, holder: none) and @lacks_just(forgotten, old self)
+  claim old @fair_pass <= @fair_pass <= limit
+  claim @is_tidy()
 
-// Moves the fair pass on until the teams owe no more than they're owed, or it reaches `limit`.
-fn Contenders.share_out(edit self, limit: i128) {
-  if @net_debt > 0 {
-    @raise_fair_pass(min(@net_debt / @total_weight, limit - @fair_pass))
+  loop {
+    invariant @has_only_lost_sleepers(old self, holder: none) and @lacks_just(forgotten, old self)
+    invariant old @fair_pass <= @fair_pass <= limit
+
+    if @net_debt > 0 {
+      @raise_fair_pass(min(@net_debt / @total_weight, limit - @fair_pass))
+    }
+
+    sleeper = @sleepers.first() else return
+    if @is_in_debt(sleeper) { return }
+    forgotten.push(@forget(sleeper))
   }
 }
 

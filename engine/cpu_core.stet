@@ -445,8 +445,8 @@ pub fn Core.lend(edit self) {
 // Counts the tick against the group that holds the core, and says what each thread does in it.
 // Each team that's left with no task and no debt is moved to `forgotten`.
 pub fn Core.finish_tick(edit self, edit forgotten: List<Team>) -> CoreTick {
-  proved require @is_settled()
-  claim @has_tenants_of(old self) and @has_finished(old self, result)
+  proved require @is_settled(), forgotten.is_empty()
+  claim @has_finished(old self, result) and @lacks_just(forgotten, old self)
 
   left_waiting: Size = @waiting - replace(edit @lent, 0)
   edit turn = @turn else {

@@ -668,18 +668,18 @@ fn finish_ticks(
 ) {
   proved require ticks.size == cores.size, every core in cores { core.is_settled() }
   proved require have_teams_of(cores, groups), have_distinct_ids(groups)
-  claim have_same_tenants(cores, old cores) and ticks.size == cores.size
+  claim have_teams_of(cores, groups) and cores.size == old cores.size and ticks.size == cores.size
   claim every id: GroupId {
     if orphans.has(id) { (old orphans).has(id) }
   }
 
-  claim differ_only_in_accounts(groups, old groups) and are_charged(groups, old groups, ticks)
+  claim differ_only_by_a_tick(groups, old groups) and are_charged(groups, old groups, ticks)
   claim every index, core in cores { core.has_finished((old cores)[index], ticks[index]) }
 
   var forgotten = List<Team>()
   for index in 0..cores.size {
-    invariant have_same_tenants(cores, old cores) and ticks.size == cores.size
-    invariant differ_only_in_accounts(groups, old groups)
+    invariant have_teams_of(cores, groups) and ticks.size == cores.size and forgotten.is_empty()
+    invariant differ_only_by_a_tick(groups, old groups)
     invariant are_charged(groups, old groups, ticks[..index])
 
     spec ticks_before = ticks[..index]
@@ -696,7 +696,14 @@ fn finish_ticks(
 }
 
 fn forget_teams(edit groups: Pool<Group>, edit orphans: Orphans, teams: [Team], core: Int) {
-  for team in teams {
+  claim have_forgotten(teams, core, groups, old groups)
+  claim every id: GroupId {
+    if orphans.has(id) { (old orphans).has(id) }
+  }
+
+  for done, team in teams {
+    invariant have_forgotten(teams[..done], core, groups, old groups)
+
     if team.is_orphan {
       forget_orphan(edit orphans, team.tenant.id, core)
     } else {
