@@ -82,6 +82,11 @@ pub type Contenders {
   net_debt: Debt = 0,
 }
   claim @ranking.is_valid() and @sleepers.is_valid()
+  // The running totals are exact, so rounding never adds up.
+  claim @total_weight == @teams.sum(team => team.tenant.weight)
+  claim @ranked_weight
+    == @teams.sum(team => if team.task_count > 0 { team.tenant.weight } else { 0 })
+  claim @net_debt == @teams.sum(team => team.held()) - @fair_pass * @total_weight
   claim every slot: TeamSlot { (@ranking.rank_of(slot) is not none) == @is_contending(slot) }
   claim every slot: TeamSlot {
     @sleepers.rank_of(slot)
@@ -206,6 +211,14 @@ pub spec fn Contenders.lacks_just(self, forgotten: [Team], before: Contenders) -
 
 // Whether each team has a task or a debt.
 pub spec fn Contenders.is_tidy(self) -> Bool {
+  opaque
+
+  claim if result {
+    every slot: TeamSlot {
+      if @find(slot) is some(team) { team.task_count > 0 or @debt(slot, team.tenant.id) > 0 }
+    }
+  }
+
   every slot: TeamSlot {
     if @teams.get(slot) is some(team) { team.task_count > 0 or team.pass > @fair_pass }
   }
@@ -323,6 +336,9 @@ pub fn Contenders.most_deserving(self) -> TeamSlot? {
 
 // If even the most deserving team is ahead of the fair pass, those that it owed have left.
 pub fn Contenders.begin_turn(edit self, slot: TeamSlot) {
+  claim identical(self, Contenders { ..old self, fair_pass: @fair_pass, net_debt: @net_debt })
+  claim not @is_in_debt(slot)
+
   if @is_in_debt(slot) { @raise_fair_pass(@teams.at(slot).pass - @fair_pass) }
 }
 
@@ -332,6 +348,12 @@ pub fn Contenders.charge(edit self, slot: TeamSlot, edit forgotten: List<Team>) 
   proved require @is_contending(slot), forgotten.is_empty()
   claim @has_only_lost_sleepers(old self, holder: slot) and @lacks_just(forgotten, old self)
   claim @is_tidy()
+
+  // Sleepers only slow the fair pass while all that's owed is owed to teams that have tasks.
+  claim @net_debt < @total_weight or @fair_pass - old @fair_pass >= unit_stride / @ranked_weight
+
+  // Nor does it ever outrun those teams' shares by more than rounding.
+  claim 0 <= @fair_pass - old @fair_pass <= unit_stride / @ranked_weight + 1
 
   @teams.at(slot).hold_for_a_tick()
   @net_debt += unit_stride
@@ -358,7 +380,8 @@ fn Contenders.share_out(edit self, limit: i128, edit forgotten: List<Team>) {
   proved require limit >= @fair_pass, forgotten.is_empty()
   claim @has_only_lost_sleepers(old self, holder: none) and @lacks_just(forgotten, old self)
   claim old @fair_pass <= @fair_pass <= limit
-  claim @is_tidy()
+  claim @is_tidy() and @ranked_weight == old @ranked_weight
+  claim @fair_pass == limit or @net_debt <= 0 or @net_debt < @total_weight
 
   loop {
     invariant @has_only_lost_sleepers(old self, holder: none) and @lacks_just(forgotten, old self)

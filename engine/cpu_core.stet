@@ -281,13 +281,14 @@ pub fn Core.pick(edit self, edit roster: Roster, machine: Machine) {
 
   if @turn is some(turn) { @wind_down(edit roster, turn) }
   if @turn is none { @begin_turn(machine) }
+  prove @seated_safely(old self, roster)
   if @turn is some(turn) and turn.phase() is :running {
     prove any slot: TaskSlot { @is_holders_task(slot, roster) } by {
       prove roster.count(@holding_group(), @number) > 0
     }
 
     @fill_seat(edit roster, turn.team, 0)
-    prove @seated() > 0
+    prove @seated() > 0 and @seated_safely(old self, roster)
     @fill_seat(edit roster, turn.team, 1)
   }
 }
@@ -374,6 +375,15 @@ fn Core.fill_seat(edit self, edit roster: Roster, team: TeamSlot, thread: Thread
   claim every slot: TaskSlot {
     roster.waiting.place(slot)
       == if @is_seated(slot) { none } else { (old roster).waiting.place(slot) }
+  }
+
+  // A task that it seats has all of its `stop_ticks`.
+  claim every slot: TaskSlot {
+    @grip(slot) == (old self).grip(slot)
+      or ((old self).grip(slot) is none
+        and @grip(slot) is some(now)
+        and not now.is_stopping
+        and roster.find(slot)?.task.stop_ticks == now.stop_left)
   }
 
   claim if (old @seats)[thread] is not none {

@@ -20,6 +20,10 @@ pub spec fn Pool.count(self, matches: fn(T) -> Bool) -> Int {
   @values.count(held => held is some(value) and matches(value))
 }
 
+pub spec fn Pool.sum(self, amount: fn(T) -> Int) -> Int {
+  @values.sum(held => if held is some(value) { amount(value) } else { 0 })
+}
+
 pub fn Pool.new() -> Pool<T> {
   claim every slot: u32 { result.get(slot) is none }
 

@@ -80,6 +80,15 @@ spec fn Scheduler.keeps_ranks_of(self, before: Scheduler) -> Bool {
   }
 }
 
+// Whether each group only has a rank on the cores where it has a task or a debt.
+spec fn Scheduler.is_tidy(self) -> Bool {
+  every id: GroupId {
+    every core: Int {
+      if @rank(id, core) is not none { @roster.count(id, core) > 0 or @debt(id, core) > 0 }
+    }
+  }
+}
+
 // What an id has yet to pay on a core, as a Debt, whether or not its group has been removed.
 spec fn Scheduler.debt(self, id: GroupId, core: Int) -> Int {
   team = @team(id, core) else return 0
