@@ -1,4 +1,4 @@
-import coresched { Account, GroupId, Machine, Scheduler, Task, Weight }
+import coresched { Account, GroupId, Machine, Scheduler, Task, TaskId, Weight }
 import ./helpers { a, account, b, c, hold, overstayed, play, start, streaks, task }
 
 test "a group is removed, with its final account, once it has no tasks" {
@@ -65,6 +65,21 @@ test "a debt is neither shed nor overflowed by the most extreme weights" {
   }
 
   expect streaks(edit scheduler, 1003) == [(b, 1002), (a, 1)]
+}
+
+test "writing off a long debt to a crowd of the heaviest groups overflows nothing" {
+  (crowd, stop_ticks) = (100_000, 600_000)
+  var scheduler = start(Machine {}, [Task { ..task("a1"), stop_ticks }])
+  for number in 100..100 + crowd {
+    scheduler.add_group(GroupId(number), u32.max_value())
+    scheduler.enqueue(Task { id: TaskId(number), group: GroupId(number) })
+  }
+
+  expect streaks(edit scheduler, 1 + stop_ticks) == [(a, 1 + stop_ticks)]
+  for number in 100..100 + crowd { scheduler.dequeue(TaskId(number)) }
+  expect hold(edit scheduler) == a
+  scheduler.enqueue(task("b1"))
+  expect hold(edit scheduler) == a
 }
 
 test "a group that's added again inherits no credit" {
