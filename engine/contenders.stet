@@ -77,9 +77,12 @@ pub type Contenders {
   // The pass of a team that always got exactly its share. A new team starts here, so sleeping earns
   // no credit, and a stream of newcomers can't starve one that waits.
   fair_pass: i128 = 0,
-  // What the teams owe, less what they're owed. Apart from rounding, it's the debt
-  // to those who have left. Ticks forgive it, or debtors would pile up and stall the fair pass.
+  // What the teams owe, less what they're owed. Apart from rounding, it's the debt to those who
+  // have left. Ticks forgive it, or debtors would pile up and stall the fair pass.
   net_debt: Debt = 0,
+  // The pass at which the latest turn began. If even the most deserving team was ahead of the fair
+  // pass, those that it owed had left, and its first tick writes that off.
+  turn_pass: i128 = 0,
 }
   claim @ranking.is_valid() and @sleepers.is_valid()
   // The running totals are exact, so rounding never adds up.
@@ -170,7 +173,7 @@ pub spec fn Contenders.has_other_debts_of(self, id: GroupId, before: Contenders)
 // A sleeper that owes nothing has no part in it.
 pub spec fn Contenders.shares_like(self, before: Contenders) -> Bool {
   identical(@ranking, before.ranking)
-    and (@fair_pass, @ranked_weight) == (before.fair_pass, before.ranked_weight)
+    and (@fair_pass, @turn_pass) == (before.fair_pass, before.turn_pass)
     and @has_debts_of(before)
     and every slot: TeamSlot {
       if @teams.get(slot) is some(team) {
@@ -334,13 +337,7 @@ pub fn Contenders.most_deserving(self) -> TeamSlot? {
   @ranking.first()
 }
 
-// If even the most deserving team is ahead of the fair pass, those that it owed have left.
-pub fn Contenders.begin_turn(edit self, slot: TeamSlot) {
-  claim identical(self, Contenders { ..old self, fair_pass: @fair_pass, net_debt: @net_debt })
-  claim not @is_in_debt(slot)
-
-  if @is_in_debt(slot) { @raise_fair_pass(@teams.at(slot).pass - @fair_pass) }
-}
+pub fn Contenders.begin_turn(edit self, slot: TeamSlot) { @turn_pass = @teams.at(slot).pass }
 
 // Charges a team for holding the core for a tick. It keeps its place until `rerank`. Each sleeper
 // that then owes nothing is moved to `forgotten`.
@@ -350,16 +347,17 @@ pub fn Contenders.charge(edit self, slot: TeamSlot, edit forgotten: List<Team>) 
   claim @is_tidy()
 
   // Sleepers only slow the fair pass while all that's owed is owed to teams that have tasks.
-  claim @net_debt < @total_weight or @fair_pass - old @fair_pass >= unit_stride / @ranked_weight
+  spec from = max(old @fair_pass, old @turn_pass)
+  claim @net_debt < @total_weight or @fair_pass >= from + unit_stride / @ranked_weight
 
   // Nor does it ever outrun those teams' shares by more than rounding.
-  claim 0 <= @fair_pass - old @fair_pass <= unit_stride / @ranked_weight + 1
+  claim old @fair_pass <= @fair_pass <= from + unit_stride / @ranked_weight + 1
 
   @teams.at(slot).hold_for_a_tick()
   @net_debt += unit_stride
 
   // Forgiving any faster would give the teams that have tasks a credit that they never waited for.
-  limit = @fair_pass + unit_stride.ceil_div(@ranked_weight)
+  limit = max(@fair_pass, @turn_pass) + unit_stride.ceil_div(@ranked_weight)
   spec charged = self
   @share_out(limit, edit forgotten)
   prove every other: TeamSlot {
@@ -388,18 +386,15 @@ fn Contenders.share_out(edit self, limit: i128, edit forgotten: List<Team>) {
     invariant old @fair_pass <= @fair_pass <= limit
 
     if @net_debt > 0 {
-      @raise_fair_pass(min(@net_debt / @total_weight, limit - @fair_pass))
+      step = min(@net_debt / @total_weight, limit - @fair_pass)
+      @fair_pass += step
+      @net_debt -= step * @total_weight
     }
 
     sleeper = @sleepers.first() else return
     if @is_in_debt(sleeper) { return }
     forgotten.push(@forget(sleeper))
   }
-}
-
-fn Contenders.raise_fair_pass(edit self, step: i128) {
-  @fair_pass += step
-  @net_debt -= step * @total_weight
 }
 
 pub fn Contenders.rerank(edit self, slot: TeamSlot) {
