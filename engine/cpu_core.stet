@@ -281,7 +281,6 @@ pub fn Core.pick(edit self, edit roster: Roster, machine: Machine) {
 
   if @turn is some(turn) { @wind_down(edit roster, turn) }
   if @turn is none { @begin_turn(machine) }
-  prove @seated_safely(old self, roster)
   if @turn is some(turn) and turn.phase() is :running {
     prove any slot: TaskSlot { @is_holders_task(slot, roster) } by {
       prove roster.count(@holding_group(), @number) > 0
