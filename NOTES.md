@@ -78,9 +78,9 @@ None.
 - A group earns no credit while it has no task on a core, and still owes for its last turn if it
   comes straight back. Until it has paid, it keeps its share of the core and spends that on the
   debt, so the others are repaid while it sleeps. Nothing is paid while the core is vacant.
-- What's owed on a core to groups that have left it is forgiven as ticks pass there. Until it has
-  been, sleepers' debts run down at nobody's cost: the groups with tasks share each whole tick. What
-  a leaver was owed doesn't pass to another group as credit.
+- While anything on a core is owed to groups that have left it, sleepers' debts there are forgiven
+  tick by tick: they run down as usual, but the groups with tasks share each whole tick. What a
+  leaver was owed doesn't pass to another group as credit.
 - A group's debt on a core is written off when it begins a turn there with nobody left to repay,
   even after a move.
 - Nothing is kept of a group on a core once a tick has found it with no task and no debt there.

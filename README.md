@@ -57,8 +57,8 @@ that has none while a handover is waiting for it (`awaited_group`).
 **Stop a task when its runner's `is_stopping` is true, and don't wait for `draining`.** A task is
 shown so in just the ticks that it spends of its `stop_ticks`, whether its turn ended or it was
 handed over. If its group has the next turn too, the core is `running` meanwhile, and a stranger may
-have the thread straight after. If the task is shown again and isn't stopping, it has started afresh,
-with all of its `stop_ticks`. A task that has none is never shown as stopping.
+have the thread straight after. If the task is shown again and isn't stopping, it has started
+afresh, with all of its `stop_ticks`. A task that has none is never shown as stopping.
 
 **Give a customer the same id each time that you add its group.** A group that has held a core for
 more than its share owes the others that time, and the debt follows its id, even if the group is
@@ -67,11 +67,13 @@ beside a group of weight 99, a customer of weight 1 that's added again after eac
 core under one id, and 12.5% under a new id each time.
 
 A group keeps what it's owed on a core between two tasks, if you enqueue the second before the next
-tick. If a tick passes without either, it loses that credit, and the debts that matched it are then
-forgiven as ticks pass. So a group that always has a task keeps a steady share, however the others
-come and go. It may be less than its weight suggests, since a group that has left in debt keeps a
-share until it has paid. Beside three short builds at a time, one of equal weight holds about a fifth
-of a core, or a sixth if slices are 1 tick too.
+tick. If a tick passes without either, it loses that credit, and later ticks may forgive the debts
+that matched it.
+
+**A group that always has a task on a core keeps a steady share of it,** however the others come and
+go. That may be less than its weight suggests, since a group that has left in debt keeps a share
+until it has paid. Beside three short builds at a time, a group of equal weight holds about a fifth
+of a core, or a sixth if each build and each slice is one tick.
 
 You needn't remove a group between its builds. It only takes memory for the cores where it has a
 task or a debt, or has had a task since the last tick.
@@ -219,19 +221,23 @@ own.
   running and isn't yet due to stop. Only a tick gives a waiting task a thread, and no call lets one
   jump its line.
 - **Rank.** A tick sets back the rank of the group that holds the core, by an amount that depends
-  only on its weight, but for rounding, and changes no other. A group whose task has just moved to an empty core may
-  also start further back there. Enqueuing, dequeuing and handing over never improve a group's rank.
-  Nor do they worsen it on a core where the group has a task, or has had one since the last tick.
+  only on its weight, but for rounding that never adds up. It changes no other rank, though it may
+  forget that of a group with no task and no debt there. Enqueuing, dequeuing and handing over
+  change no rank.
 - **Debts.** Only a tick lowers what an id owes on a core, even if its group is removed, or added
   again at any weight. Adding it again can round that up, by less than a part in 10^8 of a tick.
-  Removing a group changes the rank of no group that has a task, and leaves the total weight that
-  shares each core as it was. It isn't proved that a debt is ever paid: a tick writes it off if the
-  group begins a turn there first, as when it has the core to itself.
+  Removing a group changes the rank of no group that has a task, and leaves each debtor its share.
+  It isn't proved that a debt is ever paid: ticks may forgive it, or write it off.
+- **Leavers.** In a tick on a busy core, the point at which a newcomer would enter the ranking moves
+  on at least as if only the groups with tasks shared the core, unless all that's still owed there
+  is owed to them. That claim is in [engine/contenders.stet](engine/contenders.stet), and holds to
+  within rounding. That this gives a resident a steady share is only tested.
+- **What's kept.** After a tick, a group only has a rank on the cores where it has a task or a debt.
 - **Moves.** No core is vacant in a tick while a movable task is left waiting. Only a tick moves a
   task, only if it named no core and isn't pinned, and only to a core that had no task, where its
   group's turn begins in that tick. A move loses no task, and leaves every other core's turn and
-  threads as they were picked. It changes no debt, though the turn that it begins can write one
-  off. Once moved, a task runs before it moves again, unless it's handed over.
+  threads as they were picked. It changes no debt, though the rest of that tick can forgive
+  one. Once moved, a task runs before it moves again, unless it's handed over.
 - **Handovers.** A handover loses no task, puts none on another core, and changes no debt and no
   account. When it's made, the task keeps all but its group, and joins the back of its new line. If
   it was running, it first keeps its thread for just the `stop_ticks` that it has left, and no other
@@ -253,11 +259,13 @@ before `tick` returned.
 **Only tested,** by examples, and by random runs that are held to the rules in [NOTES.md](NOTES.md)
 and compared with a plain version:
 - How long a turn and a flush last, that a drain ends, and that a flush comes between strangers.
-- Where a new group enters the ranking, or one that has missed a tick, how ties are broken, how
-  ticks pay debts, and so that shares follow the weights, however groups come and go under their own
-  ids.
-- That all later turns are the same whether a group is removed or kept. That nothing is kept of it
-  once it has paid has only examples.
+- Where a new group enters the ranking, or one that has missed a tick, how ticks pay, forgive and
+  write off debts, and so that shares follow the weights, however groups come and go under their own
+  ids. That a resident's share is steady beside a stream of new ids.
+- How ties are broken, and that they and debts are exact as far as this page says.
+- That all later turns are the same whether a group is removed or kept, and that nothing is kept of
+  it once it has paid. That keeping 20,000 groups takes at most twice the memory of removing them,
+  by [test/kept_groups.stet](test/kept_groups.stet).
 - Which core a task is placed on, which movable tasks an empty core takes, and that it takes two if
   it can. That a moved task keeps its place for borrowing and for later moves.
 - Which handovers of slow tasks wait, and that each is made once its task has stopped. That a task
