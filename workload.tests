@@ -184,6 +184,20 @@ test "a script's mistakes are refused" {
   )
 }
 
+test "a script fails for its groups first, and then for each job's group and core in turn" {
+  ann = Group { name: "ann" }
+  lint = Job { name: "lint", group: "cy", core: 5, steps: [] }
+  expect mistake([ann], [lint]) == "job lint is in group cy, which isn't listed"
+  expect mistake([ann, ann], [lint]) == "two groups are named ann"
+  expect mistake([ann], [Job { ..lint, group: "ann" }, job("cy", [])])
+    == "job lint is on core 5, which the machine doesn't have"
+}
+
+fn mistake(groups: List<Group>, jobs: List<Job>) -> Text {
+  _ = Workload { groups, jobs }.run() catch reason { return "{reason}" }
+  panic("the script was played")
+}
+
 expect "{Mistake.duplicate_group("ann")}" == "two groups are named ann"
 
 type Few = Int where 0 <= it <= 6

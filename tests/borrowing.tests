@@ -27,6 +27,13 @@ test "two cores don't borrow the same task" {
   expect account(scheduler, a) == Account { ran: 10, borrowed: 2 }
 }
 
+test "the lowest core borrows first, even if that leaves a later one forced idle" {
+  tasks = [task("a1"), task("a2", 1), task("b1", 1)] + ["a3", "a4", "a5"].map(name => task(name, 2))
+  var scheduler = start(Machine { cores: 3 }, tasks)
+  expect play(edit scheduler, 1) == ["a1 a5* | a2 !a | a3 a4"]
+  expect account(scheduler, a) == Account { ran: 5, borrowed: 1, unpaired_idle: 1 }
+}
+
 test "nobody pays for keeping out a task that's running elsewhere" {
   var scheduler = start(Machine { cores: 2 }, [task("a1"), task("b1"), task("b2", core: 1)])
   expect play(edit scheduler, 1) == ["a1 -- | b2 b1*"]

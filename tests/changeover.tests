@@ -60,3 +60,13 @@ test "a flush that's abandoned doesn't count" {
   scheduler.dequeue(task("b1").id)
   expect play(edit scheduler, 3) == ["!c !c", "!c !c", "c1 !c"]
 }
+
+test "the last group to run needs no flush after one for a stranger that left" {
+  flushed = each(1, 2)
+  var scheduler = start(Machine { flush_ticks: 2 }, [task("a1"), task("b1")])
+  expect play(edit scheduler, 1) == ["a1 !a"]
+  expect play(edit scheduler, flushed).all(line => line == "!b !b")
+  scheduler.dequeue(task("b1").id)
+  expect play(edit scheduler, 1) == ["a1 --"]
+  expect account(scheduler, b) == Account { changeover_idle: 2 * flushed }
+}

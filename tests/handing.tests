@@ -44,6 +44,17 @@ test "a task keeps its core, and may be borrowed and moved for its new group" {
   expect account(scheduler, c) == Account {}
 }
 
+test "a task that was borrowed is handed over on its own core, and its old group keeps the charge" {
+  tasks = [task("a1"), task("b1"), task("b2", 1)]
+  var scheduler = start(Machine { cores: 2, slice_ticks: 4 }, tasks)
+  expect play(edit scheduler, 1) == ["a1 -- | b2 b1*"]
+  scheduler.hand_over(id("b1"), c)
+  expect cores_of(scheduler, ["b1"]) == [0]
+  expect play(edit scheduler, 1) == ["a1 !a | b2 --"]
+  expect account(scheduler, b) == Account { ran: 3, borrowed: 1 }
+  expect account(scheduler, c) == Account {}
+}
+
 test "a task keeps its pin" {
   var scheduler = handed_on_core_0(Task { ..loose("c1"), is_pinned: true })
   expect play(edit scheduler, 1) == ["a1 !a | b1 --"]

@@ -1,6 +1,6 @@
 // How a task is handed over while it's running and slow to stop.
 import coresched { Account, GroupId, Machine, Scheduler, Task }
-import ./helpers { a, account, b, c, cores_of, hold, id, loose, play, start, task }
+import ./helpers { a, account, b, c, cores_of, hold, id, loose, play, refusal, start, task }
 
 fn slow(name: Str, stop_ticks: Size = 2) -> Task { Task { ..task(name), stop_ticks } }
 
@@ -57,13 +57,19 @@ test "a refusal to remove a group says whether it has tasks or a handover waitin
   var scheduler = start(Machine { slice_ticks: 4 }, [slow("a1"), task("a2")])
   _ = play(edit scheduler, 1)
   scheduler.hand_over(id("a1"), b)
-  expect why_kept(edit scheduler, b) == "a handover is waiting for group 2"
-  expect why_kept(edit scheduler, a) == "group 1 still has tasks queued"
+  expect refusal(edit scheduler, :remove_group(b)) == "a handover is waiting for group 2"
+  expect refusal(edit scheduler, :remove_group(a)) == "group 1 still has tasks queued"
 }
 
-fn why_kept(edit scheduler: Scheduler, group: GroupId) -> Text {
-  _ = scheduler.remove_group(group) catch refusal { return "{refusal}" }
-  panic("the group was removed")
+test "a group with both tasks and a handover waiting is refused for its tasks" {
+  var scheduler = start(Machine { slice_ticks: 4 }, [slow("a1"), task("a2"), task("b1")])
+  _ = play(edit scheduler, 1)
+  scheduler.hand_over(id("a1"), b)
+  expect refusal(edit scheduler, :remove_group(b)) == "group 2 still has tasks queued"
+  scheduler.dequeue(id("b1"))
+  expect refusal(edit scheduler, :remove_group(b)) == "a handover is waiting for group 2"
+  scheduler.hand_over(id("a1"), a)
+  expect scheduler.remove_group(b) == Account {}
 }
 
 test "a later handover replaces one that's waiting, and adds no stop ticks" {

@@ -1,5 +1,6 @@
 // A shorthand for tests, in which task 21 is "b1": task 1 of group b.
 import coresched { Account, Activity, GroupId, Machine, Scheduler, Task, TaskId, Weight }
+import ./scripts { Call, make_calls }
 
 pub const a = GroupId(1)
 pub const b = GroupId(2)
@@ -96,4 +97,10 @@ fn letter(group: GroupId) -> Char { Char("abcdefghijklmnopqrstuvwxyz"[Int(group)
 
 pub fn account(scheduler: Scheduler, group: GroupId) -> Account {
   scheduler.account(group) else panic("the group wasn't added")
+}
+
+// Makes a call that has to be refused, and returns the message.
+pub fn refusal(edit scheduler: Scheduler, call: Call) -> Text {
+  make_calls(edit scheduler, [call]) catch reason { return "{reason}" }
+  panic("the call wasn't refused")
 }

@@ -1,6 +1,6 @@
 // How a core with no task takes work from the others.
 import coresched { Account, Machine, Scheduler, Task }
-import ./helpers { a, account, b, c, cores_of, loose, play, start, streaks, task, weighted }
+import ./helpers { a, account, b, c, cores_of, d, loose, play, start, streaks, task, weighted }
 
 fn dequeue(edit scheduler: Scheduler, names: [Str]) {
   for name in names { scheduler.dequeue(task(name).id) }
@@ -49,6 +49,36 @@ test "the partner may come from another core" {
   expect cores_of(scheduler, ["c1", "c2", "c3"]) == [0, 0, 1]
   dequeue(edit scheduler, ["c2", "d1"])
   expect play(edit scheduler, 1) == ["a1 -- | a2 -- | c1 c3"]
+}
+
+// a1 is on core 0, and d's heavy tasks keep any that name no core off cores 1 and 2.
+fn crowded_onto_core_0(names: [Str], flush_ticks: Size = 0) -> Scheduler {
+  tasks = [task("a1"), task("d1", 1), task("d2", 2)] + names.map(loose)
+  scheduler = weighted(Machine { cores: 3, slice_ticks: 4, flush_ticks }, [1, 1, 1, 100], tasks)
+  expect cores_of(scheduler, names).all(core => core == 0)
+  scheduler
+}
+
+test "empty cores take work in the order of their numbers" {
+  var scheduler = crowded_onto_core_0(["c1", "b1"])
+  dequeue(edit scheduler, ["d1", "d2"])
+  expect play(edit scheduler, 1) == ["a1 -- | c1 -- | b1 --"]
+  expect (account(scheduler, b).moves, account(scheduler, c).moves) == (1, 1)
+}
+
+test "a moved task that's handed over before it has run may move again" {
+  var scheduler = crowded_onto_core_0(["b1"], flush_ticks: 3)
+  _ = play(edit scheduler, 1)
+  dequeue(edit scheduler, ["d1"])
+  expect play(edit scheduler, 1) == ["a1 -- | !b -- | d2 --"]
+  expect cores_of(scheduler, ["b1"]) == [1]
+
+  scheduler.enqueue(task("c1", 1))
+  scheduler.hand_over(task("b1").id, d)
+  dequeue(edit scheduler, ["d2"])
+  expect play(edit scheduler, 1) == ["a1 -- | !c -- | d1 --"]  // That d1 is b1, under d.
+  expect cores_of(scheduler, ["b1"]) == [2]
+  expect (account(scheduler, b).moves, account(scheduler, d).moves) == (1, 1)
 }
 
 // Core 0 has begun a flush of three ticks for b, and core 1 has just lost its tasks.

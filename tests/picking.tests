@@ -1,5 +1,5 @@
 import coresched { Account, GroupId, Machine, Refusal, Scheduler, Task, TaskId }
-import ./helpers { a, account, b, play, start, task }
+import ./helpers { a, account, b, play, refusal, start, task, weighted }
 
 test "friends run side by side, and a lone task gets its turn and pays for its sibling" {
   var scheduler = start(Machine {}, [task("a1"), task("b1"), task("b2")])
@@ -57,6 +57,17 @@ test "bad ids and cores are refused" {
   expect scheduler.enqueue(task("a2", core: -1)) fails :unknown_core(-1)
   expect scheduler.dequeue(task("a2").id) fails :unknown_task(_)
   expect scheduler.account(GroupId(9)) is none
+  expect play(edit scheduler, 1) == ["a1 --"]
+}
+
+test "a task is refused for its group, then for its core, and then for its id" {
+  var scheduler = weighted(Machine {}, [1], [task("a1")])
+  stray = Task { ..task("a1", core: 5), group: GroupId(9) }
+  expect refusal(edit scheduler, :enqueue(stray)) == "there's no group 9"
+  expect refusal(edit scheduler, :enqueue(task("a1", core: 5))) == "there's no core 5"
+  expect refusal(edit scheduler, :enqueue(task("a1"))) == "task 11 is already queued"
+  expect refusal(edit scheduler, :add_group(a, 1)) == "group 1 has already been added"
+  expect refusal(edit scheduler, :dequeue(task("a2").id)) == "task 12 isn't queued"
   expect play(edit scheduler, 1) == ["a1 --"]
 }
 
