@@ -4,8 +4,10 @@
 // core, whether or not it fills both threads, which is what makes forced idle cost it future turns.
 // What a division leaves over is carried to the next tick, so a pass is its exact value rounded
 // down once. Passes that should be equal are then equal, however they got there.
+//
+// This file adds, ranks and removes teams. debts.stet has what a tick does to them.
 
-part proofs/contenders
+part debts, proofs/contenders
 
 import ./ledger { GroupId }
 import ./lines { Line }
@@ -75,9 +77,6 @@ pub type Contenders {
   // What the teams owe, less what they're owed. Apart from rounding, it's the debt to those who
   // have left. Ticks forgive it, or debtors would pile up and stall the fair pass.
   net_debt: Debt = 0,
-  // The pass at which the latest turn began. If even the most deserving team was ahead of the fair
-  // pass, those that it owed had left, and its first tick writes that off.
-  turn_pass: i128 = 0,
 }
   claim @ranking.is_valid() and @sleepers.is_valid()
   // The running totals are exact, so rounding never adds up.
@@ -111,6 +110,7 @@ pub fn Contenders.crowd(self, slot: TeamSlot?) -> Crowd {
 
 pub fn Contenders.is_in_debt(self, slot: TeamSlot) -> Bool { @teams.at(slot).pass > @fair_pass }
 
+// NOTES.md's rule on joining: a team starts at the fair pass, plus any debt that it inherits.
 pub fn Contenders.add_team(edit self, tenant: Tenant, waiting: Line, debt: Debt = 0) -> TeamSlot {
   claim max(debt, 0) <= @debt(result, tenant.id) < max(debt, 0) + tenant.weight
   claim @has_other_debts_of(tenant.id, old self)
@@ -198,66 +198,6 @@ pub fn Contenders.most_deserving(self) -> TeamSlot? {
   }
 
   @ranking.first()
-}
-
-pub fn Contenders.begin_turn(edit self, slot: TeamSlot) { @turn_pass = @teams.at(slot).pass }
-
-// Charges a team for holding the core for a tick. It keeps its place until `rerank`. Each sleeper
-// that then owes nothing is moved to `forgotten`.
-pub fn Contenders.charge(edit self, slot: TeamSlot, edit forgotten: List<Team>) {
-  proved require @is_contending(slot), forgotten.is_empty()
-  claim @has_only_lost_sleepers(old self, holder: slot) and @lacks_just(forgotten, old self)
-  claim @is_tidy()
-
-  // Sleepers only slow the fair pass while all that's owed is owed to teams that have tasks.
-  spec from = max(old @fair_pass, old @turn_pass)
-  claim @net_debt < @total_weight or @fair_pass >= from + unit_stride / @ranked_weight
-
-  // Nor does it ever outrun those teams' shares by more than rounding.
-  claim old @fair_pass <= @fair_pass <= from + unit_stride / @ranked_weight + 1
-
-  @teams.at(slot).hold_for_a_tick()
-  @net_debt += unit_stride
-
-  // Forgiving any faster would give the teams that have tasks a credit that they never waited for.
-  limit = max(@fair_pass, @turn_pass) + unit_stride.ceil_div(@ranked_weight)
-  spec charged = self
-  @share_out(limit, edit forgotten)
-  prove every other: TeamSlot {
-    other == slot or charged.find(other) == (old self).find(other)
-  }
-}
-
-// Nothing is paid while the core is vacant, but each sleeper that owes nothing is forgotten.
-pub fn Contenders.pass_vacant_tick(edit self, edit forgotten: List<Team>) {
-  proved require forgotten.is_empty()
-
-  @share_out(@fair_pass, edit forgotten)
-}
-
-// Moves the fair pass on until the teams owe no more than they're owed, or it reaches `limit`. A
-// sleeper is forgotten once it has been reached, or it would earn credit in its sleep.
-fn Contenders.share_out(edit self, limit: i128, edit forgotten: List<Team>) {
-  proved require limit >= @fair_pass, forgotten.is_empty()
-  claim @has_only_lost_sleepers(old self, holder: none) and @lacks_just(forgotten, old self)
-  claim old @fair_pass <= @fair_pass <= limit
-  claim @is_tidy() and @ranked_weight == old @ranked_weight
-  claim @fair_pass == limit or @net_debt <= 0 or @net_debt < @total_weight
-
-  loop {
-    invariant @has_only_lost_sleepers(old self, holder: none) and @lacks_just(forgotten, old self)
-    invariant old @fair_pass <= @fair_pass <= limit
-
-    if @net_debt > 0 {
-      step = min(@net_debt / @total_weight, limit - @fair_pass)
-      @fair_pass += step
-      @net_debt -= step * @total_weight
-    }
-
-    sleeper = @sleepers.first() else return
-    if @is_in_debt(sleeper) { return }
-    forgotten.push(@forget(sleeper))
-  }
 }
 
 pub fn Contenders.rerank(edit self, slot: TeamSlot) {

@@ -84,7 +84,7 @@ pub spec fn Contenders.has_other_debts_of(self, id: GroupId, before: Contenders)
 // A sleeper that owes nothing has no part in it.
 pub spec fn Contenders.shares_like(self, before: Contenders) -> Bool {
   identical(@ranking, before.ranking)
-    and (@fair_pass, @turn_pass) == (before.fair_pass, before.turn_pass)
+    and @fair_pass == before.fair_pass
     and @has_debts_of(before)
     and every slot: TeamSlot {
       if @teams.get(slot) is some(team) {
@@ -95,12 +95,17 @@ pub spec fn Contenders.shares_like(self, before: Contenders) -> Bool {
     }
 }
 
-// Whether each team is as it was in `before`, or had no task, owed nothing and is gone. Any holder
-// has been charged for a tick.
-spec fn Contenders.has_only_lost_sleepers(self, before: Contenders, holder: TeamSlot?) -> Bool {
+// Whether each team is as it was in `before`, or had no task and no pass above `up_to`, and is
+// gone. Any holder has been charged for a tick.
+spec fn Contenders.has_only_lost_sleepers(
+  self,
+  before: Contenders,
+  holder: TeamSlot?,
+  up_to: Int,
+) -> Bool {
   identical(@ranking, before.ranking) and every slot: TeamSlot {
     if @teams.get(slot) is none and before.teams.get(slot) is some(was) {
-      was.task_count == 0 and was.pass <= @fair_pass
+      was.task_count == 0 and was.pass <= up_to
     } else if holder == slot {
       @teams.get(slot) is some(now)
         and before.teams.get(slot) is some(was)
@@ -115,11 +120,24 @@ spec fn Contenders.has_only_lost_sleepers(self, before: Contenders, holder: Team
 
 // Whether the teams that have gone since `before` are just these, apart from any orphans.
 pub spec fn Contenders.lacks_just(self, forgotten: [Team], before: Contenders) -> Bool {
+  @lacks_just_more(forgotten, [], before)
+}
+
+// The same, of a list that already had the `earlier` teams in it.
+spec fn Contenders.lacks_just_more(
+  self,
+  forgotten: [Team],
+  earlier: [Team],
+  before: Contenders,
+) -> Bool {
   (every slot: TeamSlot {
     if @find(slot) is none and before.find(slot) is some(was) { forgotten.has(was) }
   })
+    and (every team in earlier { forgotten.has(team) })
     and every team in forgotten {
-      team.is_orphan or any slot: TeamSlot { before.find(slot) == team and @find(slot) is none }
+      team.is_orphan
+        or earlier.has(team)
+        or any slot: TeamSlot { before.find(slot) == team and @find(slot) is none }
     }
 }
 
