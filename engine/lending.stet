@@ -1,4 +1,5 @@
 // The tasks of one group that any core may borrow, in the order that they were enqueued.
+// borrowing.stet searches them.
 
 import ./ledger { GroupId }
 import ./lines { Line, LineName, Links }
@@ -8,39 +9,40 @@ pub type Lendable { line: Line, cursor: TaskSlot? = none, cursor_tick: Int? = no
 
 pub spec fn Lendable.group(self) -> GroupId? { @line.name.group }
 
-// Whether this is the line of `group`, and any search that it has begun in `tick` is inside it.
-pub spec fn Lendable.is_valid(self, links: Links, group: GroupId?, tick: Int) -> Bool {
+// Whether this is the line of `group`, and any search that it has begun in the tick `now` is inside
+// it.
+pub spec fn Lendable.is_valid(self, links: Links, group: GroupId?, now: Int) -> Bool {
   @line.name == LineName { group }
     and links.agrees_with(@line)
-    and (@is_unsearched(tick)
-      or (@cursor_tick == tick and (if @cursor is some(slot) { links.is_in(@line.name, slot) })))
+    and (@is_unsearched(now)
+      or (@cursor_tick == now and (if @cursor is some(slot) { links.is_in(@line.name, slot) })))
 }
 
-pub spec fn Lendable.is_unsearched(self, tick: Int) -> Bool {
-  if @cursor_tick is some(latest) { latest < tick }
+pub spec fn Lendable.is_unsearched(self, now: Int) -> Bool {
+  if @cursor_tick is some(latest) { latest < now }
 }
 
-// Whether a search in `tick` has got past a task.
-pub spec fn Lendable.has_offered(self, slot: TaskSlot, links: Links, tick: Int) -> Bool {
-  @cursor_tick == tick and if @cursor is some(next) { links.is_ahead(slot, next) }
+// Whether a search in the tick `now` has got past a task.
+pub spec fn Lendable.has_offered(self, slot: TaskSlot, links: Links, now: Int) -> Bool {
+  @cursor_tick == now and if @cursor is some(next) { links.is_ahead(slot, next) }
 }
 
-// Whether, since `before`, it has offered this task for the first time in `tick`.
+// Whether, since `before`, it has offered this task for the first time in the tick `now`.
 pub spec fn Lendable.newly_offered(
   self,
   slot: TaskSlot,
   before: Lendable,
   links: Links,
-  tick: Int,
+  now: Int,
 ) -> Bool {
   links.is_in(@line.name, slot)
-    and @has_offered(slot, links, tick)
-    and not before.has_offered(slot, links, tick)
+    and @has_offered(slot, links, now)
+    and not before.has_offered(slot, links, now)
 }
 
-pub spec fn Lendable.keeps_offers_of(self, before: Lendable, links: Links, tick: Int) -> Bool {
+pub spec fn Lendable.keeps_offers_of(self, before: Lendable, links: Links, now: Int) -> Bool {
   every slot: TaskSlot {
-    if before.has_offered(slot, links, tick) { @has_offered(slot, links, tick) }
+    if before.has_offered(slot, links, now) { @has_offered(slot, links, now) }
   }
 }
 
@@ -62,16 +64,16 @@ pub fn Lendable.remove(edit self, edit links: Links, slot: TaskSlot) {
 
 // Offers each task at most once in a tick. So no two cores borrow the same one, and all of a tick's
 // searches together pass over each running task only once, however many tasks are queued.
-pub fn Lendable.next_candidate(edit self, links: Links, tick: Int) -> TaskSlot? {
+pub fn Lendable.next_candidate(edit self, links: Links, now: Int) -> TaskSlot? {
   spec group = (old self).group()
 
-  proved require links.is_valid(), @is_valid(links, group, tick)
-  claim @is_valid(links, group, tick)
-  claim @keeps_offers_of(old self, links, tick)
-  claim if result is some(slot) { @newly_offered(slot, old self, links, tick) }
+  proved require links.is_valid(), @is_valid(links, group, now)
+  claim @is_valid(links, group, now)
+  claim @keeps_offers_of(old self, links, now)
+  claim if result is some(slot) { @newly_offered(slot, old self, links, now) }
 
-  if @cursor_tick != tick {
-    @cursor_tick = tick
+  if @cursor_tick != now {
+    @cursor_tick = now
     @cursor = @line.first
   }
 

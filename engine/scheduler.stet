@@ -1,7 +1,8 @@
 // The whole machine. It checks what callers pass in, turns their ids into slots, and runs each tick
 // across the cores.
 
-part handing, moving, terms, rules, proofs/handing, proofs/moving, proofs/scheduler, proofs/tick
+part borrowing, handing, moving, terms, rules
+part proofs/borrowing, proofs/handing, proofs/moving, proofs/scheduler, proofs/tick
 
 import ./contenders { GroupSlot, Team, TeamSlot, Tenant, Weight, is_stride }
 import ./cpu_core { Core, Grip, Loan, Machine, Stop }
@@ -88,7 +89,7 @@ pub type Scheduler {
   group_slots: Map<GroupId, GroupSlot> = Map(),
   orphans: Orphans = Map(),
   groups_added: Int = 0,
-  ticks: Int = 0,
+  now: Int = 0,  // How many ticks have passed.
 }
   // Its parts agree with each other.
   claim @cores.size == @machine.cores and @latest.size == @machine.cores
@@ -98,7 +99,7 @@ pub type Scheduler {
   claim finds_groups(@group_slots, @groups)
   claim every id: GroupId { not (@group_slots.has(id) and @orphans.has(id)) }
   claim have_tasks_of(@groups, @roster)
-  claim can_lend(@groups, @roster, @lending_links, @ticks)
+  claim can_lend(@groups, @roster, @lending_links, @now)
   claim are_the_movers(@movers, @roster)
   claim every id: TaskId {
     if @heirs.has(id) {
@@ -106,7 +107,7 @@ pub type Scheduler {
     }
   }
   claim every slot: GroupSlot {
-    if @groups.get(slot) is some(group) { group.lendable.is_unsearched(@ticks) }
+    if @groups.get(slot) is some(group) { group.lendable.is_unsearched(@now) }
   }
   // No call lets a task jump the line.
   claim every method except [tick] { @keeps_places_of(old self) }
@@ -339,18 +340,7 @@ fn Scheduler.put_in(edit self, task: Task, group_slot: GroupSlot, home: Int) {
   group.task_count += 1
   if task.is_lendable() { group.lendable.add(edit @lending_links, slot) }
   if task.is_mover() { @movers.add(slot, task.group) }
-
-  // The other groups' lines of lendable tasks are left alone.
-  prove every other: TaskSlot {
-    other == slot or @lending_links.place(other) == (old @lending_links).place(other)
-  }
-
-  prove every other: GroupSlot {
-    if @groups.get(other) is some(kept) { kept.lendable.is_valid(@lending_links, kept.id, @ticks) }
-  } by {
-    cases other == group_slot
-  }
-
+  proof other_lenders_stay_valid(old self, @lending_links, slot, task.group)
   prove every index, other in @cores {
     other.turn_holder() == (old @cores)[index].turn_holder()
       and if other.turn_holder() is some(holder) { @roster.count(holder, index) > 0 }
@@ -358,7 +348,7 @@ fn Scheduler.put_in(edit self, task: Task, group_slot: GroupSlot, home: Int) {
 
   prove are_valid(@cores, @roster)
   prove have_teams_of(@cores, @groups)
-  prove can_lend(@groups, @roster, @lending_links, @ticks)
+  prove can_lend(@groups, @roster, @lending_links, @now)
 }
 
 // Puts a task at the back of its group's line on a core, and returns its slot.
@@ -444,17 +434,7 @@ fn Scheduler.take_out(edit self, id: TaskId) -> Queued? {
   group.task_count -= 1
   if task.is_lendable() { group.lendable.remove(edit @lending_links, slot) }
   if task.is_mover() { @movers.remove(slot, task.group) }
-  prove every other: TaskSlot {
-    other == slot or @lending_links.place(other) == (old @lending_links).place(other)
-  }
-
-  prove @lending_links.place(slot) is none
-  prove every other: GroupSlot {
-    if @groups.get(other) is some(kept) { kept.lendable.is_valid(@lending_links, kept.id, @ticks) }
-  } by {
-    cases other == group_slot
-  }
-
+  proof other_lenders_stay_valid(old self, @lending_links, slot, task.group)
   queued
 }
 
@@ -544,14 +524,13 @@ fn Scheduler.advance(edit self) {
   move_tasks(edit @cores, edit @groups, edit @roster, @movers, @machine)
   spec moved = @cores
 
-  // This comes after every core has picked, so that it only takes tasks that would have waited.
   if @machine.borrows {
-    borrow_partners(edit @cores, edit @groups, @roster, @lending_links, @ticks)
+    borrow_partners(edit @cores, edit @groups, @roster, @lending_links, @now)
   }
 
   spec lent = @cores
   finish_ticks(edit @cores, edit @groups, edit @orphans, edit @latest)
-  @ticks += 1
+  @now += 1
   prove every index, core in moved {
     core.is_shown_by(@latest[index]) and core.has_led_to(@cores[index])
   }
@@ -608,61 +587,6 @@ fn pick_tasks(edit cores: List<Core>, edit roster: Roster, machine: Machine) {
     cores[index].pick(edit roster, machine)
     proof others_stay_valid(cores_before, before, roster, index)
   }
-}
-
-fn borrow_partners(
-  edit cores: List<Core>,
-  edit groups: Pool<Group>,
-  roster: Roster,
-  links: Links,
-  now: Int,
-) {
-  proved require are_valid(cores, roster), have_teams_of(cores, groups), have_distinct_ids(groups)
-  proved require can_lend(groups, roster, links, now), every core in cores { core.is_at_rest() }
-  claim are_valid(cores, roster)
-    and have_same_choices(cores, old cores)
-    and loans_are_sound(cores, roster)
-  claim can_lend(groups, roster, links, now) and differ_only_in_lending(groups, old groups)
-  claim count_their_loans(cores)
-
-  for index in 0..cores.size {
-    invariant are_valid(cores, roster) and have_same_choices(cores, old cores)
-    invariant can_lend(groups, roster, links, now) and differ_only_in_lending(groups, old groups)
-    invariant every later in index..cores.size { cores[later].guest is none }
-    invariant count_their_loans(cores)
-    invariant loans_are_sound(cores, roster) and guests_were_offered(cores, groups, links, now)
-
-    tenant = cores[index].unpaired_group() else continue
-    loan = find_spare(edit groups.at(tenant.slot).lendable, cores, roster, links, now) else continue
-    cores[loan.home].lend()
-    cores[index].host(loan)
-  }
-}
-
-// Finds a group's next lendable task that isn't running at home.
-fn find_spare(
-  edit lendable: Lendable,
-  cores: [Core],
-  roster: Roster,
-  links: Links,
-  now: Int,
-) -> Loan? {
-  spec group = (old lendable).group()
-
-  proved require links.is_valid(), lendable.is_valid(links, group, now)
-  claim lendable.is_valid(links, group, now) and lendable.keeps_offers_of(old lendable, links, now)
-  claim if result is some(loan) {
-    is_spare(loan, cores, roster) and lendable.newly_offered(loan.slot, old lendable, links, now)
-  }
-
-  while lendable.next_candidate(links, now) is some(slot) {
-    Queued { task, core: home, .. } = roster.tasks.at(slot)
-    if cores[home].thread_of(slot) is not none { continue }
-    runner = Runner { task: task.id, group: task.group, is_borrowed: true }
-    return Loan { slot, home, runner }
-  }
-
-  none
 }
 
 fn finish_ticks(
