@@ -1,8 +1,8 @@
 // The whole machine. It checks what callers pass in, turns their ids into slots, and runs each tick
 // across the cores.
 
-part borrowing, handing, moving, terms, rules
-part proofs/borrowing, proofs/handing, proofs/moving, proofs/scheduler, proofs/tick
+part borrowing, handing, moving, teams, terms, rules
+part proofs/borrowing, proofs/handing, proofs/moving, proofs/scheduler, proofs/teams, proofs/tick
 
 import ./contenders { GroupSlot, Team, TeamSlot, Tenant, Weight, is_stride }
 import ./cpu_core { Core, Grip, Loan, Machine, Stop }
@@ -43,25 +43,13 @@ type Group {
   id: GroupId,
   weight: Weight,
   seniority: Int,
-  teams: Map<Int, TeamSlot> = Map(),  // By core, where it has a task, a debt or a credit.
   task_count: Size = 0,
   lendable: Lendable,
   account: Account = Account {},
-  // Where one of its tasks was last dequeued. It comes after the fields that a tick reads, since
-  // putting it before them slows a machine with very many groups.
-  last_core: Int? = none,
-  most_teams: Size = 0,  // The most that it has had at once since `teams` was last shrunk.
-}
-
-fn Group.forget_team(edit self, core: Int) {
-  @most_teams = max(@most_teams, @teams.size)
-  _ = @teams.swap_remove(core)
-
-  // A Map would otherwise keep room for all the cores that the group was ever on at once.
-  if @teams.size <= @most_teams / 4 {
-    @teams.shrink_to_fit()
-    @most_teams = @teams.size
-  }
+  // These come after the fields that a tick reads, since putting them before those slows a machine
+  // with very many groups.
+  teams: Teams = Teams {},
+  last_core: Int? = none,  // Where one of its tasks was last dequeued.
 }
 
 fn Group.tenant(self, slot: GroupSlot) -> Tenant {
@@ -69,11 +57,8 @@ fn Group.tenant(self, slot: GroupSlot) -> Tenant {
 }
 
 fn Group.best_core(self, cores: [Core]) -> Int {
-  placing.best_core(cores, @teams, @weight, @last_core)
+  placing.best_core(cores, @teams.by_core, @weight, @last_core)
 }
-
-// The teams that removed groups have left in debt, by the group's id and then by core.
-type Orphans = Map<GroupId, Map<Int, TeamSlot>>
 
 pub type Scheduler {
   machine: Machine,
@@ -194,36 +179,6 @@ pub fn Scheduler.add_group(edit self, id: GroupId, weight: Weight = 1) fails Ref
   group.teams = adopt(edit @cores, orphans, group.tenant(slot))
 }
 
-// Turns each of a removed group's orphans into a team of a new tenant, and returns those by core.
-fn adopt(
-  edit cores: List<Core>,
-  orphans: Map<Int, TeamSlot>,
-  tenant: Tenant,
-) -> Map<Int, TeamSlot> {
-  proved require every core in cores {
-    core.is_settled() and every team: TeamSlot { core.tenant(team)?.id != tenant.id }
-  }
-
-  claim have_added_teams(cores, old cores, result, tenant)
-  claim every index: Int { result.has(index) == orphans.has(index) }
-  claim have_adopted_debts(cores, old cores, result, orphans, tenant)
-
-  var teams = Map<Int, TeamSlot>()
-  for core, orphan in orphans {
-    invariant have_added_teams(cores, old cores, teams, tenant)
-    invariant every index: Int {
-      teams.has(index) == (orphans.has(index) and not _rest.has(index))
-    }
-
-    invariant have_adopted_debts(cores, old cores, teams, orphans, tenant)
-
-    debt = cores[core].remove_orphan(orphan, tenant.id)
-    teams[core] = cores[core].add_team(tenant, debt)
-  }
-
-  teams
-}
-
 // Forgets a group that has no tasks queued, and none waiting to be handed to it, and returns its
 // final account. It goes on paying any debts, as if it had been kept, so nobody's turns change.
 pub fn Scheduler.remove_group(edit self, id: GroupId) -> Account fails Refusal {
@@ -246,40 +201,8 @@ pub fn Scheduler.remove_group(edit self, id: GroupId) -> Account fails Refusal {
 
   group = @groups.remove(slot)
   _ = @group_slots.swap_remove(id)
-  for core, team in group.teams {
-    invariant @cores.size == old @cores.size
-    invariant are_valid(@cores, @roster) and every other in @cores { other.is_at_rest() }
-    invariant every index in 0..@cores.size {
-      every other: TeamSlot {
-        @cores[index].tenant(other)
-          == if group.teams.get(index) == other and not _rest.has(index) {
-            none
-          } else {
-            (old @cores)[index].tenant(other)
-          }
-      }
-    }
-
-    invariant every index, other in @cores { other.has_remaining_teams_of((old @cores)[index]) }
-    invariant every index, other in @cores { other.shares_like((old @cores)[index]) }
-    invariant every other: GroupId {
-      other == id or identical(@orphans.get(other), (old @orphans).get(other))
-    }
-
-    invariant every index: Int {
-      if @orphans.get(id)?.get(index) is some(orphan) {
-        group.teams.get(index) == orphan
-      } else if group.teams.get(index) is some(gone) and not _rest.has(index) {
-        (old @cores)[index].debt(gone, id) == 0
-      } else {
-        true
-      }
-    }
-
-    is_orphan = @cores[core].remove_team(team)
-    if is_orphan { @orphans.get_or_insert(id, Map())[core] = team }
-  }
-
+  orphans = leave_cores(edit @cores, group.teams)
+  if not orphans.is_empty() { @orphans[id] = orphans }
   group.account
 }
 
@@ -349,37 +272,6 @@ fn Scheduler.put_in(edit self, task: Task, group_slot: GroupSlot, home: Int) {
   prove are_valid(@cores, @roster)
   prove have_teams_of(@cores, @groups)
   prove can_lend(@groups, @roster, @lending_links, @now)
-}
-
-// Puts a task at the back of its group's line on a core, and returns its slot.
-fn join_core(
-  edit cores: List<Core>,
-  edit groups: Pool<Group>,
-  edit roster: Roster,
-  task: Task,
-  group_slot: GroupSlot,
-  index: Int,
-) -> TaskSlot {
-  proved require are_valid(cores, roster), every core in cores { core.is_at_rest() }
-  proved require have_teams_of(cores, groups), have_distinct_ids(groups)
-  proved require 0 <= index < cores.size, groups.get(group_slot)?.id == task.group
-  claim are_valid(cores, roster) and every core in cores { core.is_at_rest() }
-  claim have_teams_of(cores, groups) and cores.size == old cores.size
-  claim every at, other in cores { at == index or identical(other, (old cores)[at]) }
-  claim cores[index].has_been_joined((old cores)[index])
-  claim have_team_on(index, cores[index], group_slot, groups, old groups)
-  claim roster.find(result) is some(queued)
-    and queued == Queued { task, core: index, group: group_slot, team: queued.team }
-    and roster.has_added(result, queued, old roster)
-  claim if (old roster).tasks.last_freed() is some(freed) { result == freed }
-
-  edit core = cores[index]
-  edit group = groups.at(group_slot)
-  tenant = group.tenant(group_slot)
-  team = group.teams.get_or_insert_by(index, () => core.add_team(tenant))
-  slot = core.enqueue(edit roster, Queued { task, core: index, group: group_slot, team })
-  proof others_stay_valid(old cores, old roster, roster, index)
-  slot
 }
 
 // Takes out a task that has finished or gone to sleep. If it was running, its thread is free in the
@@ -625,26 +517,4 @@ fn finish_ticks(
     ticks[index] = tick
     prove ticks[..index + 1] == ticks_before + [tick]
   }
-}
-
-fn forget_teams(edit groups: Pool<Group>, edit orphans: Orphans, teams: [Team], core: Int) {
-  claim have_forgotten(teams, core, groups, old groups)
-  claim every id: GroupId {
-    if orphans.has(id) { (old orphans).has(id) }
-  }
-
-  for done, team in teams {
-    invariant have_forgotten(teams[..done], core, groups, old groups)
-
-    if team.is_orphan {
-      forget_orphan(edit orphans, team.tenant.id, core)
-    } else {
-      groups.at(team.tenant.slot).forget_team(core)
-    }
-  }
-}
-
-fn forget_orphan(edit orphans: Orphans, id: GroupId, core: Int) {
-  _ = orphans[id].swap_remove(core)
-  if orphans[id].is_empty() { _ = orphans.swap_remove(id) }
 }

@@ -7,7 +7,7 @@ test "groups that come and go leave no teams on the cores" {
     group = GroupId(number)
     scheduler.add_group(group)
     for core in 0..3 { scheduler.enqueue(Task { id: TaskId(core), group, core }) }
-    teams = scheduler.groups.at(scheduler.group_slots[group]).teams.values()
+    teams = scheduler.groups.at(scheduler.group_slots[group]).teams.by_core.values()
     expect teams == [0, 0, 0]
 
     _ = scheduler.tick()
@@ -37,9 +37,9 @@ test "nothing is kept of a removed group on a core where it has paid its debt" {
   scheduler.enqueue(Task { id: TaskId(11), group: resident, core: 1 })
   scheduler.dequeue(TaskId(2))
   _ = scheduler.remove_group(guest)
-  expect scheduler.orphans[guest].keys().sorted() == [1, 2]
+  expect scheduler.orphans[guest].by_core.keys().sorted() == [1, 2]
   _ = scheduler.tick()
-  expect scheduler.orphans[guest].keys() == [2]
+  expect scheduler.orphans[guest].by_core.keys() == [2]
   _ = scheduler.tick()
   expect scheduler.orphans.is_empty()
 
@@ -50,7 +50,7 @@ test "nothing is kept of a removed group on a core where it has paid its debt" {
   }
 
   expect scheduler.group_slots[visitor] == 0
-  expect scheduler.groups.at(0).teams.values() == [0, 0, 0]
+  expect scheduler.groups.at(0).teams.by_core.values() == [0, 0, 0]
 }
 
 test "after a tick, a group is only kept on the cores where it has a task or a debt" (seed: u32) {
@@ -60,14 +60,14 @@ test "after a tick, a group is only kept on the cores where it has a task or a d
     make_calls(edit scheduler, round.calls)
     _ = scheduler.tick()
     for _, slot in scheduler.group_slots {
-      for index, team in scheduler.groups.at(slot).teams {
+      for index, team in scheduler.groups.at(slot).teams.by_core {
         core = scheduler.cores[index]
         expect core.crowd(team).friends > 0 or core.is_in_debt(team)
       }
     }
 
     for _, teams in scheduler.orphans {
-      for index, team in teams { expect scheduler.cores[index].is_in_debt(team) }
+      for index, team in teams.by_core { expect scheduler.cores[index].is_in_debt(team) }
     }
   }
 }
