@@ -11,7 +11,7 @@ fn borrow_partners(
   links: Links,
   now: Int,
 ) {
-  proved require are_valid(cores, roster), have_teams_of(cores, groups), have_distinct_ids(groups)
+  proved require are_valid(cores, roster), agree_on_teams(cores, groups), have_distinct_ids(groups)
   proved require can_lend(groups, roster, links, now), every core in cores { core.is_at_rest() }
   claim are_valid(cores, roster)
     and have_same_choices(cores, old cores)

@@ -142,7 +142,7 @@ pub fn Contenders.remove_team(edit self, slot: TeamSlot) -> Bool {
 // Returns what it had yet to pay.
 pub fn Contenders.remove_orphan(edit self, slot: TeamSlot, id: GroupId) -> Debt {
   require @teams.at(slot).is_orphan, @teams.at(slot).tenant.id == id
-  claim @has_teams_of(old self)
+  claim @differs_only_in_orphans(old self)
   claim max(result, 0) == (old self).debt(slot, id) and @has_other_debts_of(id, old self)
 
   orphan = @forget(slot)

@@ -101,7 +101,7 @@ pub fn Core.remove_team(edit self, team: TeamSlot) -> Bool {
 pub fn Core.remove_orphan(edit self, team: TeamSlot, id: GroupId) -> Debt {
   proved require @is_settled()
   claim @is_settled() and @number == old @number and @is_at_rest() == (old self).is_at_rest()
-  claim @contenders.has_teams_of(old @contenders)
+  claim @contenders.differs_only_in_orphans(old @contenders)
   claim max(result, 0) == (old self).debt(team, id) and @has_other_debts_of(id, old self)
   claim every roster: Roster {
     if (old self).is_valid(roster) { @agrees_with(roster) }
@@ -113,9 +113,9 @@ pub fn Core.remove_orphan(edit self, team: TeamSlot, id: GroupId) -> Debt {
 pub fn Core.enqueue(edit self, edit roster: Roster, queued: Queued) -> TaskSlot {
   proved require @is_valid(roster), @is_at_rest()
   proved require queued.core == @number, @tenant(queued.team)?.id == queued.task.group
-  claim @is_valid(roster) and @is_at_rest() and @has_tenants_of(old self)
+  claim @is_valid(roster) and @is_at_rest() and @has_same_tenants(old self)
   claim roster.changed_only(@number, old roster)
-  claim @has_ranks_of(old self) and @has_debts_of(old self)
+  claim @has_same_ranks(old self) and @has_debts_of(old self)
   claim @turn_holder() == (old self).turn_holder()
   claim roster.counts_one_more(queued, old roster)
   claim roster.waiting.keeps_places_of(old roster.waiting)
@@ -134,7 +134,7 @@ pub fn Core.enqueue(edit self, edit roster: Roster, queued: Queued) -> TaskSlot 
   slot = roster.add(queued)
   @contenders.add_task(queued.team)
   @line_up(edit roster, queued.team, slot)
-  prove @has_tenants_of(old self) and @is_settled()
+  prove @has_same_tenants(old self) and @is_settled()
   prove roster.is_valid()
   slot
 }
@@ -142,9 +142,9 @@ pub fn Core.enqueue(edit self, edit roster: Roster, queued: Queued) -> TaskSlot 
 // A turn ends early if its group has no task left here.
 pub fn Core.dequeue(edit self, edit roster: Roster, slot: TaskSlot) {
   proved require @is_valid(roster), @is_at_rest(), roster.find(slot)?.core == @number
-  claim @is_valid(roster) and @is_at_rest() and @has_tenants_of(old self)
+  claim @is_valid(roster) and @is_at_rest() and @has_same_tenants(old self)
   claim roster.changed_only(@number, old roster)
-  claim @has_ranks_of(old self) and @has_debts_of(old self)
+  claim @has_same_ranks(old self) and @has_debts_of(old self)
   claim @turn_holder()
     == if (old self).turn_holder() is some(group) and roster.count(group, @number) > 0 {
       some(group)
@@ -178,7 +178,7 @@ pub fn Core.dequeue(edit self, edit roster: Roster, slot: TaskSlot) {
 
   roster.remove(slot)
   @contenders.remove_task(team)
-  prove @has_tenants_of(old self) and roster.is_valid()
+  prove @has_same_tenants(old self) and roster.is_valid()
   prove every other: TeamSlot {
     if @contenders.find(other) is some(kept) { roster.waiting.agrees_with(kept.waiting) }
   }
@@ -228,9 +228,9 @@ pub fn Core.resume_stop(edit self, edit roster: Roster, slot: TaskSlot, stop: St
     and queued.core == @number
     and stop.ticks_left <= queued.task.stop_ticks
   claim (old self).is_vacant() and @turn_holder() is none
-  claim @is_valid(roster) and @is_at_rest() and @has_tenants_of(old self)
+  claim @is_valid(roster) and @is_at_rest() and @has_same_tenants(old self)
   claim roster.changed_only(@number, old roster) and identical(roster.tasks, old roster.tasks)
-  claim @has_standings_of(old self) and @has_debts_of(old self)
+  claim @has_same_ranks_and_task_counts(old self) and @has_debts_of(old self)
   claim roster.waiting.keeps_places_of(old roster.waiting)
   claim every other: TaskSlot {
     other == slot or roster.waiting.place(other) == (old roster).waiting.place(other)
@@ -273,9 +273,9 @@ fn Core.line_up(edit self, edit roster: Roster, team: TeamSlot, slot: TaskSlot) 
 // Chooses for both threads at once, from the core's own tasks.
 pub fn Core.pick(edit self, edit roster: Roster, machine: Machine) {
   proved require @is_valid(roster), @is_at_rest()
-  claim @is_valid(roster) and @is_at_rest() and @has_tenants_of(old self)
+  claim @is_valid(roster) and @is_at_rest() and @has_same_tenants(old self)
   claim roster.changed_only(@number, old roster) and identical(roster.tasks, old roster.tasks)
-  claim @has_standings_of(old self) and @took_turn_fairly(old self)
+  claim @has_same_ranks_and_task_counts(old self) and @took_turn_fairly(old self)
   claim @seated_safely(old self, roster)
   claim @is_anchored() and @seats_only_when_running(old self)
   claim @seated_fairly(old self, old roster) and roster.waiting.keeps_places_of(old roster.waiting)
@@ -296,10 +296,11 @@ pub fn Core.pick(edit self, edit roster: Roster, machine: Machine) {
 // Once the slice is over, this asks the tasks to stop, and ends the turn as soon as that's safe.
 fn Core.wind_down(edit self, edit roster: Roster, turn: Turn) {
   proved require @is_valid(roster), @is_at_rest(), @turn == turn
-  claim @agrees_with(roster) and roster.is_valid() and @is_at_rest() and @has_tenants_of(old self)
+  claim @agrees_with(roster) and roster.is_valid() and @is_at_rest() and @has_same_tenants(old self)
   claim if @turn is none { @can_begin_turn() } else { @is_settled() }
   claim roster.changed_only(@number, old roster) and identical(roster.tasks, old roster.tasks)
-  claim @has_standings_of(old self) and roster.waiting.keeps_places_of(old roster.waiting)
+  claim @has_same_ranks_and_task_counts(old self)
+    and roster.waiting.keeps_places_of(old roster.waiting)
   claim every slot: TaskSlot {
     if @is_seated(slot) { (old self).may_stay(slot) }
   }
@@ -331,9 +332,9 @@ fn Core.release_seat(
   is_over: Bool,
 ) {
   proved require @is_valid(roster), @turn?.team == team
-  claim @is_valid(roster) and @has_tenants_of(old self)
+  claim @is_valid(roster) and @has_same_tenants(old self)
   claim roster.changed_only(@number, old roster) and identical(roster.tasks, old roster.tasks)
-  claim @has_standings_of(old self)
+  claim @has_same_ranks_and_task_counts(old self)
     and @turn == old @turn
     and @seats[1 - thread] == (old @seats)[1 - thread]
   claim roster.waiting.keeps_places_of(old roster.waiting)
@@ -365,9 +366,9 @@ fn Core.begin_turn(edit self, machine: Machine) {
 // The first in a team's line is its most deserving task, and the next is that task's partner.
 fn Core.fill_seat(edit self, edit roster: Roster, team: TeamSlot, thread: Thread) {
   proved require @is_valid(roster), @turn?.team == team
-  claim @is_valid(roster) and @has_tenants_of(old self)
+  claim @is_valid(roster) and @has_same_tenants(old self)
   claim roster.changed_only(@number, old roster) and identical(roster.tasks, old roster.tasks)
-  claim @has_standings_of(old self)
+  claim @has_same_ranks_and_task_counts(old self)
     and @turn == old @turn
     and @seats[1 - thread] == (old @seats)[1 - thread]
   claim roster.waiting.next_ticket() == old roster.waiting.next_ticket()
@@ -432,7 +433,7 @@ pub fn Core.unpaired_group(self) -> Tenant? {
 
 pub fn Core.host(edit self, loan: Loan) {
   proved require @is_settled(), @holding_group() == loan.runner.group
-  claim @is_settled() and @has_tenants_of(old self) and @has_choice_of(old self)
+  claim @is_settled() and @has_same_tenants(old self) and @has_choice_of(old self)
   claim every roster: Roster {
     if (old self).agrees_with(roster) { @agrees_with(roster) }
   }
@@ -442,7 +443,7 @@ pub fn Core.host(edit self, loan: Loan) {
 
 pub fn Core.lend(edit self) {
   claim @is_settled() == (old self).is_settled()
-    and @has_tenants_of(old self)
+    and @has_same_tenants(old self)
     and @has_choice_of(old self)
   claim every roster: Roster {
     if (old self).agrees_with(roster) { @agrees_with(roster) }

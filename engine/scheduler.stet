@@ -80,7 +80,7 @@ pub type Scheduler {
   // Its parts agree with each other.
   claim @cores.size == @machine.cores and @latest.size == @machine.cores
   claim are_valid(@cores, @roster) and every core in @cores { core.is_at_rest() }
-  claim have_teams_of(@cores, @groups)
+  claim agree_on_teams(@cores, @groups)
   claim finds_tasks(@task_slots, @roster)
   claim finds_groups(@group_slots, @groups)
   claim every id: GroupId { not (@group_slots.has(id) and @orphans.has(id)) }
@@ -271,7 +271,7 @@ fn Scheduler.put_in(edit self, task: Task, group_slot: GroupSlot, home: Int) {
   }
 
   prove are_valid(@cores, @roster)
-  prove have_teams_of(@cores, @groups)
+  prove agree_on_teams(@cores, @groups)
   prove can_lend(@groups, @roster, @lending_links, @now)
 }
 
@@ -316,7 +316,7 @@ fn Scheduler.take_out(edit self, id: TaskId) -> Queued? {
   Queued { task, core: home, group: group_slot, .. } = queued
   edit group = @groups.at(group_slot)
   @cores[home].dequeue(edit @roster, slot)
-  prove @cores[home].has_ranks_of((old @cores)[home])
+  prove @cores[home].has_same_ranks((old @cores)[home])
   prove every index, core in @cores {
     every other: TaskSlot {
       other == slot or core.grip(other) == (old @cores)[index].grip(other)

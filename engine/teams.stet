@@ -42,10 +42,10 @@ fn join_core(
   index: Int,
 ) -> TaskSlot {
   proved require are_valid(cores, roster), every core in cores { core.is_at_rest() }
-  proved require have_teams_of(cores, groups), have_distinct_ids(groups)
+  proved require agree_on_teams(cores, groups), have_distinct_ids(groups)
   proved require 0 <= index < cores.size, groups.get(group_slot)?.id == task.group
   claim are_valid(cores, roster) and every core in cores { core.is_at_rest() }
-  claim have_teams_of(cores, groups) and cores.size == old cores.size
+  claim agree_on_teams(cores, groups) and cores.size == old cores.size
   claim every at, other in cores { at == index or identical(other, (old cores)[at]) }
   claim cores[index].has_been_joined((old cores)[index])
   claim have_team_on(index, cores[index], group_slot, groups, old groups)

@@ -101,7 +101,7 @@ fn Scheduler.advance(edit self) {
   finish_ticks(edit @cores, edit @groups, edit @orphans, edit @latest)
   @now += 1
   prove every index, core in moved {
-    core.is_shown_by(@latest[index]) and core.has_led_to(@cores[index])
+    core.is_shown_by(@latest[index]) and @cores[index].is_a_tick_past(core)
   }
 
   proof runs_each_task_once(self, lent, @roster, @latest)
@@ -131,7 +131,8 @@ fn pick_tasks(edit cores: List<Core>, edit roster: Roster, machine: Machine) {
   claim are_valid(cores, roster) and every core in cores { core.is_at_rest() }
   claim have_same_tenants(cores, old cores) and identical(roster.tasks, old roster.tasks)
   claim every index, core in cores {
-    core.has_standings_of((old cores)[index]) and core.took_turn_fairly((old cores)[index])
+    core.has_same_ranks_and_task_counts((old cores)[index])
+      and core.took_turn_fairly((old cores)[index])
   }
 
   claim every index, core in cores { core.seated_fairly((old cores)[index], old roster) }
@@ -165,8 +166,8 @@ fn finish_ticks(
   edit ticks: List<CoreTick>,
 ) {
   proved require ticks.size == cores.size, every core in cores { core.is_settled() }
-  proved require have_teams_of(cores, groups), have_distinct_ids(groups)
-  claim have_teams_of(cores, groups) and cores.size == old cores.size and ticks.size == cores.size
+  proved require agree_on_teams(cores, groups), have_distinct_ids(groups)
+  claim agree_on_teams(cores, groups) and cores.size == old cores.size and ticks.size == cores.size
   claim every id: GroupId {
     if orphans.has(id) { (old orphans).has(id) }
   }
@@ -176,7 +177,7 @@ fn finish_ticks(
 
   var forgotten = List<Team>()
   for index in 0..cores.size {
-    invariant have_teams_of(cores, groups) and ticks.size == cores.size and forgotten.is_empty()
+    invariant agree_on_teams(cores, groups) and ticks.size == cores.size and forgotten.is_empty()
     invariant differ_only_by_a_tick(groups, old groups)
     invariant are_charged(groups, old groups, ticks[..index])
 

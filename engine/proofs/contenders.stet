@@ -50,7 +50,7 @@ pub spec fn Contenders.changed_only(self, slot: TeamSlot, before: Contenders) ->
 }
 
 // Whether every team but the orphans is as it was in `before`.
-pub spec fn Contenders.has_teams_of(self, before: Contenders) -> Bool {
+pub spec fn Contenders.differs_only_in_orphans(self, before: Contenders) -> Bool {
   identical(@ranking, before.ranking) and every slot: TeamSlot { @find(slot) == before.find(slot) }
 }
 

@@ -6,7 +6,7 @@ part of scheduler
 spec fn are_consistent(cores: [Core], groups: Pool<Group>, roster: Roster) -> Bool {
   are_valid(cores, roster)
     and (every core in cores { core.is_at_rest() })
-    and have_teams_of(cores, groups)
+    and agree_on_teams(cores, groups)
     and have_distinct_ids(groups)
     and have_tasks_of(groups, roster)
 }
@@ -80,7 +80,7 @@ spec fn have_only_taken_work(cores: [Core], before: [Core], roster: Roster) -> B
 spec fn have_only_lost_tasks(cores: [Core], before: [Core], to: Int) -> Bool {
   cores.size == before.size and every index, core in cores {
     if index == to {
-      core.has_seating_of(before[index]) and core.keeps_teams_of(before[index])
+      core.has_seating_of(before[index]) and core.keeps_each_tenant_and_rank(before[index])
     } else {
       core.is_undisturbed_since(before[index])
     }
@@ -134,7 +134,7 @@ proof fn pair_gets_the_turn(
   group: GroupId?,
 ) {
   require core.is_valid(roster), vacant.is_valid(before), vacant.is_vacant()
-  require core.has_tenants_of(vacant), identical(roster.tasks, before.tasks)
+  require core.has_same_tenants(vacant), identical(roster.tasks, before.tasks)
   require core.took_turn_fairly(vacant), core.seated_fairly(vacant, before)
   require core.seats_only_when_running(vacant), core.seated_safely(vacant, before)
   require has_just_a_pair(core.number, before, first, second, group)

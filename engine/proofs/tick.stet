@@ -23,7 +23,7 @@ spec fn Stages.are_a_tick(self) -> Bool {
     and identical(@after.task_slots, @before.task_slots)
     and @after.cores.size == @moved.size
     and every index, core in @moved {
-      core.is_shown_by(@after.latest[index]) and core.has_led_to(@after.cores[index])
+      core.is_shown_by(@after.latest[index]) and @after.cores[index].is_a_tick_past(core)
     }
 }
 
@@ -169,7 +169,7 @@ proof fn turns_are_fair(stages: Stages) {
 // What a core decided about its teams holds of the groups and tasks that the caller knows.
 proof fn turn_is_fair(before: Scheduler, index: Int, picked: Core, roster: Roster, tick: CoreTick) {
   require 0 <= index < before.cores.size, identical(roster.tasks, before.roster.tasks)
-  require picked.is_valid(roster), picked.has_tenants_of(before.cores[index])
+  require picked.is_valid(roster), picked.has_same_tenants(before.cores[index])
   require picked.took_turn_fairly(before.cores[index]), picked.is_shown_by(tick)
   claim before.is_fair_turn(index, tick)
 
@@ -243,7 +243,9 @@ proof fn ranks_are_charged(stages: Stages) {
   spec after = stages.after
 
   require stages.are_a_tick()
-  require every index, core in stages.picked { core.has_standings_of(before.cores[index]) }
+  require every index, core in stages.picked {
+    core.has_same_ranks_and_task_counts(before.cores[index])
+  }
 
   claim every index, tick in after.latest {
     every id: GroupId { after.has_charged_rank(id, index, tick, before) }
@@ -313,7 +315,7 @@ proof fn moved_tasks_run(stages: Stages) {
 
 proof fn next_up_is_served(picked: Core, roster: Roster, core: Core, before: Roster) {
   require picked.is_valid(roster), core.is_valid(before)
-  require picked.has_tenants_of(core), identical(roster.tasks, before.tasks)
+  require picked.has_same_tenants(core), identical(roster.tasks, before.tasks)
   require picked.took_turn_fairly(core), picked.seated_fairly(core, before)
   require picked.seats_only_when_running(core), roster.waiting.keeps_places_of(before.waiting)
   claim core.is_followed_up_by(picked, before, roster)
