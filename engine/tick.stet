@@ -97,25 +97,21 @@ fn Scheduler.advance(edit self) {
     borrow_partners(edit @cores, edit @groups, @roster, @lending_links, @now)
   }
 
-  spec lent = @cores
+  spec borrowed = @cores
   finish_ticks(edit @cores, edit @groups, edit @orphans, edit @latest)
   @now += 1
   prove every index, core in moved {
     core.is_shown_by(@latest[index]) and @cores[index].is_a_tick_past(core)
   }
 
-  proof runs_each_task_once(self, lent, @roster, @latest)
-  prove every index, core in @latest {
-    core.forced_idle() == min(2 - core.busy(), @left_waiting(index, @latest))
-  } by {
-    idleness_is_forced(self, lent, @roster, @latest, index)
-  }
-
-  spec stages = Stages { before: old self, picked, picked_roster, moved, after: self }
+  spec stages = Stages { before: old self, picked, picked_roster, moved, borrowed, after: self }
   prove stages.are_a_tick()
+  prove stages.borrowed_soundly()
+  proof runs_each_task_once(stages)
+  proof idleness_is_forced(stages)
   proof turns_are_fair(stages)
   proof tasks_get_time_to_stop(stages)
-  proof stops_are_shown(stages, lent)
+  proof stops_are_shown(stages)
   proof ranks_are_charged(stages)
   proof tidy_cores_add_up(self)
   proof tasks_keep_their_places(stages)
