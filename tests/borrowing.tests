@@ -1,5 +1,5 @@
 import coresched { Account, Machine, Task }
-import ./helpers { a, account, play, start, task }
+import ./helpers { a, account, cores_of, dequeue, play, slow, start, task }
 
 // Each group has one task on each core, and after the first tick the cores are out of step.
 fn crossed(borrows: Bool) -> List<Text> {
@@ -40,7 +40,7 @@ test "nobody pays for keeping out a task that's running elsewhere" {
 }
 
 test "a task that's pinned or slow to stop isn't borrowed" {
-  homebody = each(Task { ..task("b1"), is_pinned: true }, Task { ..task("b1"), stop_ticks: 1 })
+  homebody = each(Task { ..task("b1"), is_pinned: true }, slow("b1", 1))
   var scheduler = start(Machine { cores: 2 }, [task("a1"), homebody, task("b2", core: 1)])
   expect play(edit scheduler, 1) == ["a1 !a | b2 --"]
 }
@@ -49,7 +49,7 @@ test "a borrowed task can finish away from home" {
   var scheduler =
     start(Machine { cores: 2, slice_ticks: 9 }, [task("a1"), task("b1"), task("b2", 1)])
   expect play(edit scheduler, 1) == ["a1 -- | b2 b1*"]
-  scheduler.dequeue(task("b1").id)
+  dequeue(edit scheduler, ["b1"])
   scheduler.enqueue(task("c1"))  // This reuses the slot of b1.
   expect play(edit scheduler, 1) == ["a1 !a | b2 --"]
 }
@@ -57,5 +57,5 @@ test "a borrowed task can finish away from home" {
 test "a borrowed task is still on its own core, and one that isn't queued is on none" {
   var scheduler = start(Machine { cores: 2 }, [task("a1"), task("b1"), task("b2", core: 1)])
   expect play(edit scheduler, 1) == ["a1 -- | b2 b1*"]
-  expect ["b1", "b2", "b3"].map(name => scheduler.core_of(task(name).id)) == [0, 1, none]
+  expect cores_of(scheduler, ["b1", "b2", "b3"]) == [0, 1, none]
 }

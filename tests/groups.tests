@@ -1,11 +1,11 @@
 import coresched { Account, GroupId, Machine, Scheduler, Task, TaskId, Weight }
-import ./helpers { a, account, b, c, hold, overstayed, play, start, streaks, task }
+import ./helpers { a, account, b, c, dequeue, hold, overstayed, play, slow, start, streaks, task }
 
 test "a group is removed, with its final account, once it has no tasks" {
   var scheduler = start(Machine {}, [task("a1"), task("b1")])
   _ = play(edit scheduler, 1)
   expect scheduler.remove_group(a) fails :busy_group(_)
-  scheduler.dequeue(task("a1").id)
+  dequeue(edit scheduler, ["a1"])
   expect scheduler.remove_group(a) == Account { ran: 1, unpaired_idle: 1 }
   expect scheduler.remove_group(a) fails :unknown_group(_)
   expect scheduler.enqueue(task("a1")) fails :unknown_group(_)
@@ -14,7 +14,7 @@ test "a group is removed, with its final account, once it has no tasks" {
 
 test "a group that's removed in debt is unknown at once" {
   var scheduler = overstayed(100)
-  scheduler.dequeue(task("a1").id)
+  dequeue(edit scheduler, ["a1"])
   expect scheduler.remove_group(a) == Account { ran: 101, unpaired_idle: 1, changeover_idle: 100 }
   for _ in 0..2 {
     expect scheduler.account(a) is none
@@ -27,7 +27,7 @@ test "a group that's removed in debt is unknown at once" {
 test "a new group with an old id is a stranger, so the core is flushed for it" {
   var scheduler = start(Machine { flush_ticks: 1 }, [task("a1")])
   _ = play(edit scheduler, 3)
-  scheduler.dequeue(task("a1").id)
+  dequeue(edit scheduler, ["a1"])
   _ = scheduler.remove_group(a)
   scheduler.add_group(a)
   scheduler.enqueue(task("a1"))
@@ -45,7 +45,7 @@ test "a group that's added again owes the same ticks, and pays them out of its n
 
 test "a group that's added again only owes what has yet to be paid" {
   var scheduler = overstayed(20)
-  scheduler.dequeue(task("a1").id)
+  dequeue(edit scheduler, ["a1"])
   _ = scheduler.remove_group(a)
 
   // Of the 10.5 ticks that a owes, it pays 2 while it's removed, and 3 at its new weight.
@@ -69,7 +69,7 @@ test "a debt is neither shed nor overflowed by the most extreme weights" {
 
 test "writing off a long debt to a crowd of the heaviest groups overflows nothing" {
   (crowd, stop_ticks) = (100_000, 600_000)
-  var scheduler = start(Machine {}, [Task { ..task("a1"), stop_ticks }])
+  var scheduler = start(Machine {}, [slow("a1", stop_ticks)])
   for number in 100..100 + crowd {
     scheduler.add_group(GroupId(number), u32.max_value())
     scheduler.enqueue(Task { id: TaskId(number), group: GroupId(number) })
@@ -114,7 +114,7 @@ fn ticks_taken(comeback: Comeback, work: Int = Int.max_value()) -> List<Int> {
   for now in 0..4000 {
     if scheduler.tick()[0].holder == a {
       if account(scheduler, a).ran % work == 0 {
-        scheduler.dequeue(task("a1").id)
+        dequeue(edit scheduler, ["a1"])
         scheduler.enqueue(task("a1"))
       }
 
@@ -144,7 +144,7 @@ test "each of a stream of new groups has a share of its own until it has paid fo
 
 test "a newcomer doesn't pay for a turn that a removed group overstayed long ago" {
   var scheduler = overstayed(100)
-  scheduler.dequeue(task("a1").id)
+  dequeue(edit scheduler, ["a1"])
   for group in [a, c] { _ = scheduler.remove_group(group) }
   _ = play(edit scheduler, 1000)
   newcomer = each(task("c1"), task("a1"))

@@ -2,7 +2,8 @@
 // old number, so the tasks of a test have different numbers.
 import coresched { Account, GroupId, Machine, Scheduler, Task, TaskId }
 import ./helpers {
-  a, account, b, c, cores_of, d, id, loose, overstayed, play, start, streaks, task, weighted,
+  a, account, b, c, cores_of, d, dequeue, id, loose, overstayed, play, slow, start, streaks, task,
+  weighted,
 }
 
 test "a task joins the back of its new group's line, and its old group can be removed" {
@@ -37,7 +38,7 @@ fn handed_on_core_0(c1: Task) -> Scheduler {
 test "a task keeps its core, and may be borrowed and moved for its new group" {
   var scheduler = handed_on_core_0(loose("c1"))
   expect scheduler.tick()[1].threads.map(thread => thread.runner()?.task) == [id("b1"), id("c1")]
-  scheduler.dequeue(id("b1"))
+  dequeue(edit scheduler, ["b1"])
   expect play(edit scheduler, 1) == ["a1 -- | b1 --"]
   expect cores_of(scheduler, ["c1"]) == [1]
   expect account(scheduler, b) == Account { ran: 3, borrowed: 1, moves: 1 }
@@ -58,19 +59,19 @@ test "a task that was borrowed is handed over on its own core, and its old group
 test "a task keeps its pin" {
   var scheduler = handed_on_core_0(Task { ..loose("c1"), is_pinned: true })
   expect play(edit scheduler, 1) == ["a1 !a | b1 --"]
-  scheduler.dequeue(id("b1"))
+  dequeue(edit scheduler, ["b1"])
   expect play(edit scheduler, 1) == ["a1 !a | -- --"]
   expect account(scheduler, a) == Account { ran: 2, unpaired_idle: 2 }
 }
 
 test "a task that named its core still isn't moved" {
   var scheduler = handed_on_core_0(task("c1"))
-  scheduler.dequeue(id("b1"))
+  dequeue(edit scheduler, ["b1"])
   expect play(edit scheduler, 1) == ["a1 !a | -- --"]
 }
 
 test "a task keeps its stop ticks" {
-  var scheduler = start(Machine {}, [Task { ..loose("a1"), stop_ticks: 2 }, loose("c2")])
+  var scheduler = start(Machine {}, [slow("a1", 2, core: none), loose("c2")])
   scheduler.hand_over(id("a1"), b)
   expect play(edit scheduler, 4) == ["b1 !b", "b1 !b", "b1 !b", "c2 !c"]
 }
@@ -86,7 +87,7 @@ test "a debt stays with the old group" {
 test "a group keeps what it's owed if it's handed a task before the next tick" {
   var scheduler = overstayed(20)
   scheduler.enqueue(task("c2"))
-  scheduler.dequeue(id("b1"))
+  dequeue(edit scheduler, ["b1"])
   scheduler.hand_over(id("c2"), b)
   expect streaks(edit scheduler, 22) == [(b, 21), (a, 1)]
 }
@@ -94,7 +95,7 @@ test "a group keeps what it's owed if it's handed a task before the next tick" {
 test "a handover isn't a dequeue for breaking a tie" {
   var scheduler = start(Machine { cores: 3 }, [task("a1", 2)])
   scheduler.hand_over(id("a1"), b)
-  scheduler.dequeue(id("a1"))
+  dequeue(edit scheduler, ["a1"])
   for name in ["a2", "b1"] { scheduler.enqueue(loose(name)) }
   expect cores_of(scheduler, ["a2", "b1"]) == [0, 2]
 }
@@ -110,7 +111,7 @@ test "a task counts as newly enqueued for moves" {
   tasks = [task("a1"), task("d1", 1), loose("a2"), loose("c3")]
   var scheduler = weighted(Machine { cores: 2 }, [1, 1, 1, 100], tasks)
   scheduler.hand_over(id("a2"), b)
-  scheduler.dequeue(id("d1"))
+  dequeue(edit scheduler, ["d1"])
   expect play(edit scheduler, 1) == ["a1 !a | c3 --"]
 }
 

@@ -1,13 +1,13 @@
 // How a task is handed over while it's running and slow to stop.
 import coresched { Account, GroupId, Machine, Scheduler, Task }
-import ./helpers { a, account, b, c, cores_of, hold, id, loose, play, refusal, start, task }
-
-fn slow(name: Str, stop_ticks: Size = 2) -> Task { Task { ..task(name), stop_ticks } }
+import ./helpers {
+  a, account, b, c, cores_of, dequeue, hold, id, loose, play, refusal, slow, start, task,
+}
 
 // a1 and a2 have run for a tick of a long turn, and a2 has been handed to b.
 fn stopping_beside_a_friend(cores: Int = 1) -> Scheduler {
   var scheduler = start(Machine { cores, slice_ticks: 5 }, [task("a1", cores - 1)])
-  scheduler.enqueue(Task { ..slow("a2"), core: cores - 1 })
+  scheduler.enqueue(slow("a2", 2, core: cores - 1))
   _ = play(edit scheduler, 1)
   scheduler.hand_over(id("a2"), b)
   scheduler
@@ -35,7 +35,7 @@ test "a task that has just had its last stop tick goes over at once" {
 }
 
 test "a flush comes between a task's last tick in one group and its first in the next" {
-  var scheduler = start(Machine { slice_ticks: 9, flush_ticks: 1 }, [slow("a1")])
+  var scheduler = start(Machine { slice_ticks: 9, flush_ticks: 1 }, [slow("a1", 2)])
   _ = play(edit scheduler, 1)
   scheduler.hand_over(id("a1"), b)
   expect play(edit scheduler, 4) == ["a1 --", "a1 --", "!b --", "b1 --"]
@@ -43,7 +43,7 @@ test "a flush comes between a task's last tick in one group and its first in the
 
 test "neither group can be removed until the task has stopped" {
   var scheduler = stopping_beside_a_friend()
-  scheduler.dequeue(id("a1"))
+  dequeue(edit scheduler, ["a1"])
   for _ in 0..2 {
     expect scheduler.remove_group(a) fails :busy_group(_)
     expect scheduler.remove_group(b) fails :awaited_group(_)
@@ -54,7 +54,7 @@ test "neither group can be removed until the task has stopped" {
 }
 
 test "a refusal to remove a group says whether it has tasks or a handover waiting" {
-  var scheduler = start(Machine { slice_ticks: 4 }, [slow("a1"), task("a2")])
+  var scheduler = start(Machine { slice_ticks: 4 }, [slow("a1", 2), task("a2")])
   _ = play(edit scheduler, 1)
   scheduler.hand_over(id("a1"), b)
   expect refusal(edit scheduler, :remove_group(b)) == "a handover is waiting for group 2"
@@ -62,11 +62,11 @@ test "a refusal to remove a group says whether it has tasks or a handover waitin
 }
 
 test "a group with both tasks and a handover waiting is refused for its tasks" {
-  var scheduler = start(Machine { slice_ticks: 4 }, [slow("a1"), task("a2"), task("b1")])
+  var scheduler = start(Machine { slice_ticks: 4 }, [slow("a1", 2), task("a2"), task("b1")])
   _ = play(edit scheduler, 1)
   scheduler.hand_over(id("a1"), b)
   expect refusal(edit scheduler, :remove_group(b)) == "group 2 still has tasks queued"
-  scheduler.dequeue(id("b1"))
+  dequeue(edit scheduler, ["b1"])
   expect refusal(edit scheduler, :remove_group(b)) == "a handover is waiting for group 2"
   scheduler.hand_over(id("a1"), a)
   expect scheduler.remove_group(b) == Account {}
@@ -90,7 +90,7 @@ test "handing a task back calls the handover off, though it still stops" {
 }
 
 test "handing a task to its own group doesn't stop it" {
-  var scheduler = start(Machine { slice_ticks: 9 }, [task("a1"), slow("a2"), task("a3")])
+  var scheduler = start(Machine { slice_ticks: 9 }, [task("a1"), slow("a2", 2), task("a3")])
   _ = play(edit scheduler, 1)
   scheduler.hand_over(id(each("a1", "a2")), a)
   expect play(edit scheduler, 8).all(line => line == "a1 a2")
@@ -98,28 +98,28 @@ test "handing a task to its own group doesn't stop it" {
 
 test "a task that's dequeued as it stops counts for its new group's tie" {
   var scheduler = stopping_beside_a_friend(cores: 3)
-  for name in ["a1", "a2"] { scheduler.dequeue(id(name)) }
+  dequeue(edit scheduler, ["a1", "a2"])
   scheduler.enqueue(loose("b3"))
   expect cores_of(scheduler, ["b3"]) == [2]
 }
 
 test "a dequeue calls the handover off, even if the id is used again" {
   var scheduler = stopping_beside_a_friend()
-  scheduler.dequeue(id("a2"))
+  dequeue(edit scheduler, ["a2"])
   expect scheduler.remove_group(b) == Account {}
   scheduler.enqueue(task("a2"))
   expect play(edit scheduler, 9).all(line => line == "a1 a2")
 }
 
 test "two tasks that stop together line up in the order of their threads" {
-  var scheduler = start(Machine {}, [slow("a1"), slow("a2")])
+  var scheduler = start(Machine {}, [slow("a1", 2), slow("a2", 2)])
   _ = play(edit scheduler, 1)
   for name in ["a2", "a1"] { scheduler.hand_over(id(name), b) }
   expect play(edit scheduler, 3) == ["a1 a2", "a1 a2", "b1 b2"]
 }
 
 test "a task with no friend on its core stops under its new group, which pays for the drain" {
-  var scheduler = start(Machine { slice_ticks: 9 }, [slow("a1"), task("c2")])
+  var scheduler = start(Machine { slice_ticks: 9 }, [slow("a1", 2), task("c2")])
   _ = play(edit scheduler, 1)
   scheduler.hand_over(id("a1"), b)
   expect scheduler.remove_group(a) == Account { ran: 1, unpaired_idle: 1 }
@@ -128,16 +128,16 @@ test "a task with no friend on its core stops under its new group, which pays fo
 }
 
 test "it keeps the same thread, and no task of its old group starts beside it" {
-  var scheduler = start(Machine { slice_ticks: 9 }, [task("a1"), slow("a2"), task("c4")])
+  var scheduler = start(Machine { slice_ticks: 9 }, [task("a1"), slow("a2", 2), task("c4")])
   _ = play(edit scheduler, 1)
-  scheduler.dequeue(id("a1"))
+  dequeue(edit scheduler, ["a1"])
   scheduler.hand_over(id("a2"), b)
   scheduler.enqueue(task("a3"))
   expect play(edit scheduler, 3) == ["!b b2", "!b b2", "c4 !c"]
 }
 
 test "if its new group has the next turn, it stops beside that group's tasks" {
-  var scheduler = start(Machine { slice_ticks: 9 }, [slow("a1"), task("b2"), task("b3")])
+  var scheduler = start(Machine { slice_ticks: 9 }, [slow("a1", 2), task("b2"), task("b3")])
   _ = play(edit scheduler, 1)
   scheduler.hand_over(id("a1"), b)
   expect play(edit scheduler, 3) == ["b1 b2", "b1 b2", "b3 b2"]
@@ -146,9 +146,8 @@ test "if its new group has the next turn, it stops beside that group's tasks" {
 test "a task doesn't stop under a group that's in debt" {
   var scheduler = start(Machine {}, [slow("b2", 9), task("c3")])
   _ = play(edit scheduler, 10)
-  scheduler.dequeue(id("b2"))
-  scheduler.dequeue(id("c3"))
-  scheduler.enqueue(slow("a1"))
+  dequeue(edit scheduler, ["b2", "c3"])
+  scheduler.enqueue(slow("a1", 2))
   _ = play(edit scheduler, 1)
   scheduler.hand_over(id("a1"), b)
   expect play(edit scheduler, 2) == ["a1 --", "a1 --"]

@@ -17,8 +17,16 @@ pub fn id(name: Str) -> TaskId { task(name).id }
 // A task that names no core.
 pub fn loose(name: Str) -> Task { Task { ..task(name), core: none } }
 
+pub fn slow(name: Str, stop_ticks: Size, core: Int? = 0) -> Task {
+  Task { ..task(name), stop_ticks, core }
+}
+
+pub fn dequeue(edit scheduler: Scheduler, names: [Str]) {
+  for name in names { scheduler.dequeue(id(name)) }
+}
+
 pub fn cores_of(scheduler: Scheduler, names: [Str]) -> List<Int?> {
-  names.map(name => scheduler.core_of(task(name).id))
+  names.map(name => scheduler.core_of(id(name)))
 }
 
 pub fn start(machine: Machine, tasks: [Task]) -> Scheduler {
@@ -35,7 +43,7 @@ pub fn weighted(machine: Machine, weights: [Weight], tasks: [Task]) -> Scheduler
 
 // One core, on which a's first turn has just ended after overstaying, while b's task waited.
 pub fn overstayed(stop_ticks: Size) -> Scheduler {
-  var scheduler = start(Machine {}, [Task { ..task("a1"), stop_ticks }, task("b1")])
+  var scheduler = start(Machine {}, [slow("a1", stop_ticks), task("b1")])
   expect streaks(edit scheduler, 1 + stop_ticks) == [(a, 1 + stop_ticks)]
   scheduler
 }

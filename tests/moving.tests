@@ -1,9 +1,7 @@
 // How a core with no task takes work from the others.
 import coresched { Account, Machine, Scheduler, Task }
-import ./helpers { a, account, b, c, cores_of, d, loose, play, start, streaks, task, weighted }
-
-fn dequeue(edit scheduler: Scheduler, names: [Str]) {
-  for name in names { scheduler.dequeue(task(name).id) }
+import ./helpers {
+  a, account, b, c, cores_of, d, dequeue, id, loose, play, slow, start, streaks, task, weighted,
 }
 
 // c1 waits on core 0 for two ticks, and then core 1 loses its only task.
@@ -74,7 +72,7 @@ test "a moved task that's handed over before it has run may move again" {
   expect cores_of(scheduler, ["b1"]) == [1]
 
   scheduler.enqueue(task("c1", 1))
-  scheduler.hand_over(task("b1").id, d)
+  scheduler.hand_over(id("b1"), d)
   dequeue(edit scheduler, ["d2"])
   expect play(edit scheduler, 1) == ["a1 -- | !c -- | d1 --"]  // That d1 is b1, under d.
   expect cores_of(scheduler, ["b1"]) == [2]
@@ -104,7 +102,7 @@ test "a third may move, and its new core is flushed for it" {
 }
 
 test "a slow task moves once it's off its thread, and its debt stays behind" {
-  tasks = [task("b1"), task("c1", 1), task("d1", 1), Task { ..loose("a1"), stop_ticks: 20 }]
+  tasks = [task("b1"), task("c1", 1), task("d1", 1), slow("a1", 20, core: none)]
   var scheduler = start(Machine { cores: 2 }, tasks)
   expect streaks(edit scheduler, 21) == [(a, 21)]
   dequeue(edit scheduler, ["c1", "d1"])
@@ -115,7 +113,7 @@ test "a slow task moves once it's off its thread, and its debt stays behind" {
 }
 
 test "a slow task isn't taken off its thread, but the stranger that waits for it may move" {
-  tasks = [task("d1", 1), Task { ..loose("a1"), stop_ticks: 2 }, loose("b1")]
+  tasks = [task("d1", 1), slow("a1", 2, core: none), loose("b1")]
   var scheduler = start(Machine { cores: 2 }, tasks)
   expect play(edit scheduler, 1) == ["a1 !a | d1 --"]
   dequeue(edit scheduler, ["d1"])
@@ -143,8 +141,7 @@ test "a move isn't a dequeue for breaking a tie" {
 }
 
 test "a debt is written off by a turn with nobody left to repay, even after a move" {
-  slow = Task { ..task("b1", 1), stop_ticks: 100 }
-  var scheduler = start(Machine { cores: 2 }, [slow, task("c1", 1)])
+  var scheduler = start(Machine { cores: 2 }, [slow("b1", 100, core: 1), task("c1", 1)])
   _ = play(edit scheduler, 101)
   has_moved = each(false, true)
   for queued in [task("a1"), task("d1", 1), if has_moved { loose("b2") } else { task("b2", 1) }] {

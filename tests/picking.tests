@@ -1,5 +1,5 @@
 import coresched { Account, GroupId, Machine, Refusal, Scheduler, Task, TaskId }
-import ./helpers { a, account, b, play, refusal, start, task, weighted }
+import ./helpers { a, account, b, dequeue, id, play, refusal, start, task, weighted }
 
 test "friends run side by side, and a lone task gets its turn and pays for its sibling" {
   var scheduler = start(Machine {}, [task("a1"), task("b1"), task("b2")])
@@ -23,16 +23,16 @@ test "a seat that's freed during a turn goes to a friend, or else to nobody" {
   var scheduler =
     start(Machine { slice_ticks: 3 }, ["a1", "a2", "a3", "b1"].map(name => task(name)))
   expect play(edit scheduler, 1) == ["a1 a2"]
-  scheduler.dequeue(task("a1").id)
+  dequeue(edit scheduler, ["a1"])
   expect play(edit scheduler, 1) == ["a3 a2"]
-  scheduler.dequeue(task("a3").id)
+  dequeue(edit scheduler, ["a3"])
   expect play(edit scheduler, 2) == ["!a a2", "b1 !b"]
 }
 
 test "a turn ends when the group's last task leaves" {
   var scheduler = start(Machine { slice_ticks: 9 }, [task("a1"), task("b1")])
   expect play(edit scheduler, 1) == ["a1 !a"]
-  scheduler.dequeue(task("a1").id)
+  dequeue(edit scheduler, ["a1"])
   expect play(edit scheduler, 1) == ["b1 --"]
 }
 
@@ -55,7 +55,7 @@ test "bad ids and cores are refused" {
   expect scheduler.enqueue(task("z1")) fails :unknown_group(_)
   expect scheduler.enqueue(task("a2", core: 1)) fails :unknown_core(1)
   expect scheduler.enqueue(task("a2", core: -1)) fails :unknown_core(-1)
-  expect scheduler.dequeue(task("a2").id) fails :unknown_task(_)
+  expect scheduler.dequeue(id("a2")) fails :unknown_task(_)
   expect scheduler.account(GroupId(9)) is none
   expect play(edit scheduler, 1) == ["a1 --"]
 }
@@ -67,7 +67,7 @@ test "a task is refused for its group, then for its core, and then for its id" {
   expect refusal(edit scheduler, :enqueue(task("a1", core: 5))) == "there's no core 5"
   expect refusal(edit scheduler, :enqueue(task("a1"))) == "task 11 is already queued"
   expect refusal(edit scheduler, :add_group(a, 1)) == "group 1 has already been added"
-  expect refusal(edit scheduler, :dequeue(task("a2").id)) == "task 12 isn't queued"
+  expect refusal(edit scheduler, :dequeue(id("a2"))) == "task 12 isn't queued"
   expect play(edit scheduler, 1) == ["a1 --"]
 }
 

@@ -1,6 +1,6 @@
 // Where a task goes if it names no core.
 import coresched { GroupId, Machine, Scheduler, Task, TaskId }
-import ./helpers { a, b, c, cores_of, d, loose, play, start, task, weighted }
+import ./helpers { a, cores_of, dequeue, loose, play, slow, start, task, weighted }
 
 test "each task goes where it would get the largest part of a thread" {
   names = ["a1", "b1", "a2", "a3", "c1", "b2", "a4", "a5", "a6", "a7"]
@@ -15,12 +15,12 @@ test "it's the weight of the groups on a core that counts, and not their number"
 
 test "a tie goes to the core that the group last left, until it's removed and added again" {
   var scheduler = start(Machine { cores: 2 }, [task("a1", 1)])
-  scheduler.dequeue(task("a1").id)
+  dequeue(edit scheduler, ["a1"])
   expect cores_of(scheduler, ["a1"]) == [none]
   scheduler.enqueue(loose("a2"))
   expect cores_of(scheduler, ["a2"]) == [1]
 
-  scheduler.dequeue(task("a2").id)
+  dequeue(edit scheduler, ["a2"])
   _ = scheduler.remove_group(a)
   scheduler.add_group(a)
   scheduler.enqueue(loose("a3"))
@@ -30,16 +30,16 @@ test "a tie goes to the core that the group last left, until it's removed and ad
 test "a tie goes to a friend first, and among friends to the core that the group last left" {
   (left, chosen) = each((0, 1), (2, 2))
   var scheduler = start(Machine { cores: 3 }, [task("a1", 1), task("a2", 2), task("a3", left)])
-  scheduler.dequeue(task("a3").id)
+  dequeue(edit scheduler, ["a3"])
   scheduler.enqueue(loose("a4"))
   expect cores_of(scheduler, ["a4"]) == [chosen]
 }
 
 test "a group that's only paying a debt on a core doesn't count there" {
-  tasks = [Task { ..task("a1"), stop_ticks: 20 }, task("b1"), task("c1", 1)]
+  tasks = [slow("a1", 20), task("b1"), task("c1", 1)]
   var scheduler = start(Machine { cores: 2 }, tasks)
   _ = play(edit scheduler, 21)
-  scheduler.dequeue(task("a1").id)
+  dequeue(edit scheduler, ["a1"])
   scheduler.enqueue(loose(each("a2", "d1")))
   expect cores_of(scheduler, ["a2", "d1"]).has(0)
 }

@@ -1,11 +1,11 @@
 // What a group's sleep means for those who stay, and for those who come later.
 import coresched { Machine, Scheduler, Task }
-import ./helpers { a, b, c, d, play, start, streaks, task }
+import ./helpers { a, b, c, d, dequeue, play, slow, start, streaks, task }
 
 test "a newcomer doesn't pay for a turn that a sleeper overstayed long ago" {
-  var scheduler = start(Machine {}, [Task { ..task("a1"), stop_ticks: 100 }, task("b1")])
+  var scheduler = start(Machine {}, [slow("a1", 100), task("b1")])
   _ = play(edit scheduler, 101)
-  scheduler.dequeue(task("a1").id)
+  dequeue(edit scheduler, ["a1"])
   _ = play(edit scheduler, 1000)
   scheduler.enqueue(task("c1"))
   expect play(edit scheduler, 4) == ["b1 !b", "c1 !c", "b1 !b", "c1 !c"]
@@ -18,7 +18,7 @@ test "a light group that uses half its share delays nobody, however often it wak
   for _ in 0..50 {
     scheduler.enqueue(task("b1"))
     expect play(edit scheduler, 2) == ["a1 !a", "b1 !b"]
-    scheduler.dequeue(task("b1").id)
+    dequeue(edit scheduler, ["b1"])
     _ = play(edit scheduler, 18)
   }
 
@@ -32,7 +32,7 @@ test "a sleeper that owes less than a tick earns no credit in the rest of it" {
   scheduler.add_group(b)
   for name in ["a1", "b1"] { scheduler.enqueue(task(name)) }
   expect play(edit scheduler, 1) == ["a1 !a"]
-  scheduler.dequeue(task("a1").id)
+  dequeue(edit scheduler, ["a1"])
   expect play(edit scheduler, 1) == ["b1 --"]
   scheduler.enqueue(task("a1"))
   expect play(edit scheduler, 2) == ["a1 !a", "b1 !b"]
@@ -40,15 +40,15 @@ test "a sleeper that owes less than a tick earns no credit in the rest of it" {
 
 // a overstays by 30 ticks while b and c wait, and then sleeps. It owes each of them 10.
 fn owing_two() -> Scheduler {
-  var scheduler = start(Machine {}, [Task { ..task("a1"), stop_ticks: 29 }, task("b1"), task("c1")])
+  var scheduler = start(Machine {}, [slow("a1", 29), task("b1"), task("c1")])
   _ = play(edit scheduler, 30)
-  scheduler.dequeue(task("a1").id)
+  dequeue(edit scheduler, ["a1"])
   scheduler
 }
 
 test "a sleeper's debt is forgiven once those that it was owed to have left" {
   var scheduler = owing_two()
-  for name in ["b1", "c1"] { scheduler.dequeue(task(name).id) }
+  dequeue(edit scheduler, ["b1", "c1"])
   expect scheduler.tick()[0].phase is :vacant
   for name in ["b2", "d1"] { scheduler.enqueue(task(name)) }
 
@@ -60,7 +60,7 @@ test "a sleeper's debt is forgiven once those that it was owed to have left" {
 
 test "a group that stays is still repaid when another leaves" {
   var scheduler = owing_two()
-  scheduler.dequeue(task("b1").id)
+  dequeue(edit scheduler, ["b1"])
   _ = play(edit scheduler, 1)
   scheduler.enqueue(task("a1"))
   expect streaks(edit scheduler, 30) == [(c, 29), (a, 1)]
@@ -68,7 +68,7 @@ test "a group that stays is still repaid when another leaves" {
 
 test "what a leaver was owed doesn't pass to whoever comes next" {
   var scheduler = owing_two()
-  for name in ["b1", "c1"] { scheduler.dequeue(task(name).id) }
+  dequeue(edit scheduler, ["b1", "c1"])
   if each(false, true) { _ = scheduler.tick() }
   scheduler.enqueue(task("d1"))
   _ = play(edit scheduler, 1)

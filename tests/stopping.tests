@@ -1,10 +1,8 @@
 // Which ticks show a task as stopping.
 import coresched { Machine, Scheduler, Task }
-import ./helpers { b, id, play_stops, start, task }
+import ./helpers { b, id, play_stops, slow, start, task }
 
-fn slow_and_alone() -> Scheduler {
-  start(Machine { slice_ticks: 4 }, [Task { ..task("a1"), stop_ticks: 4 }])
-}
+fn slow_and_alone() -> Scheduler { start(Machine { slice_ticks: 4 }, [slow("a1", 4)]) }
 
 test "a task is shown as stopping before a stranger gets its thread, even with no drain" {
   var scheduler = slow_and_alone()
@@ -21,7 +19,7 @@ test "a task that has stopped starts afresh if its group has the next turn" {
 }
 
 test "a task is shown as stopping while its handover waits, and its friend isn't" {
-  tasks = [Task { ..task("a1"), stop_ticks: 2 }, task("a2")]
+  tasks = [slow("a1", 2), task("a2")]
   var scheduler = start(Machine { slice_ticks: 4 }, tasks)
   expect play_stops(edit scheduler, 1) == ["a1 a2"]
   scheduler.hand_over(id("a1"), b)
