@@ -12,7 +12,7 @@ fn Contenders.turns(edit self, count: Size) -> List<TeamSlot> {
   var winners = List<TeamSlot>(), forgotten = List<Team>()
   for _ in 0..count {
     winner = @most_deserving() else panic("nobody wants the core")
-    @charge(winner, begins_turn: true, edit forgotten)
+    @charge(winner, writes_off: @is_in_debt(winner), edit forgotten)
     @rerank(winner)
     winners.push(winner)
   }

@@ -31,8 +31,8 @@ pub data Stop { thread: Thread, ticks_left: Ticks }
 // A task that's borrowed for one tick, and the core that it's queued on.
 pub data Loan { slot: TaskSlot, home: Int, runner: Runner }
 
-// A turn is new until its first tick has been charged.
-type Turn { team: TeamSlot, flush_left: Int, slice_left: Int, is_new: Bool = false }
+// `writes_off` is true for the first tick of a turn that its team began in debt.
+type Turn { team: TeamSlot, flush_left: Int, slice_left: Int, writes_off: Bool = false }
   claim @flush_left <= 0 or @slice_left > 0
 
 fn Turn.phase(self) -> Phase {
@@ -360,7 +360,8 @@ fn Core.begin_turn(edit self, machine: Machine) {
   team = @contenders.most_deserving() else return
   needs_flush = @residue is some(owner) and owner != @contenders.team(team).tenant.seniority
   flush_left = if needs_flush { machine.flush_ticks } else { 0 }
-  @turn = Turn { team, flush_left, slice_left: machine.slice_ticks, is_new: true }
+  writes_off = @contenders.is_in_debt(team)
+  @turn = Turn { team, flush_left, slice_left: machine.slice_ticks, writes_off }
 }
 
 // The first in a team's line is its most deserving task, and the next is that task's partner.
@@ -464,8 +465,8 @@ pub fn Core.finish_tick(edit self, edit forgotten: List<Team>) -> CoreTick {
     return CoreTick.vacant()
   }
 
-  @contenders.charge(turn.team, begins_turn: turn.is_new, edit forgotten)
-  turn.is_new = false
+  @contenders.charge(turn.team, turn.writes_off, edit forgotten)
+  turn.writes_off = false
   holder = @contenders.team(turn.team).tenant
   phase = turn.phase()
   if phase is :flushing {

@@ -12,22 +12,22 @@
 
 part of contenders
 
-// Charges a team for holding the core for a tick. It keeps its place until `rerank`. Each sleeper
-// that then owes nothing is moved to `forgotten`.
-pub fn Contenders.charge(edit self, slot: TeamSlot, begins_turn: Bool, edit forgotten: List<Team>) {
+// Charges a team for holding the core for a tick, after writing off any debt if `writes_off`. It
+// keeps its place until `rerank`. Each sleeper that then owes nothing is moved to `forgotten`.
+pub fn Contenders.charge(edit self, slot: TeamSlot, writes_off: Bool, edit forgotten: List<Team>) {
   proved require @is_contending(slot), forgotten.is_empty()
   claim @has_only_lost_sleepers(old self, holder: slot, up_to: @fair_pass)
   claim @lacks_just(forgotten, old self) and @is_tidy()
 
   // Sleepers only slow the fair pass while all that's owed is owed to teams that have tasks.
-  spec turn_pass = if begins_turn { (old self).rank(slot)?.pass } else { none }
+  spec turn_pass = if writes_off { (old self).rank(slot)?.pass } else { none }
   spec from = max(old @fair_pass, turn_pass else old @fair_pass)
   claim @net_debt < @total_weight or @fair_pass >= from + unit_stride / @ranked_weight
 
   // Nor does it ever outrun those teams' shares by more than rounding.
   claim from <= @fair_pass <= from + unit_stride / @ranked_weight + 1
 
-  if begins_turn and @is_in_debt(slot) { @write_off(slot, edit forgotten) }
+  if writes_off { @write_off(slot, edit forgotten) }
   @teams.at(slot).hold_for_a_tick()
   @net_debt += unit_stride
   prove @lacks_just(forgotten, old self)
@@ -50,6 +50,7 @@ pub fn Contenders.pass_vacant_tick(edit self, edit forgotten: List<Team>) {
 fn Contenders.write_off(edit self, slot: TeamSlot, edit forgotten: List<Team>) {
   proved require forgotten.is_empty()
 
+  if not @is_in_debt(slot) { return }
   pass = @teams.at(slot).pass
 
   // The leavers go first, since a long debt times their weight could overflow.

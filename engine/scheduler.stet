@@ -40,16 +40,16 @@ Refusal is Shown {
   }
 }
 
+// The order of these fields was measured. With very many groups, a tick is slower if `teams` comes
+// after `account`, or if `last_core` comes before it.
 type Group {
   id: GroupId,
   weight: Weight,
   seniority: Int,
+  teams: Teams = Teams {},
   task_count: Size = 0,
   lendable: Lendable,
   account: Account = Account {},
-  // These come after the fields that a tick reads, since putting them before those slows a machine
-  // with very many groups.
-  teams: Teams = Teams {},
   last_core: Int? = none,  // Where one of its tasks was last dequeued.
 }
 
