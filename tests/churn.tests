@@ -1,34 +1,17 @@
 // A resident's share of a core, while other groups come and go.
 import coresched { GroupId, Machine, Scheduler, Task, TaskId, Weight }
 import random { Rng }
-import ./helpers { hold }
+import ./helpers { hold, join, leave, numbered }
 
-const resident = GroupId(-1)
-
-fn with_resident(machine: Machine, weight: Weight = 1) -> Scheduler {
-  var scheduler = Scheduler(machine)
-  scheduler.add_group(resident, weight)
-  scheduler.enqueue(Task { id: TaskId(-1), group: resident })
-  scheduler
-}
-
-// A build has a group of its own, with the same number as its task.
-fn start_build(edit scheduler: Scheduler, number: Int, weight: Weight = 1, stop_ticks: Size = 0) {
-  scheduler.add_group(GroupId(number), weight)
-  scheduler.enqueue(Task { id: TaskId(number), group: GroupId(number), stop_ticks })
-}
-
-fn end_build(edit scheduler: Scheduler, number: Int) {
-  scheduler.dequeue(TaskId(number))
-  _ = scheduler.remove_group(GroupId(number))
-}
+const resident = -1
 
 test "a visitor that waits and leaves doesn't starve a resident" {
   (weight, least) = each((1, 300), (99, 800))
-  var scheduler = with_resident(Machine { slice_ticks: 4 }, u32(weight)), build = 0
-  visit = Task { id: TaskId(-2), group: GroupId(-2) }
+  var scheduler = Scheduler(Machine { slice_ticks: 4 }), build = 0
+  join(edit scheduler, resident, weight)
+  visit = numbered(-2)
   scheduler.add_group(visit.group)
-  start_build(edit scheduler, build)
+  join(edit scheduler, build)
   for _ in 0..25 {
     var turns = 0
     for _ in 0..1000 {
@@ -36,12 +19,12 @@ test "a visitor that waits and leaves doesn't starve a resident" {
       scheduler.enqueue(visit)
       for _ in 1..4 { expect hold(edit scheduler) == holder }
       scheduler.dequeue(visit.id)
-      if holder == resident {
+      if holder == GroupId(resident) {
         turns += 1
       } else {
-        end_build(edit scheduler, build)
+        leave(edit scheduler, build)
         build += 1
-        start_build(edit scheduler, build)
+        join(edit scheduler, build)
       }
     }
 
@@ -63,11 +46,11 @@ fn play_builds(
   for edit build in builds {
     if holder == GroupId(build.number) { build.work_left -= 1 }
     if cancels_one_in is some(odds) and rng.below(odds) == 0 { build.work_left = 0 }
-    if build.work_left == 0 { end_build(edit scheduler, build.number) }
+    if build.work_left == 0 { leave(edit scheduler, build.number) }
   }
 
   builds.retain(build => build.work_left > 0)
-  holder == resident
+  holder == GroupId(resident)
 }
 
 table Stream  | longest: Int | cancels_one_in: Int? | ids: Int {
@@ -80,14 +63,15 @@ table Stream  | longest: Int | cancels_one_in: Int? | ids: Int {
 test "a resident holds a seventh of a core beside three short builds at a time" {
   set_time_limit(120s)
   stream = each(Stream.all)
-  var scheduler = with_resident(Machine { slice_ticks: 10 }), rng = random.new(1)
+  var scheduler = Scheduler(Machine { slice_ticks: 10 }), rng = random.new(1)
   var builds = List<Build>(), started = 0
+  join(edit scheduler, resident)
   for _ in 0..100 {
     var held = 0
     for _ in 0..10_000 {
       while builds.size < 3 {
         number = started % stream.ids
-        start_build(edit scheduler, number)
+        join(edit scheduler, number)
         builds.push(Build { number, work_left: 1 + rng.below(stream.longest) })
         started += 1
       }
@@ -104,21 +88,22 @@ test "12: a resident keeps a steady share, however the others come and go" (seed
   var rng = random.new(seed)
   machine = Machine { slice_ticks: 1 + rng.below(6), flush_ticks: rng.below(2) }
   rivals = 1 + rng.below(4)
-  weight = u32([1, 3, 1000][rng.below(3)])
+  weight = [1, 3, 1000][rng.below(3)]
   stop_ticks = rng.below(3)
   longest = 1 + rng.below([1, 4, 20][rng.below(3)])
   ids = [rivals, 100, 1_000_000][rng.below(3)]
   (cancels_one_in, comes_one_in) = ([2, 20, 1000][rng.below(3)], 1 + rng.below(3))
   window = 50 * (rivals + 1) * (machine.flush_ticks + machine.slice_ticks + stop_ticks)
 
-  var scheduler = with_resident(machine, weight), builds = List<Build>()
+  var scheduler = Scheduler(machine), builds = List<Build>()
+  join(edit scheduler, resident, weight)
   for _ in 0..5 {
     var held = 0
     for _ in 0..window {
       for _ in builds.size..rivals {
         number = rng.below(ids)
         if rng.below(comes_one_in) > 0 or builds.any(build => build.number == number) { continue }
-        start_build(edit scheduler, number, weight, stop_ticks)
+        join(edit scheduler, number, weight, stop_ticks)
         builds.push(Build { number, work_left: 1 + rng.below(longest) })
       }
 

@@ -1,5 +1,8 @@
 import coresched { Account, GroupId, Machine, Scheduler, Task, TaskId, Weight }
-import ./helpers { a, account, b, c, dequeue, hold, overstayed, play, slow, start, streaks, task }
+import ./helpers {
+  a, account, b, c, dequeue, hold, join, leave, overstayed, play, slow, start, streaks, task,
+  weighted,
+}
 
 test "a group is removed, with its final account, once it has no tasks" {
   var scheduler = start(Machine {}, [task("a1"), task("b1")])
@@ -70,10 +73,7 @@ test "a debt is neither shed nor overflowed by the most extreme weights" {
 test "writing off a long debt to a crowd of the heaviest groups overflows nothing" {
   (crowd, stop_ticks) = (100_000, 600_000)
   var scheduler = start(Machine {}, [slow("a1", stop_ticks)])
-  for number in 100..100 + crowd {
-    scheduler.add_group(GroupId(number), u32.max_value())
-    scheduler.enqueue(Task { id: TaskId(number), group: GroupId(number) })
-  }
+  for number in 100..100 + crowd { join(edit scheduler, number, u32.max_value()) }
 
   expect streaks(edit scheduler, 1 + stop_ticks) == [(a, 1 + stop_ticks)]
   for number in 100..100 + crowd { scheduler.dequeue(TaskId(number)) }
@@ -107,10 +107,8 @@ table Comeback | is_removed: Bool | has_new_id: Bool {
 // Counts the ticks that a light rival holds in each 1,000, if it leaves and comes back after every
 // turn. The resident's task is followed by another each time that it has run for `work` ticks.
 fn ticks_taken(comeback: Comeback, work: Int = Int.max_value()) -> List<Int> {
-  var scheduler = Scheduler(Machine {}), taken = List.filled(4, 0), rival = task("b1")
-  scheduler.add_group(a, weight: 99)
-  scheduler.add_group(b)
-  for name in ["a1", "b1"] { scheduler.enqueue(task(name)) }
+  var taken = List.filled(4, 0), rival = task("b1")
+  var scheduler = weighted(Machine {}, [99, 1], [task("a1"), rival])
   for now in 0..4000 {
     if scheduler.tick()[0].holder == a {
       if account(scheduler, a).ran % work == 0 {
@@ -147,28 +145,21 @@ test "a newcomer doesn't pay for a turn that a removed group overstayed long ago
   dequeue(edit scheduler, ["a1"])
   for group in [a, c] { _ = scheduler.remove_group(group) }
   _ = play(edit scheduler, 1000)
-  newcomer = each(task("c1"), task("a1"))
-  scheduler.add_group(newcomer.group)
-  scheduler.enqueue(newcomer)
-  expect first_turn_and_share(edit scheduler, newcomer.group, 100) == (1, 50)
+  newcomer = each(c, a)
+  join(edit scheduler, Int(newcomer))
+  expect first_turn_and_share(edit scheduler, newcomer, 100) == (1, 50)
 }
 
 test "a newcomer doesn't pay for a hundred short builds whose groups were removed" {
-  var scheduler = Scheduler(Machine { slice_ticks: 10 })
-  scheduler.add_group(a, weight: 100)
-  scheduler.enqueue(task("a1"))
+  var scheduler = weighted(Machine { slice_ticks: 10 }, [100], [task("a1")])
   for number in 100..200 {
-    build = Task { ..task("b1"), group: GroupId(number) }
-    scheduler.add_group(build.group)
-    scheduler.enqueue(build)
-    while account(scheduler, build.group).ran < 10 { _ = scheduler.tick() }
-    scheduler.dequeue(build.id)
-    _ = scheduler.remove_group(build.group)
+    join(edit scheduler, number)
+    while account(scheduler, GroupId(number)).ran < 10 { _ = scheduler.tick() }
+    leave(edit scheduler, number)
     for _ in 0..2000 { _ = scheduler.tick() }
   }
 
-  scheduler.add_group(c, weight: 100)
-  scheduler.enqueue(task("c1"))
+  join(edit scheduler, Int(c), weight: 100)
   expect first_turn_and_share(edit scheduler, c, 1000) == (10, 500)
 }
 

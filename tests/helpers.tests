@@ -41,6 +41,28 @@ pub fn weighted(machine: Machine, weights: [Weight], tasks: [Task]) -> Scheduler
   scheduler
 }
 
+// Tests with more groups than letters number them, and give each one task of the same number.
+pub fn numbered(number: Int, stop_ticks: Size = 0) -> Task {
+  Task { id: TaskId(number), group: GroupId(number), stop_ticks }
+}
+
+// Adds a numbered group and its task.
+pub fn join(edit scheduler: Scheduler, number: Int, weight: Int = 1, stop_ticks: Size = 0) {
+  scheduler.add_group(GroupId(number), u32(weight))
+  scheduler.enqueue(numbered(number, stop_ticks))
+}
+
+pub fn leave(edit scheduler: Scheduler, number: Int) {
+  scheduler.dequeue(TaskId(number))
+  _ = scheduler.remove_group(GroupId(number))
+}
+
+// Replaces a numbered group's task between two ticks, so that the group never leaves the core.
+pub fn follow(edit scheduler: Scheduler, number: Int, stop_ticks: Size = 0) {
+  scheduler.dequeue(TaskId(number))
+  scheduler.enqueue(numbered(number, stop_ticks))
+}
+
 // One core, on which a's first turn has just ended after overstaying, while b's task waited.
 pub fn overstayed(stop_ticks: Size) -> Scheduler {
   var scheduler = start(Machine {}, [slow("a1", stop_ticks), task("b1")])

@@ -37,10 +37,7 @@ test "a turn ends when the group's last task leaves" {
 }
 
 test "charges follow the weights, however many tasks a stranger starts" {
-  var scheduler = Scheduler(Machine { slice_ticks: each(1, 5) })
-  scheduler.add_group(a, weight: 3)
-  scheduler.add_group(b)
-  scheduler.enqueue(task("a1"))
+  var scheduler = weighted(Machine { slice_ticks: each(1, 5) }, [3, 1], [task("a1")])
   for n in 0..each(1, 2, 1000) { scheduler.enqueue(Task { id: TaskId(100 + n), group: b }) }
   _ = play(edit scheduler, 200)
   expect account(scheduler, a) == Account { ran: 150, unpaired_idle: 150 }

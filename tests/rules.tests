@@ -1,6 +1,7 @@
 // The rules of NOTES.md, judged only from what a caller passes in and gets back.
 import coresched { Account, CoreTick, GroupId, Machine, Phase, Runner, Scheduler, Task, TaskId }
 import random { Rng }
+import ./helpers { follow, join, leave, numbered }
 import ./scripts { Call, Naming, group_count, make_calls, random_script }
 
 fn runners(core: CoreTick) -> List<Runner> { core.threads.filter_map(thread => thread.runner()) }
@@ -13,6 +14,16 @@ fn left_waiting(queued: [Task], cores: [CoreTick]) -> List<Task> {
 // The same tasks, each naming the core that it's on now.
 fn located(queued: [Task], scheduler: Scheduler) -> List<Task> {
   queued.map(task => Task { ..task, core: scheduler.core_of(task.id) })
+}
+
+// The account of each group that a script may use.
+fn accounts(scheduler: Scheduler) -> List<Account?> {
+  List.filled_by(group_count, group => scheduler.account(GroupId(group)))
+}
+
+// One figure from each of those, or 0 for a group that has been removed.
+fn figures(scheduler: Scheduler, figure: fn(Account) -> Int) -> List<Int> {
+  accounts(scheduler).map(found => if found is some(account) { figure(account) } else { 0 })
 }
 
 test "1: strangers never share a core's tick, and a whole flush comes between them" (seed: u32) {
@@ -182,7 +193,7 @@ test "3: each thread that a waiting task could have used is charged once" (seed:
   var scheduler = Scheduler(script.machine)
   for round in script.rounds {
     make_calls(edit scheduler, round.calls)
-    var owed = idle_charges(scheduler)
+    var owed = figures(scheduler, account => account.forced_idle())
     cores = copy scheduler.tick()
     waiting = left_waiting(located(round.queued, scheduler), cores)
     for index, core in cores {
@@ -191,12 +202,8 @@ test "3: each thread that a waiting task could have used is charged once" (seed:
       if core.holder is some(holder) { owed[Int(holder)] += lost }
     }
 
-    expect idle_charges(scheduler) == owed
+    expect figures(scheduler, account => account.forced_idle()) == owed
   }
-}
-
-fn idle_charges(scheduler: Scheduler) -> List<Int> {
-  List.filled_by(group_count, group => scheduler.account(GroupId(group))?.forced_idle() else 0)
 }
 
 test "4: no task runs alone while a friend that could join it waits" (seed: u32) {
@@ -329,8 +336,8 @@ test "6: a task keeps its weight's share, even if rivals are removed and added a
 
   var scheduler = Scheduler(machine), weights = List.filled(rivals + 1, 0)
   for group in 0..=rivals {
-    weights[group] = add_any_weight(edit scheduler, edit rng, group)
-    scheduler.enqueue(Task { id: TaskId(group), group: GroupId(group), stop_ticks })
+    weights[group] = any_weight(edit rng)
+    join(edit scheduler, group, weights[group], stop_ticks)
   }
 
   var held = 0, deserved = 0.0
@@ -340,21 +347,18 @@ test "6: a task keeps its weight's share, even if rivals are removed and added a
     deserved += F64(weights[rivals]) / F64(weights.sum())
     expect F64(held + rivals * longest_turn) >= deserved
 
-    if has_short_tasks and rng.below(patience) == 0 {
-      scheduler.dequeue(TaskId(rivals))
-      scheduler.enqueue(Task { id: TaskId(rivals), group: resident, stop_ticks })
-    }
+    if has_short_tasks and rng.below(patience) == 0 { follow(edit scheduler, rivals, stop_ticks) }
 
     // It's usually the rival that has just held the core, since that has the most to gain.
     if rng.below(patience) > 0 { continue }
     rival = if holder == resident or rng.below(4) == 0 { rng.below(rivals) } else { Int(holder) }
-    scheduler.dequeue(TaskId(rival))
     if are_replaced {
-      _ = scheduler.remove_group(GroupId(rival))
-      weights[rival] = add_any_weight(edit scheduler, edit rng, rival)
+      leave(edit scheduler, rival)
+      weights[rival] = any_weight(edit rng)
+      join(edit scheduler, rival, weights[rival], stop_ticks)
+    } else {
+      follow(edit scheduler, rival, stop_ticks)
     }
-
-    scheduler.enqueue(Task { id: TaskId(rival), group: GroupId(rival), stop_ticks })
   }
 }
 
@@ -399,8 +403,10 @@ test "6: a group owes just the same on every core, whenever it's removed and add
   }
 }
 
+fn any_weight(edit rng: Rng) -> Int { [1, 1, 2, 3, 17, 1000][rng.below(6)] }
+
 fn add_any_weight(edit scheduler: Scheduler, edit rng: Rng, group: Int) -> Int {
-  weight = [1, 1, 2, 3, 17, 1000][rng.below(6)]
+  weight = any_weight(edit rng)
   scheduler.add_group(GroupId(group), u32(weight))
   weight
 }
@@ -445,8 +451,7 @@ test "6: a group gets its share from the tick that it arrives or wakes, whoever 
   for now in 0..2000 {
     for group, habit in habits {
       if wakes_at[group] != now { continue }
-      stop_ticks = habit.stop_ticks
-      scheduler.enqueue(Task { id: TaskId(group), group: GroupId(group), stop_ticks })
+      scheduler.enqueue(numbered(group, habit.stop_ticks))
       stays[group] = Stay {}
     }
 
@@ -533,7 +538,7 @@ test "9: only free tasks move, each is counted, and each runs before it moves ag
     }
 
     before = located(round.queued, scheduler)
-    var moves = move_counts(scheduler)
+    var moves = figures(scheduler, account => account.moves)
     cores = copy scheduler.tick()
     for at, task in round.queued {
       core = scheduler.core_of(task.id) else panic("a task was lost")
@@ -548,12 +553,8 @@ test "9: only free tasks move, each is counted, and each runs before it moves ag
       if turn_of(cores[core]).2.has(task.id) { _ = yet_to_run.swap_remove(task.id) }
     }
 
-    expect move_counts(scheduler) == moves
+    expect figures(scheduler, account => account.moves) == moves
   }
-}
-
-fn move_counts(scheduler: Scheduler) -> List<Int> {
-  List.filled_by(group_count, group => scheduler.account(GroupId(group))?.moves else 0)
 }
 
 // Its twin names every core, and is told of each move beforehand. There are no slow tasks, since a
@@ -601,10 +602,6 @@ test "10: a handover leaves every task on its core, and every account as it was"
     _ = scheduler.tick()
     expect located(round.queued, scheduler).all(task => task.core is not none)
   }
-}
-
-fn accounts(scheduler: Scheduler) -> List<Account?> {
-  List.filled_by(group_count, group => scheduler.account(GroupId(group)))
 }
 
 // A slow task's place on the machine, and how many more ticks have to show it as stopping there.

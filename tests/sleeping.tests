@@ -1,6 +1,6 @@
 // What a group's sleep means for those who stay, and for those who come later.
 import coresched { Machine, Scheduler, Task }
-import ./helpers { a, b, c, d, dequeue, play, slow, start, streaks, task }
+import ./helpers { a, b, c, d, dequeue, play, slow, start, streaks, task, weighted }
 
 test "a newcomer doesn't pay for a turn that a sleeper overstayed long ago" {
   var scheduler = start(Machine {}, [slow("a1", 100), task("b1")])
@@ -12,9 +12,7 @@ test "a newcomer doesn't pay for a turn that a sleeper overstayed long ago" {
 }
 
 test "a light group that uses half its share delays nobody, however often it wakes" {
-  var scheduler = Scheduler(Machine {})
-  for (group, weight) in [(a, 9), (b, 1), (c, 9)] { scheduler.add_group(group, u32(weight)) }
-  scheduler.enqueue(task("a1"))
+  var scheduler = weighted(Machine {}, [9, 1, 9], [task("a1")])
   for _ in 0..50 {
     scheduler.enqueue(task("b1"))
     expect play(edit scheduler, 2) == ["a1 !a", "b1 !b"]
@@ -27,10 +25,7 @@ test "a light group that uses half its share delays nobody, however often it wak
 }
 
 test "a sleeper that owes less than a tick earns no credit in the rest of it" {
-  var scheduler = Scheduler(Machine {})
-  scheduler.add_group(a, weight: 9)
-  scheduler.add_group(b)
-  for name in ["a1", "b1"] { scheduler.enqueue(task(name)) }
+  var scheduler = weighted(Machine {}, [9, 1], [task("a1"), task("b1")])
   expect play(edit scheduler, 1) == ["a1 !a"]
   dequeue(edit scheduler, ["a1"])
   expect play(edit scheduler, 1) == ["b1 --"]

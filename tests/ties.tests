@@ -1,13 +1,7 @@
 // Ties and debts are exact while the same groups have shared a core since its first tick.
 import coresched { GroupId, Machine, Scheduler, Task, TaskId }
 import random
-import ./helpers { a, b, c, hold, play_stops, streaks, task, weighted }
-
-// Adds a group, and a task of the same number.
-fn join(edit scheduler: Scheduler, number: Int, weight: Int = 1, stop_ticks: Size = 0) {
-  scheduler.add_group(GroupId(number), u32(weight))
-  scheduler.enqueue(Task { id: TaskId(number), group: GroupId(number), stop_ticks })
-}
+import ./helpers { a, b, c, follow, hold, join, play_stops, streaks, task, weighted }
 
 test "a newcomer goes last when every group has had a tick" {
   groups = each(16, 17, 18)
@@ -104,10 +98,4 @@ test "turns, debts and a newcomer's place are exact for weights up to 1,000" (se
   }
 
   expect hold(edit scheduler) == GroupId(weights.size)
-}
-
-// Replaces a group's task between two ticks, so that the group never leaves the core.
-fn follow(edit scheduler: Scheduler, group: Int, stop_ticks: Size = 0) {
-  scheduler.dequeue(TaskId(group))
-  scheduler.enqueue(Task { id: TaskId(group), group: GroupId(group), stop_ticks })
 }
