@@ -1,4 +1,4 @@
-import coresched { Account, Machine, Scheduler, Task }
+import coresched { Account, Machine }
 import ./helpers { a, account, b, dequeue, play, slow, start, task }
 
 test "strangers wait for the slower thread, and the outgoing group pays" {

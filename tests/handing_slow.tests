@@ -1,5 +1,5 @@
 // How a task is handed over while it's running and slow to stop.
-import coresched { Account, GroupId, Machine, Scheduler, Task }
+import coresched { Account, Machine, Scheduler }
 import ./helpers {
   a, account, b, c, cores_of, dequeue, hold, id, loose, play, refusal, slow, start, task,
 }

@@ -1,5 +1,7 @@
 // A shorthand for tests, in which task 21 is "b1": task 1 of group b.
-import coresched { Account, Activity, GroupId, Machine, Scheduler, Task, TaskId, Weight }
+import coresched {
+  Account, Activity, CoreTick, GroupId, Machine, Phase, Runner, Scheduler, Task, TaskId, Weight,
+}
 import ./scripts { Call, make_calls }
 
 pub const a = GroupId(1)
@@ -133,4 +135,18 @@ pub fn account(scheduler: Scheduler, group: GroupId) -> Account {
 pub fn refusal(edit scheduler: Scheduler, call: Call) -> Text {
   make_calls(edit scheduler, [call]) catch reason { return "{reason}" }
   panic("the call wasn't refused")
+}
+
+pub fn runners(core: CoreTick) -> List<Runner> {
+  core.threads.filter_map(thread => thread.runner())
+}
+
+pub fn are_teammates(one: Task, other: Task) -> Bool {
+  one.group == other.group and one.core == other.core
+}
+
+// Who holds the core, and which of its own tasks run, apart from any twins, whose ids are negative.
+pub fn turn_of(core: CoreTick) -> (Phase, GroupId?, Set<TaskId>) {
+  own = runners(core).filter(runner => not runner.is_borrowed and Int(runner.task) >= 0)
+  (core.phase, core.holder, Set.of(own.map(runner => runner.task)))
 }

@@ -1,4 +1,4 @@
-import coresched { Account, GroupId, Machine, Refusal, Scheduler, Task, TaskId }
+import coresched { Account, GroupId, Machine, Refusal, Task, TaskId }
 import ./helpers { a, account, b, dequeue, id, play, refusal, start, task, weighted }
 
 test "friends run side by side, and a lone task gets its turn and pays for its sibling" {

@@ -1,5 +1,5 @@
 // Where a task goes if it names no core.
-import coresched { GroupId, Machine, Scheduler, Task, TaskId }
+import coresched { Machine, Task }
 import ./helpers { a, cores_of, dequeue, loose, play, slow, start, task, weighted }
 
 test "each task goes where it would get the largest part of a thread" {

@@ -1,5 +1,5 @@
 // Which ticks show a task as stopping.
-import coresched { Machine, Scheduler, Task }
+import coresched { Machine, Scheduler }
 import ./helpers { b, id, play_stops, slow, start, task }
 
 fn slow_and_alone() -> Scheduler { start(Machine { slice_ticks: 4 }, [slow("a1", 4)]) }

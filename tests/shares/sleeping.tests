@@ -1,6 +1,6 @@
 // What a group's sleep means for those who stay, and for those who come later.
-import coresched { Machine, Scheduler, Task }
-import ./helpers { a, b, c, d, dequeue, play, slow, start, streaks, task, weighted }
+import coresched { Machine, Scheduler }
+import ../helpers { a, b, c, d, dequeue, play, slow, start, streaks, task, weighted }
 
 test "a newcomer doesn't pay for a turn that a sleeper overstayed long ago" {
   var scheduler = start(Machine {}, [slow("a1", 100), task("b1")])

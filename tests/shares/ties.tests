@@ -1,7 +1,7 @@
 // Ties and debts are exact while the same groups have shared a core since its first tick.
-import coresched { GroupId, Machine, Scheduler, Task, TaskId }
+import coresched { GroupId, Machine, Scheduler, TaskId }
 import random
-import ./helpers { a, b, c, follow, hold, join, play_stops, streaks, task, weighted }
+import ../helpers { a, b, c, follow, hold, join, play_stops, streaks, task, weighted }
 
 test "a newcomer goes last when every group has had a tick" {
   groups = each(16, 17, 18)

@@ -1,6 +1,6 @@
 // What a group is still owed when one of its tasks follows another.
-import coresched { Machine, Task }
-import ./helpers { a, b, dequeue, hold, overstayed, slow, start, streaks, task }
+import coresched { Machine }
+import ../helpers { a, b, dequeue, hold, overstayed, slow, start, streaks, task }
 
 test "a group keeps what it's owed if its next task comes before the next tick" {
   is_overlapped = each(false, true)
