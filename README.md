@@ -1,12 +1,17 @@
 # coresched: only friends share a core
 
-A scheduler for cores whose two hardware threads share internal state. It picks for both threads
-together, only lets tasks of one trust group run side by side, and charges that group for the
-idleness that this forces. It only decides: it uses no clock, thread or file, and you run the tasks.
+This Stet package schedules tasks on cores whose two hardware threads share internal state, as a
+code hosting site must when it runs strangers' builds. It picks for both threads together, only lets
+tasks of one trust group run side by side, and charges that group for the idleness that this forces.
+It only decides. It uses no clock, thread or file, and your program runs the tasks.
 
-Add it to a Stet program with `stet add PATH/TO/THIS/FOLDER friends/coresched`.
+Add it to a Stet program with `stet add PATH/TO/THIS/FOLDER friends/coresched`. Each example below
+is a whole program, which you can save there as example.stet and run with `stet run example.stet`.
 
-## Drive it a tick at a time
+## Schedule tasks a tick at a time
+
+Make a Scheduler, add a group for each customer, and enqueue the tasks that are ready. Then call
+`tick` to learn what each thread should do next.
 
 ```stet
 import friends/coresched { GroupId, Machine, Scheduler, Task, TaskId }
@@ -40,6 +45,8 @@ fn main() {
 1: run task 21
 ```
 
+Ann's task has no partner, so its sibling thread is forced to idle, and her group pays for that.
+
 | Call | What it does |
 |-|-|
 | `add_group(id, weight = 1)` | Adds a trust group. If its id was used before, it owes what the old group has yet to pay. |
@@ -54,42 +61,11 @@ fn main() {
 A bad id or core fails with a `Refusal`. So does removing a group that has tasks (`busy_group`), or
 that has none while a handover is waiting for it (`awaited_group`).
 
-**Stop a task when its runner's `is_stopping` is true, and don't wait for `draining`.** A task is
-shown so in just the ticks that it spends of its `stop_ticks`, whether its turn ended or it was
-handed over. If its group has the next turn too, the core is `running` meanwhile, and a stranger may
-have the thread straight after. If the task is shown again and isn't stopping, it has started
-afresh, with all of its `stop_ticks`. A task that has none is never shown as stopping.
-
-**Give a customer the same id each time that you add its group.** A group that has held a core for
-more than its share owes the others that time, and the debt follows its id, even if the group is
-removed. A different id is a different customer, which owes nothing and has a share of its own. So
-beside a group of weight 99, a customer of weight 1 that's added again after each turn holds 1% of a
-core under one id, and 12.5% under a new id each time.
-
-A group keeps what it's owed on a core between two tasks, if you enqueue the second before the next
-tick. If a tick passes without either, it loses that credit, and later ticks may forgive the debts
-that matched it.
-
-**A group that always has a task on a core keeps a steady share of it,** however the others come and
-go. That may be less than its weight suggests, since a group that has left in debt keeps a share
-until it has paid. Beside three short builds at a time, a group of equal weight holds about a fifth
-of a core, or a sixth if each build and each slice is one tick.
-
-You needn't remove a group between its builds. It only takes memory for the cores where it has a
-task or a debt, or has had a task since the last tick.
-
-**A task that's handed over keeps** its id, core, pin and `stop_ticks`, and may still be moved if it
-named no core. From the next tick it's shown under its new group, and charged to it. If it's
-running, it gives up its thread as when a turn is over.
-
-**A handover may wait for a running task to stop.** Such a task keeps its thread for the
-`stop_ticks` that it has left. It spends them in its old group if that has another task on the core,
-the machine has a flush, or the new group is in debt there. Meanwhile neither group can be removed.
-So don't let a task start on its new group's work while `tick` still shows it under the old one.
+These are the settings of a machine and of a task.
 
 | Setting | Default | Meaning |
 |-|-|-|
-| `Machine.cores` | 1 | Cores, each with two threads. |
+| `Machine.cores` | 1 | How many cores there are, each with two threads. |
 | `Machine.slice_ticks` | 1 | How long a group's turn on a core lasts. |
 | `Machine.flush_ticks` | 0 | How long both threads idle between groups, while you clear the core's state. |
 | `Machine.borrows` | true | Whether partners are borrowed from other cores. |
@@ -98,6 +74,9 @@ So don't let a task start on its new group's work while `tick` still shows it un
 | `Task.is_pinned` | false | Whether to keep other cores from borrowing or taking it. It's still placed if it names no core. |
 
 ## Run a scripted workload
+
+A workload plays a script of jobs through a scheduler. It reports each core's timeline, each group's
+share, and the capacity that was lost to isolation.
 
 ```stet
 import friends/coresched { Machine }
@@ -131,12 +110,14 @@ B  bo       9         0         2           3  25.5%
 lost to isolation: 17 of 96 thread ticks (17.7%)
 ```
 
-A letter is a group's task, in lower case if it's borrowed. `!` is forced idle for want of a partner,
-`~` is forced idle in a changeover, and `.` is plain idle. The [Report](report.stet) has all of this
-as data, and when each job finished. [demo/main.stet](demo/main.stet) compares a workload with and
-without borrowing: `stet build demo/main.stet -o tmp/demo && tmp/demo`.
+A letter is a group's task, in lower case if it's borrowed. `!` is forced idle for want of a
+partner, `~` is forced idle in a changeover, and `.` is plain idle. The [Report](report.stet) has
+all of this as data, and when each job finished. [demo/main.stet](demo/main.stet) compares a
+workload with and without borrowing: `stet build demo/main.stet -o tmp/demo && tmp/demo`.
 
 ## Leave the cores to the scheduler
+
+If a task or a job names no core, the scheduler places it, and may move it later.
 
 ```stet
 import friends/coresched { Machine }
@@ -172,10 +153,6 @@ each time that it arrives or wakes. A core with no task takes one that's waiting
 friend of it too if there is one. Here `test` waits on core 0, and moves when `lint` ends.
 [NOTES.md](NOTES.md) has the exact rules.
 
-**Busy cores aren't evened out.** Only a core with no task at all takes work, so one core may keep
-a long line while another has a single task. Shares are fair on each core, not across the machine,
-and a group's debts and credit stay with the core where they arose.
-
 ## How it picks
 
 1. Each core ranks the groups that want it by how long they've held it for their weights. The most
@@ -187,23 +164,89 @@ and a group's debts and credit stay with the core where they arose.
 4. A task that's still alone then borrows a friend that's waiting elsewhere.
 5. Otherwise its sibling idles. If that keeps one of the core's tasks waiting, the group pays.
 
-Of two groups that are equally deserving, the one that was added first goes first. **For weights up
-to 1,000, ties and debts are exact** while the same groups have shared a core since its first tick,
-and at the moment when the first newcomer joins them. Elsewhere rounding may break a tie.
+Of two groups that are equally deserving, the one that was added first goes first.
 
 Amortized, a tick takes O(log groups) for each core, and so do `enqueue`, `dequeue` and `hand_over`.
 Placing a task also looks at each core once, and `remove_group` at each handover that's waiting.
 None of them searches through the waiting tasks. On one machine, [bench/main.stet](bench/main.stet)
 took 80 ns for each core's tick with 1,000 tasks, and 730 ns with a million tasks in 100,000 groups.
 
-## What's proved, checked and tested
+## Shares and debts
 
-**Proved** for any sequence of calls, with or without moves and handovers. The claims are in
-[engine/scheduler.stet](engine/scheduler.stet), [engine/moving.stet](engine/moving.stet) and
-[engine/handing.stet](engine/handing.stet), in the words of [engine/terms.stet](engine/terms.stet),
-and [engine/rules.stet](engine/rules.stet) has the three main rules. While a handover waits, the
-task counts here as in its old group. It goes over as `tick` returns, which counts as a call of its
-own.
+A group that has held a core for more than its share owes the others that time, and one that has
+held it for less has credit. A group that always has a task on a core keeps a steady share of it,
+however the others come and go.
+
+**Give a customer the same id each time that you add its group.** A debt follows its id, even if the
+group is removed. A different id is a different customer, which owes nothing and has a share of its
+own. You needn't remove a group between its builds. It only takes memory for the cores where it has
+a task or a debt, or has had a task since the last tick.
+
+A group keeps its credit on a core between two tasks, if you enqueue the second before the next
+tick. If a tick passes without either, it loses that credit, and later ticks may forgive the debts
+that matched it.
+
+## Stopping a task, and handing one over
+
+**Stop a task when its runner's `is_stopping` is true, and don't wait for `draining`.** A task is
+shown so in just the ticks that it spends of its `stop_ticks`. They count from the end of the turn
+in which it took its thread, or from a handover. If its group has the next turn too, the core is
+`running` meanwhile, and a stranger may have the thread straight after. If the task is shown again
+and isn't stopping, it has started afresh, with all of its `stop_ticks`. A task that has none is
+never shown as stopping.
+
+A task that's handed over keeps its id, core, pin and `stop_ticks`, and may still be moved if it
+named no core. Unless the handover waits, the task is shown under its new group from the next tick,
+and charged to it. If it's running, it gives up its thread as when a turn is over, and so keeps it
+for the `stop_ticks` that it has left.
+
+**Don't let a task start on its new group's work while `tick` still shows it under the old one.** A
+handover waits for a running task to spend those ticks in just three cases: its old group has
+another task on the core, the machine has a flush, or the new group is in debt there. Meanwhile the
+task stays in its old group, and neither group can be removed.
+
+## Limits
+
+- **Busy cores aren't evened out.** Only a core with no task at all takes work, so one core may keep
+  a long line while another has a single task. Shares are fair on each core, and not across the
+  machine. A group has a share of every core that its tasks are on, and its debts and credit stay
+  with the core where they arose.
+- **A handover keeps a task's core,** so tasks that were placed together as friends stay together as
+  strangers. On 8 cores at 55% load, with a flush of 1 and 2 stop ticks, builds that were handed
+  over took 7.1 times as long as their work. When they were dequeued, and enqueued with no core,
+  they took 1.3 times as long.
+- **A steady share can be small,** since a group that has left in debt keeps a share until it has
+  paid, and each new id has a share of its own.
+  - Beside three short builds at a time, a group of equal weight holds about a fifth of a core, or a
+    sixth if each build and each slice is one tick.
+  - Beside a group of weight 99, a customer of weight 1 that's added again after each turn holds 1%
+    of a core under one id, and 12.5% under a new id each time.
+  - A rival that runs tasks with 50 stop ticks, and hands each to a new id, leaves a resident of its
+    own weight 1.9% of a core. With 100 ids reused, the resident holds about a third. In those runs,
+    the rival and the resident weighed 99, and each other id weighed 1.
+- **A short sleep can cost a lot,** since a group loses its credit when it misses a tick. Beside a
+  job with 100 stop ticks, one of equal weight that sleeps for 1 tick after every 10 gets 9% of the
+  core.
+- **A slow task is told to stop at the end of a turn,** even if it has the core to itself.
+- **Rounding may break a tie.** For weights up to 1,000, ties and debts are exact while the same
+  groups have shared a core since its first tick, and at the moment when the first newcomer joins
+  them. Elsewhere they may not be.
+
+## What's proved, and what's only tested
+
+It's proved that strangers never share a core in a tick, that the most deserving task is never
+passed over for want of a partner, and that each forced idle tick is charged to exactly one group.
+[engine/rules.stet](engine/rules.stet) has those three rules. That shares follow the weights over
+time, and that a flush comes between strangers, are only tested. `stet prove` checks the proofs, and
+`stet test --scripts` runs the tests.
+
+### Proved
+
+All of this holds for any sequence of calls, with or without moves and handovers. The claims are in
+[engine/scheduler.stet](engine/scheduler.stet), [engine/tick.stet](engine/tick.stet),
+[engine/moving.stet](engine/moving.stet) and [engine/handing.stet](engine/handing.stet), in the
+words of [engine/terms.stet](engine/terms.stet). While a handover waits, the task counts here as in
+its old group. It goes over as `tick` returns, which counts as a call of its own.
 - **Isolation.** Whatever runs on a core is a queued task of the group that holds the core, in a
   changeover too. Only a handover changes a task's group. No task runs in two places, and one that's
   pinned or slow to stop is never borrowed.
@@ -230,8 +273,8 @@ own.
   It isn't proved that a debt is ever paid: ticks may forgive it, or write it off.
 - **Leavers.** In a tick on a busy core, the point at which a newcomer would enter the ranking moves
   on at least as if only the groups with tasks shared the core, unless all that's still owed there
-  is owed to them. That claim is in [engine/contenders.stet](engine/contenders.stet), and holds to
-  within rounding. That this gives a resident a steady share is only tested.
+  is owed to them. That claim is in [engine/debts.stet](engine/debts.stet), and holds to within
+  rounding. That this gives a resident a steady share is only tested.
 - **What's kept.** After a tick, a group only has a rank on the cores where it has a task or a debt.
 - **Moves.** No core is vacant in a tick while a movable task is left waiting. Only a tick moves a
   task, only if it named no core and isn't pinned, and only to a core that had no task, where its
@@ -253,10 +296,12 @@ These are about calls that return. It isn't proved that a call never panics, or 
 program that adds this package, `stet prove` proves some of them again, which takes about a minute
 the first time.
 
-**Also checked on every tick,** though it's proved never to fire: a stranger on a core would panic
-before `tick` returned.
+Isolation is also checked on every tick, though that check is proved never to fire. A stranger on a
+core would cause a panic before `tick` returned.
 
-**Only tested,** by examples, and by random runs that are held to the rules in [NOTES.md](NOTES.md)
+### Only tested
+
+These are tested by examples, and by random runs that are held to the rules in [NOTES.md](NOTES.md)
 and compared with a plain version:
 - How long a turn and a flush last, that a drain ends, and that a flush comes between strangers.
 - Where a new group enters the ranking, or one that has missed a tick, how ticks pay, forgive and
