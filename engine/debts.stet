@@ -8,7 +8,8 @@
 //   forgiving    by up to one tick shared among the teams with tasks     `pay_and_forgive`
 //   writing off  straight to the pass of the team whose turn begins      `write_off`
 //
-// A sleeper that the fair pass has reached owes nothing, and `forget_sleepers` drops it.
+// A sleeper that the fair pass has reached owes nothing, and is forgotten. That's all that a vacant
+// tick does.
 
 part of contenders
 
